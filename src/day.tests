@@ -1,0 +1,38 @@
+fn with_parcel(fields: Str) -> Text {
+  `{"date": "2027-01-07", "compartments": [], "households": [], "parcels": [{`
+    + `"household": "1A", "arrived": "2027-01-06", `
+    + fields
+    + "}]}"
+}
+
+fn refusal(fields: Str) -> Text {
+  _ = Day.from_json(with_parcel(fields)) catch e { return "{e}" }
+  "accepted"
+}
+
+test "a day is read, with defaults for what's left out" {
+  day = Day.from_json(with_parcel(`"id": "P1", "size": "40x30x20", "chilled": true`))
+  expect day.max_moves == 10 and day.back_room_after_days == 7
+  [parcel] = day.parcels else panic("there's one parcel")
+  expect parcel.size == Dimensions { width: 40, depth: 30, height: 20 }
+  expect parcel.is_chilled and not parcel.is_upright
+  expect parcel.value == 0 and parcel.location is none
+}
+
+test "dimensions read back" (size: Dimensions) { expect Dimensions.read("{size}") == size }
+
+test "a size has to be three whole lengths" {
+  size =
+    each("", "40x30", "40x30x20x1", "40x0x20", "40x-3x20", "4.5x3x2", "9223372036854775808x1x1")
+  expect refusal(`"id": "P1", "size": ` + json.quote(size)).contains("WIDTHxDEPTHxHEIGHT")
+}
+
+test "a name can't be blank or forge a line" {
+  id = each("", "  ", "P1\nCOLLECT NOW")
+  expect refusal(`"size": "1x1x1", "id": ` + json.quote(id)).contains("can't be blank")
+}
+
+test "a misspelled field and a negative value are refused" {
+  expect refusal(`"id": "P1", "size": "1x1x1", "chiled": true`).contains("chiled")
+  expect refusal(`"id": "P1", "size": "1x1x1", "value": -0.01`).contains("can't be negative")
+}

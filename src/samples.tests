@@ -33,3 +33,11 @@ pub fn parcel(
     location: at,
   }
 }
+
+// The households are A to D, and W and X, who reach doors of up to 120 and 90 cm.
+pub fn day_of(compartments: List<Compartment>, parcels: List<Parcel>, max_moves: Int = 10) -> Day {
+  var households = ["A", "B", "C", "D"].map(id => Household { id })
+  households.push(Household { id: "W", reach: 120 })
+  households.push(Household { id: "X", reach: 90 })
+  Day { date: today(), compartments, households, parcels, max_moves }
+}

@@ -1,0 +1,117 @@
+// A day whose names have been checked and looked up. From here on, a parcel, a household or a
+// compartment is known by its position in the day's list.
+import time
+import ./day { Day, Name }
+
+pub const back_room_name = "back room"
+
+// A parcel at the desk is unplaced.
+pub type Place = desk | back_room | inside(compartment: Size)
+
+// Why a day can't be planned.
+pub type Problem =
+  | repeated_id(Name)
+  | reserved_id
+  | unknown_household(parcel: Name, household: Name)
+  | unknown_location(parcel: Name, location: Name)
+  | arrives_later(parcel: Name)
+
+pub Problem is Shown {
+  fn text(self) -> Text {
+    match self {
+      :repeated_id(id) => "the id {id} is used twice"
+      :reserved_id => "a compartment can't be called \"{back_room_name}\""
+      :unknown_household(parcel, household) =>
+        "parcel {parcel} is for {household}, which isn't a listed household"
+      :unknown_location(parcel, location) =>
+        "parcel {parcel} is in {location}, which isn't a listed compartment"
+      :arrives_later(parcel) => "parcel {parcel} arrived after the day's date"
+    }
+  }
+}
+
+pub type Inventory {
+  pub readonly day: Day,
+  pub readonly owners: List<Size>,    // each parcel's household
+  pub readonly origins: List<Place>,  // where each parcel is before the plan
+}
+  claim @owners.size == @day.parcels.size and @origins.size == @day.parcels.size
+  claim every index, parcel in @day.parcels {
+    @owners[index] < @day.households.size and @day.households[@owners[index]].id == parcel.household
+  }
+  claim every index, parcel in @day.parcels { is_called(@origins[index], parcel.location, @day) }
+
+// Whether `location` is how a parcel's record names this place.
+pub spec fn is_called(place: Place, location: Name?, day: Day) -> Bool {
+  match place {
+    :desk => location is none
+    :back_room => location is some(name) and name == back_room_name
+    :inside(at) =>
+      at < day.compartments.size and location is some(name) and name == day.compartments[at].id
+  }
+}
+
+pub fn Inventory.new(take day: Day) -> Inventory fails Problem {
+  claim if succeeds { identical(result.day, old day) }
+
+  _ = positions(day.parcels.map(parcel => parcel.id))
+  households = positions(day.households.map(household => household.id))
+  compartments = positions(day.compartments.map(compartment => compartment.id))
+  if compartments.has(back_room_name) { fail :reserved_id }
+
+  var owners = List<Size>(), origins = List<Place>()
+  for parcel in day.parcels {
+    if parcel.arrived > day.date { fail :arrives_later(parcel.id) }
+
+    // If households didn't have to be listed, a mistyped name would lose a resident their low door.
+    owner =
+      households.get(parcel.household) else fail :unknown_household(parcel.id, parcel.household)
+    owners.push(owner)
+    origins.push(find_origin(parcel.id, parcel.location, compartments))
+  }
+
+  Inventory { day, owners, origins }
+}
+
+fn find_origin(parcel: Name, location: Name?, compartments: Map<Text, Size>) -> Place
+    fails Problem {
+  name = location else return :desk
+  if name == back_room_name { return :back_room }
+  :inside(compartments.get(name) else fail :unknown_location(parcel, name))
+}
+
+fn positions(ids: [Name]) -> Map<Text, Size> fails Problem {
+  claim if succeeds {
+    every id, at in result { at < ids.size and ids[at] == id }
+  }
+
+  var found = Map<Text, Size>()
+  for at, id in ids {
+    if found.has(id) { fail :repeated_id(id) }
+    found[id] = at
+  }
+
+  found
+}
+
+// Whether the parcel had a location before the plan, so that putting it elsewhere is a move.
+pub fn Inventory.was_stored(self, parcel: Size) -> Bool { @origins[parcel] is not :desk }
+
+pub fn Inventory.needs_low_door(self, parcel: Size) -> Bool {
+  @day.households[@owners[parcel]].reach is not none
+}
+
+pub fn Inventory.can_reach(self, parcel: Size, compartment: Size) -> Bool {
+  reach = @day.households[@owners[parcel]].reach else return true
+  @day.compartments[compartment].door_height <= reach
+}
+
+pub fn Inventory.days_waited(self, parcel: Size) -> Int {
+  time.days_between(@day.parcels[parcel].arrived, @day.date)
+}
+
+// Whether the parcel has gone uncollected long enough for the back room. That isn't cold, so
+// chilled goods never have.
+pub fn Inventory.is_stale(self, parcel: Size) -> Bool {
+  not @day.parcels[parcel].is_chilled and @days_waited(parcel) >= @day.back_room_after_days
+}

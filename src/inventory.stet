@@ -115,3 +115,13 @@ pub fn Inventory.days_waited(self, parcel: Size) -> Int {
 pub fn Inventory.is_stale(self, parcel: Size) -> Bool {
   not @day.parcels[parcel].is_chilled and @days_waited(parcel) >= @day.back_room_after_days
 }
+
+// Whether the parcel may be sent to this place, if there's room.
+pub fn Inventory.suits(self, parcel: Size, place: Place) -> Bool {
+  match place {
+    :desk => not @was_stored(parcel)
+    :back_room => @is_stale(parcel)
+    :inside(at) => (@day.compartments[at].kind is :fridge) == @day.parcels[parcel].is_chilled
+      and @can_reach(parcel, at)
+  }
+}

@@ -1,0 +1,112 @@
+// A plan in the making. This module keeps the rules about where a parcel may be sent, and how many
+// may be moved. The planner changes a layout only by `Layout.put`, so it can't break them.
+import ./contents { Contents, Spot }
+import ./day { Count, Name }
+import ./inventory { Inventory, Place }
+
+// The day's current contents already break a rule, so its records can't be trusted.
+pub type Conflict =
+  | shared_locker(parcel: Name, locker: Name)
+  | overfull(parcel: Name, compartment: Name)
+
+pub Conflict is Shown {
+  fn text(self) -> Text {
+    match self {
+      :shared_locker(parcel, locker) =>
+        "parcel {parcel} is recorded in {locker}, which holds another household's parcels"
+      :overfull(parcel, compartment) =>
+        "parcel {parcel} is recorded in {compartment}, where there's no room for it"
+    }
+  }
+}
+
+pub type Layout { pub readonly contents: Contents, pub readonly moves: Count }
+  claim every parcel, spot in @contents.spots {
+    spot.place == @contents.inventory.origins[parcel]
+      or is_fair(@contents.inventory.value, parcel, spot.place)
+  }
+  claim @moves == moved_count(@contents.inventory.origins, @contents.spots)
+  claim @moves <= @contents.inventory.day.max_moves
+
+// Where a parcel may be sent, in terms of the day's own records.
+pub spec fn is_fair(inventory: Inventory, parcel: Size, place: Place) -> Bool {
+  day = inventory.day
+  record = day.parcels[parcel]
+  match place {
+    :desk => record.location is none
+    :back_room => not record.is_chilled
+      and day.date.day_number() - record.arrived.day_number() >= day.back_room_after_days
+    :inside(at) => (day.compartments[at].kind is :fridge) == record.is_chilled
+      and if day.households[inventory.owners[parcel]].reach is some(reach) {
+        day.compartments[at].door_height <= reach
+      } else {
+        true
+      }
+  }
+}
+
+pub spec fn moved_count(origins: [Place], spots: [Spot]) -> Int {
+  range_list(0, spots.size)
+    .count(parcel => origins[parcel] is not :desk and spots[parcel].place != origins[parcel])
+}
+
+// Starts with every parcel where the day's records have it.
+pub fn Layout.new(take inventory: Inventory) -> Layout fails Conflict {
+  claim if succeeds { identical(result.contents.inventory.value, old inventory) }
+
+  var contents = Contents(inventory)
+  for parcel, origin in inventory.origins {
+    if not contents.put(parcel, origin) { fail conflict(contents, parcel, origin) }
+  }
+
+  Layout { contents, moves: 0 }
+}
+
+fn conflict(contents: Contents, parcel: Size, origin: Place) -> Conflict {
+  :inside(at) = origin else panic("only a compartment can refuse a parcel")
+  id = contents.inventory.day.parcels[parcel].id
+  name = contents.inventory.day.compartments[at].id
+  if contents.is_taken(parcel, at) { :shared_locker(id, name) } else { :overfull(id, name) }
+}
+
+pub fn Layout.inventory(self) -> read Inventory { @contents.inventory.value }
+
+pub fn Layout.place_of(self, parcel: Size) -> Place { @contents.spots[parcel].place }
+
+// The moves that the plan would take if the parcel went to this place.
+fn Layout.moves_with(self, parcel: Size, place: Place) -> Int {
+  origin = @inventory().origins[parcel]
+  if origin is :desk { return @moves }
+  undone = if @place_of(parcel) == origin { 0 } else { 1 }
+  @moves - undone + if place == origin { 0 } else { 1 }
+}
+
+pub fn Layout.can_afford(self, parcel: Size, place: Place) -> Bool {
+  @moves_with(parcel, place) <= @inventory().day.max_moves
+}
+
+// Whether the compartment suits the parcel, and it could be put there now.
+pub fn Layout.accepts(self, parcel: Size, at: Size) -> Bool {
+  not @contents.is_taken(parcel, at)
+    and @inventory().suits(parcel, :inside(at))
+    and @can_afford(parcel, :inside(at))
+    and @contents.stance_for(parcel, at) is not none
+}
+
+// Returns false, and changes nothing, if that would break a rule. A parcel may go back to where it
+// started, even if it wouldn't have been sent there.
+pub fn Layout.put(edit self, parcel: Size, place: Place) -> Bool {
+  claim identical(@contents.inventory, old @contents.inventory)
+  claim if result { @place_of(parcel) == place } else { identical(self, old self) }
+  claim every other, spot in old @contents.spots {
+    other == parcel or @contents.spots[other] == spot
+  }
+
+  is_allowed = place == @inventory().origins[parcel] or @inventory().suits(parcel, place)
+  if not is_allowed or not @can_afford(parcel, place) { return false }
+
+  moves = @moves_with(parcel, place)
+  if not @contents.put(parcel, place) { return false }
+  @moves = moves
+  true
+}

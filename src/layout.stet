@@ -1,7 +1,7 @@
 // A plan in the making. This module keeps the rules about where a parcel may be sent, and how many
 // may be moved. The planner changes a layout only by `Layout.put`, so it can't break them.
 import ./contents { Contents, Spot }
-import ./day { Count, Name }
+import ./day { Count, Kind, Name }
 import ./inventory { Inventory, Place }
 
 // The day's current contents already break a rule, so its records can't be trusted.
@@ -72,6 +72,12 @@ fn conflict(contents: Contents, parcel: Size, origin: Place) -> Conflict {
 pub fn Layout.inventory(self) -> read Inventory { @contents.inventory.value }
 
 pub fn Layout.place_of(self, parcel: Size) -> Place { @contents.spots[parcel].place }
+
+pub fn Layout.kind_of(self, at: Size) -> Kind { @inventory().day.compartments[at].kind }
+
+pub fn Layout.is_empty_locker(self, at: Size) -> Bool {
+  @kind_of(at) is :locker and @contents.is_empty(at)
+}
 
 // The moves that the plan would take if the parcel went to this place.
 fn Layout.moves_with(self, parcel: Size, place: Place) -> Int {

@@ -1,0 +1,66 @@
+import ./day { Compartment, Parcel }
+import ./inventory { Inventory }
+import ./samples { compartment, day_of, parcel }
+
+// Returns where each parcel ends up, in the order given.
+fn places(compartments: List<Compartment>, parcels: List<Parcel>, max_moves: Int = 10) -> Text {
+  inventory = Inventory(day_of(compartments, parcels, max_moves))
+  var layout = Layout(inventory)
+  arrange(edit layout, Ranking(inventory))
+  layout.contents.spots
+    .map(spot => match spot.place {
+      :desk => "desk"
+      :back_room => "back"
+      :inside(at) => "{compartments[at].id}"
+    })
+    .join(" ")
+}
+
+fn small() -> Compartment { compartment("small", :locker, "30x30x20") }
+fn large() -> Compartment { compartment("large", :locker, "30x30x60") }
+fn low() -> Compartment { compartment("low", :locker, "30x30x20", door: 100) }
+fn shelf() -> Compartment { compartment("shelf", :shelf, "20x30x30") }
+fn fridge() -> Compartment { compartment("fridge", :fridge, "20x30x30") }
+
+// One of these fills any of the compartments above, but for the large locker, which takes three.
+const box = "30x30x20"
+
+test "the most valuable parcel gets the locker, the next the shelf, and the last nothing" {
+  parcels = [
+    parcel("P0", "A", box, value: 5),
+    parcel("P1", "B", box, value: 900),
+    parcel("P2", "C", box, value: 50),
+  ]
+  expect places([shelf(), small()], copy parcels) == "desk small shelf"
+}
+
+test "a parcel joins its household's stack before it takes an empty locker" {
+  parcels = [parcel("P0", "A", box, at: "large"), parcel("P1", "A", box)]
+  expect places([small(), large()], copy parcels) == "large large"
+}
+
+test "chilled goods go in the fridge or stay at the desk, and nothing else goes in it" {
+  milk = parcel("P0", "A", box, chilled: true)
+  expect places([small(), fridge()], [milk, parcel("P1", "B", box, chilled: true)]) == "fridge desk"
+  expect places([fridge()], [parcel("P0", "A", box)]) == "desk"
+}
+
+test "the low door goes to the resident who needs it, whatever the other parcel is worth" {
+  laptop = parcel("P0", "A", box, value: 900)
+  expect places([low()], [laptop, parcel("P1", "W", box)]) == "desk low"
+  expect places([low(), large()], [laptop]) == "large"
+  expect places([low()], [laptop]) == "low"
+  expect places([large(), shelf()], [parcel("P0", "W", box)]) == "desk"
+}
+
+test "a stored parcel that's warm or out of reach is moved, if the limit allows" {
+  parcels = [
+    parcel("P0", "W", box, at: "small"),
+    parcel("P1", "A", box, at: "shelf", chilled: true),
+  ]
+  room = [small(), low(), shelf(), fridge()]
+  expect places(copy room, copy parcels) == "low fridge"
+  expect places(copy room, copy parcels, max_moves: 1) == "small fridge"
+  expect places(copy room, copy parcels, max_moves: 0) == "small shelf"
+  expect places([fridge()], [parcel("P0", "A", box, at: "back room", chilled: true)]) == "fridge"
+}

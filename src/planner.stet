@@ -14,16 +14,8 @@ fn improved(layout: Layout, ranking: Ranking, parcel: Size) -> Layout? {
   placed(layout, parcel, try vacancy(layout, ranking, parcel))
 }
 
-// Whether the parcel is at the desk, or stored where it's warming or out of its owner's reach.
 fn needs_place(layout: Layout, parcel: Size) -> Bool {
-  inventory = layout.inventory()
-  is_chilled = inventory.day.parcels[parcel].is_chilled
-  match layout.place_of(parcel) {
-    :desk => true
-    :back_room => is_chilled
-    :inside(at) =>
-      (is_chilled and layout.kind_of(at) is not :fridge) or not inventory.can_reach(parcel, at)
-  }
+  layout.place_of(parcel) is :desk or layout.is_warming(parcel) or layout.is_out_of_reach(parcel)
 }
 
 // The best compartment that would take the parcel as things stand: its household's locker, then

@@ -5,7 +5,7 @@ import ./inventory { Inventory }
 pub type Ranking {
   pub readonly parcels: List<Size>,       // the most deserving first
   pub readonly compartments: List<Size>,  // the one to give out first comes first
-  ranks: List<Size>,                      // each parcel's position in `parcels`
+  pub readonly ranks: List<Size>,         // each parcel's position in `parcels`
 }
 
 pub fn Ranking.new(inventory: Inventory) -> Ranking {

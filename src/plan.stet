@@ -1,0 +1,85 @@
+// The library's entry point: `make_plan` takes a day, and says what becomes of each parcel.
+import time
+import ./day { Count, Day, Dimensions, Name, Parcel }
+import ./fitting { best_stance }
+import ./inventory { Inventory, Place, back_room_name }
+import ./layout { Layout }
+import ./planner
+import ./ranking { Ranking }
+
+pub data Plan {
+  date: time.Date,
+  outcomes: List<Outcome>,  // one for each of the day's parcels, in the same order
+  max_moves: Count,
+}
+
+pub data Outcome {
+  parcel: Parcel,      // as it was given, so its own location is the one before the plan
+  location: Name?,     // a compartment's id or "back room", or none if it's unplaced
+  stance: Dimensions,  // how it's turned there
+  rank: Size,          // 0 had first choice
+  days_waited: Int,
+  must_collect_now: Bool,  // it's chilled, and not in a fridge
+  is_out_of_reach: Bool,   // it was found behind a door that's too high, and is still there
+  is_stale: Bool,          // it's due for the back room, or is there already
+  shortage: Shortage?,     // why it's unplaced
+}
+
+pub type Shortage = no_fridge | too_large | no_low_door | no_room
+
+pub type Action = stay | move | put_away | leave_unplaced
+
+pub fn Outcome.action(self) -> Action {
+  if @location is none { return :leave_unplaced }
+  if @parcel.location is none { return :put_away }
+  if @location == @parcel.location { :stay } else { :move }
+}
+
+// Fails if the day's records contradict each other, or its current contents can't be as recorded.
+pub fn make_plan(day: Day) -> Plan {
+  inventory = Inventory(day)
+  ranking = Ranking(inventory)
+  var layout = Layout(inventory)
+  planner.arrange(edit layout, ranking)
+
+  outcomes = List.filled_by(day.parcels.size, parcel => outcome(layout, ranking, parcel))
+  Plan { date: day.date, outcomes, max_moves: day.max_moves }
+}
+
+fn outcome(layout: Layout, ranking: Ranking, parcel: Size) -> Outcome {
+  inventory = layout.inventory()
+  spot = layout.contents.spots[parcel]
+  Outcome {
+    parcel: inventory.day.parcels[parcel],
+    location: name_of(spot.place, inventory.day),
+    stance: spot.stance,
+    rank: ranking.ranks[parcel],
+    days_waited: inventory.days_waited(parcel),
+    must_collect_now: layout.is_warming(parcel),
+    is_out_of_reach: layout.is_out_of_reach(parcel),
+    is_stale: inventory.is_stale(parcel),
+    shortage: if spot.place is :desk { shortage(inventory, parcel) } else { none },
+  }
+}
+
+fn name_of(place: Place, day: Day) -> Name? {
+  match place {
+    :desk => none
+    :back_room => back_room_name
+    :inside(at) => day.compartments[at].id
+  }
+}
+
+// Tells a parcel that has to wait its turn from one that no compartment will ever take.
+fn shortage(inventory: Inventory, parcel: Size) -> Shortage {
+  record = inventory.day.parcels[parcel]
+  var reason = if record.is_chilled { Shortage.no_fridge } else { :too_large }
+  for at, compartment in inventory.day.compartments {
+    if (compartment.kind is :fridge) != record.is_chilled { continue }
+    if best_stance(record, compartment) is none { continue }
+    if inventory.can_reach(parcel, at) { return :no_room }
+    reason = :no_low_door
+  }
+
+  reason
+}

@@ -1,4 +1,4 @@
-// Reads a day as JSON, and prints its plan.
+// Reads a day as JSON, and prints its placement list and pickup notices.
 import cli
 import io
 import system
@@ -17,7 +17,8 @@ Options is cli.Cli { file as "FILE", max_moves as "--max-moves N" }
 fn plan_text(source: [u8], max_moves: Count?) -> Text {
   var day = Day.from_json(source)
   if max_moves is some(limit) { day.max_moves = limit }
-  report.placement_list(make_plan(day))
+  plan = make_plan(day)
+  report.placement_list(plan) + report.notice_list(plan)
 }
 
 fn report_error(exit_code: u8, message: Str) -> u8 {

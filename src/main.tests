@@ -38,6 +38,15 @@ const small_plan = """
     parcel  for  place  WxDxH     note
     P2      2B   S1     30x30x30
 
+  PICKUP NOTICES
+  To 2B: COLLECT NOW, chilled goods aren't cold. You have 3 parcels.
+    P4 is at the desk. It's chilled and not in a fridge.
+    P2 is in S1.
+    P3 is in L1.
+
+  To 1A: You have 1 parcel.
+    P1 is now in L2. It was in L1.
+
   """
 
 fn with_tool(scene: fn()) {

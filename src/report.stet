@@ -1,5 +1,6 @@
 // A plan as text for the concierge.
 import unicode
+import ./notices { pickup_notices }
 import ./plan { Action, Outcome, Plan, Shortage }
 
 // The sections come in the order that the work is done. Once the moved parcels are all out, no
@@ -34,6 +35,12 @@ pub fn placement_list(plan: Plan) -> Text {
   }
 
   text
+}
+
+pub fn notice_list(plan: Plan) -> Text {
+  notices = pickup_notices(plan)
+  if notices.is_empty() { return "" }
+  "\nPICKUP NOTICES\n" + notices.map(notice => "{notice}").join("\n")
 }
 
 fn summary(plan: Plan) -> Text {

@@ -1,0 +1,60 @@
+// What each household is told.
+import ./day { Name }
+import ./inventory { back_room_name }
+import ./plan { Outcome, Plan }
+
+pub data Notice {
+  household: Name,
+  parcels: List<Outcome>,  // all of theirs, by rank, so that one trip collects them
+}
+
+// One notice for each household that has news, with the urgent ones first.
+pub fn pickup_notices(plan: Plan) -> List<Notice> {
+  var notices = List<Notice>()
+  ranked = plan.outcomes.sorted_by(outcome => outcome.rank)
+  for household, parcels in ranked.group_by(outcome => outcome.parcel.household) {
+    if parcels.any(is_news) { notices.push(Notice { household, parcels }) }
+  }
+
+  notices.sorted_by(notice => not notice.is_urgent())
+}
+
+fn is_news(outcome: Outcome) -> Bool {
+  outcome.action() is not :stay
+    or outcome.must_collect_now
+    or outcome.is_out_of_reach
+    or outcome.is_stale
+}
+
+pub fn Notice.is_urgent(self) -> Bool { @parcels.any(outcome => outcome.must_collect_now) }
+
+pub Notice is Shown {
+  fn text(self) -> Text {
+    urgency = if @is_urgent() { "COLLECT NOW, chilled goods aren't cold. " } else { "" }
+    var text =
+      "To {@household}: {urgency}You have {@parcels.size.with_noun("parcel", "parcels")}.\n"
+    for outcome in @parcels { text.add("  {outcome.parcel.id} {directions(outcome)}\n") }
+    text
+  }
+}
+
+fn directions(outcome: Outcome) -> Text {
+  var text = "is {whereabouts(outcome.location)}."
+  if outcome.action() is :move {
+    text = "is now {whereabouts(outcome.location)}. It was {whereabouts(outcome.parcel.location)}."
+  }
+
+  if outcome.must_collect_now { text.add(" It's chilled and not in a fridge.") }
+  if outcome.is_stale {
+    text.add(" It has waited {outcome.days_waited.with_noun("day", "days")}.")
+  }
+
+  if outcome.is_out_of_reach { text.add(" That's too high for you, so ask at the desk.") }
+  if outcome.location is some(name) and name == back_room_name { text.add(" Ask at the desk.") }
+  text
+}
+
+fn whereabouts(location: Name?) -> Text {
+  name = location else return "at the desk"
+  if name == back_room_name { "in the back room" } else { "in {name}" }
+}

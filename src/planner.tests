@@ -64,3 +64,25 @@ test "a stored parcel that's warm or out of reach is moved, if the limit allows"
   expect places(copy room, copy parcels, max_moves: 0) == "small shelf"
   expect places([fridge()], [parcel("P0", "A", box, at: "back room", chilled: true)]) == "fridge"
 }
+
+test "stale boxes go to the back room, oldest first, while moves last" {
+  parcels = [
+    parcel("P0", "A", box, at: "large", age: 6),
+    parcel("P1", "A", box, at: "large", age: 7),
+    parcel("P2", "B", box, at: "small", age: 30),
+    parcel("P3", "B", box, at: "fridge", age: 90, chilled: true),
+  ]
+  room = [small(), large(), fridge()]
+  expect places(copy room, copy parcels) == "large back back fridge"
+  expect places(copy room, copy parcels, max_moves: 1) == "large large back fridge"
+}
+
+test "a stale box at the desk goes straight to the back room, which isn't a move" {
+  expect places([small()], [parcel("P0", "A", box, age: 7)], max_moves: 0) == "back"
+}
+
+test "a locker that a stale box has left is given out" {
+  parcels = [parcel("P0", "A", box, at: "small", age: 7), parcel("P1", "B", box)]
+  expect places([small()], copy parcels) == "back small"
+  expect places([small()], copy parcels, max_moves: 0) == "small desk"
+}

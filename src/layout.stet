@@ -73,6 +73,8 @@ pub fn Layout.inventory(self) -> read Inventory { @contents.inventory.value }
 
 pub fn Layout.place_of(self, parcel: Size) -> Place { @contents.spots[parcel].place }
 
+pub fn Layout.unplaced_count(self) -> Int { @contents.spots.count(spot => spot.place is :desk) }
+
 pub fn Layout.kind_of(self, at: Size) -> Kind { @inventory().day.compartments[at].kind }
 
 pub fn Layout.is_empty_locker(self, at: Size) -> Bool {

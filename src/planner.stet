@@ -1,6 +1,7 @@
 // Decides where the parcels go. Each one in turn, by rank, is given the best place that's left.
 import ./layout { Layout }
 import ./ranking { Ranking }
+import ./search { Search }
 
 pub fn arrange(edit layout: Layout, ranking: Ranking) {
   // A change can leave room for a parcel that was passed over, so this goes round until nothing
@@ -35,25 +36,29 @@ fn retire_stale(edit layout: Layout) -> Bool {
   has_changed
 }
 
-// Returns a layout that has the parcel in a better place, if it needs one and there is one.
+// Returns a layout that has the parcel in a better place, if it wants one and there is one. Only
+// parcels that it outranks can end up worse off, which is why the rounds come to an end.
 fn improved(layout: Layout, ranking: Ranking, parcel: Size) -> Layout? {
-  if layout.inventory().is_stale(parcel) or not needs_place(layout, parcel) { return none }
-  placed(layout, parcel, try vacancy(layout, ranking, parcel))
+  if layout.inventory().is_stale(parcel) { return none }
+  is_in_need = needs_place(layout, parcel)
+  if not is_in_need and not wants_locker(layout, parcel) { return none }
+
+  // A locker that has to be cleared is still better than an open shelf.
+  search = Search(layout, ranking, parcel)
+  closed = ranking.compartments.filter(at => layout.kind_of(at) is not :shelf)
+  behind_door = search.take_vacancy(layout, closed) else search.clear(layout, closed)
+  if behind_door is not none or not is_in_need { return behind_door }
+
+  shelves = ranking.compartments.filter(at => layout.kind_of(at) is :shelf)
+  search.take_vacancy(layout, shelves) else search.clear(layout, shelves)
 }
 
 fn needs_place(layout: Layout, parcel: Size) -> Bool {
   layout.place_of(parcel) is :desk or layout.is_warming(parcel) or layout.is_out_of_reach(parcel)
 }
 
-// The best compartment that would take the parcel as things stand: its household's locker, then
-// an empty locker, and then one that's shared.
-fn vacancy(layout: Layout, ranking: Ranking, parcel: Size) -> Size? {
-  ranking.compartments
-    .filter(at => layout.accepts(parcel, at))
-    .min_by(at => (layout.kind_of(at) is not :locker, layout.is_empty_locker(at)))
-}
-
-fn placed(layout: Layout, parcel: Size, at: Size) -> Layout? {
-  var next = copy layout
-  if next.put(parcel, :inside(at)) { next } else { none }
+// An arrival's shelf is only pencilled in, but a stored parcel's isn't worth a move to change.
+fn wants_locker(layout: Layout, parcel: Size) -> Bool {
+  is_on_shelf = layout.place_of(parcel) is :inside(at) and layout.kind_of(at) is :shelf
+  is_on_shelf and not layout.inventory().was_stored(parcel)
 }

@@ -86,3 +86,44 @@ test "a locker that a stale box has left is given out" {
   expect places([small()], copy parcels) == "back small"
   expect places([small()], copy parcels, max_moves: 0) == "small desk"
 }
+
+test "the one move goes to the stale box that's in the way, and not to the oldest" {
+  parcels = [
+    parcel("P0", "A", box, at: "small", age: 30),
+    parcel("P1", "B", box, at: "low", age: 7),
+    parcel("P2", "W", box),
+  ]
+  expect places([small(), low()], copy parcels, max_moves: 1) == "small back low"
+}
+
+test "the locker that takes the fewest moves is cleared" {
+  parcels = [
+    parcel("P0", "A", "9x9x9", at: "small", age: 30),
+    parcel("P1", "A", "9x9x9", at: "small", age: 30),
+    parcel("P2", "B", box, at: "large", age: 7),
+    parcel("P3", "C", box),
+  ]
+  expect places([small(), large()], copy parcels, max_moves: 2) == "back small back large"
+}
+
+test "a cleared locker goes to the valuable parcel, and the shelf to the cheap one" {
+  parcels = [
+    parcel("P0", "A", box, at: "small", age: 7),
+    parcel("P1", "B", box, value: 5),
+    parcel("P2", "C", box, value: 900),
+  ]
+  expect places([small(), shelf()], copy parcels) == "back shelf small"
+}
+
+test "no move is spent on a box whose leaving doesn't help" {
+  wide = compartment("wide", :shelf, "26x30x30")
+  parcels = [
+    parcel("thin", "A", "1x30x30", at: "wide", age: 7),
+    parcel("thick", "A", box, at: "wide", value: 1, age: 7),
+    parcel("P2", "B", box, at: "small", age: 7),
+    parcel("P3", "W", box, value: 2),
+    parcel("P4", "C", box, value: 1),
+  ]
+  room = [small(), Compartment { ..wide, door_height: 100 }]
+  expect places(copy room, copy parcels, max_moves: 2) == "wide back back wide small"
+}

@@ -1,0 +1,77 @@
+// The ways of getting one parcel, the claimant, into a compartment. Each works on a copy of the
+// layout, and returns it only if the claimant got in, so a failed attempt costs nobody anything.
+import ./layout { Layout }
+import ./ranking { Ranking }
+
+pub type Search {
+  ranking: read Ranking,
+  claimant: Size,
+  // For each compartment, the parcels that have to give way to the claimant, in that order.
+  yielding: List<List<Size>>,
+}
+
+pub fn Search.new(layout: Layout, ranking: Ranking, claimant: Size) -> Search {
+  inventory = layout.inventory()
+  var yielding = List.filled(ranking.compartments.size, List<Size>())
+  for parcel in reverse ranking.parcels {
+    :inside(at) = layout.place_of(parcel) else continue
+    is_outranked_arrival = ranking.outranks(claimant, parcel) and not inventory.was_stored(parcel)
+    if inventory.is_stale(parcel) or is_outranked_arrival { yielding[at].push(parcel) }
+  }
+
+  for edit parcels in yielding { parcels.sort_by(parcel => not inventory.is_stale(parcel)) }
+
+  Search { ranking, claimant, yielding }
+}
+
+// Uses a compartment that has room as things stand.
+pub fn Search.take_vacancy(self, layout: Layout, choices: [Size]) -> Layout? {
+  at = try vacancy(layout, @claimant, choices)
+  var trial = copy layout
+  if trial.put(@claimant, :inside(at)) { trial } else { none }
+}
+
+// The parcel's own household's locker is best, then an empty locker, and then a shared compartment.
+fn vacancy(layout: Layout, parcel: Size, choices: [Size]) -> Size? {
+  choices
+    .filter(at => layout.accepts(parcel, at))
+    .min_by(at => (layout.kind_of(at) is not :locker, layout.is_empty_locker(at)))
+}
+
+// Makes room by sending stale boxes to the back room, and lower-ranked arrivals back to the desk.
+pub fn Search.clear(self, layout: Layout, choices: [Size]) -> Layout? {
+  cheapest(choices, at => make_room(layout, @claimant, at, @yielding[at], dismiss))
+}
+
+fn dismiss(edit layout: Layout, parcel: Size) -> Bool {
+  layout.put(parcel, :back_room) or layout.put(parcel, :desk)
+}
+
+// Takes `occupants` out of the compartment in turn, by `evict`, until the parcel can go in.
+fn make_room(
+  layout: Layout,
+  parcel: Size,
+  at: Size,
+  occupants: [Size],
+  evict: fn(edit Layout, Size) -> Bool,
+) -> Layout? {
+  if occupants.is_empty() or not layout.inventory().suits(parcel, :inside(at)) { return none }
+
+  var trial = copy layout, evicted = List<Size>()
+  for occupant in occupants {
+    if trial.accepts(parcel, at) { break }
+    if evict(edit trial, occupant) { evicted.push(occupant) }
+  }
+
+  if not trial.put(parcel, :inside(at)) { return none }
+
+  // A small parcel may have left before a large one that made enough room by itself.
+  for occupant in reverse evicted { _ = trial.put(occupant, :inside(at)) }
+
+  trial
+}
+
+// The attempt that leaves the fewest parcels at the desk, and then takes the fewest moves.
+fn cheapest(choices: [Size], attempt: fn(Size) -> Layout?) -> Layout? {
+  choices.filter_map(attempt).min_by(layout => (layout.unplaced_count(), layout.moves))
+}

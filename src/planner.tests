@@ -127,3 +127,33 @@ test "no move is spent on a box whose leaving doesn't help" {
   room = [small(), Compartment { ..wide, door_height: 100 }]
   expect places(copy room, copy parcels, max_moves: 2) == "wide back back wide small"
 }
+
+test "a household's arrivals share a large locker, and leave the small one for a neighbor" {
+  parcels = [
+    parcel("P0", "A", box, value: 2),
+    parcel("P1", "A", box, value: 1),
+    parcel("P2", "B", box),
+  ]
+  expect places([small(), large()], copy parcels) == "large large small"
+}
+
+test "a stack doesn't take the large locker from a parcel that outranks part of it" {
+  parcels = [
+    parcel("P0", "A", box, value: 2),
+    parcel("P1", "A", box),
+    parcel("P2", "B", "30x30x60", value: 1),
+  ]
+  expect places([small(), large()], copy parcels) == "small desk large"
+}
+
+test "neither a move nor a low door is spent just to combine a stack" {
+  stored = parcel("P0", "A", box, at: "small")
+  expect places([small(), large()], [stored, parcel("P1", "A", box)]) == "small large"
+
+  room = [
+    small(),
+    Compartment { ..small(), id: "other" },
+    Compartment { ..large(), door_height: 100 },
+  ]
+  expect places(copy room, [parcel("P0", "A", box), parcel("P1", "A", box)]) == "small other"
+}

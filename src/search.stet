@@ -1,7 +1,7 @@
 // The ways of getting one parcel, the claimant, into a compartment. Each works on a copy of the
 // layout, and returns it only if the claimant got in, so a failed attempt costs nobody anything.
 import ./layout { Layout }
-import ./ranking { Ranking }
+import ./ranking { Ranking, dependents }
 
 pub type Search {
   ranking: read Ranking,
@@ -27,8 +27,42 @@ pub fn Search.new(layout: Layout, ranking: Ranking, claimant: Size) -> Search {
 // Uses a compartment that has room as things stand.
 pub fn Search.take_vacancy(self, layout: Layout, choices: [Size]) -> Layout? {
   at = try vacancy(layout, @claimant, choices)
+  if layout.is_empty_locker(at) and @restack(layout, choices, at) is some(combined) {
+    return combined
+  }
+
   var trial = copy layout
   if trial.put(@claimant, :inside(at)) { trial } else { none }
+}
+
+// In place of giving the household a second locker, `spare`, finds one that takes both the claimant
+// and a stack of that household's arrivals. It won't use up a scarcer low door to do so.
+fn Search.restack(self, layout: Layout, choices: [Size], spare: Size) -> Layout? {
+  inventory = layout.inventory()
+  day = inventory.day
+  allowance = dependents(day, day.compartments[spare])
+  for stack in @own_stacks(layout) {
+    for at in choices {
+      if not layout.is_empty_locker(at) { continue }
+      if dependents(day, day.compartments[at]) > allowance { continue }
+
+      var trial = copy layout
+      if (stack + [@claimant]).all(parcel => trial.put(parcel, :inside(at))) { return trial }
+    }
+  }
+
+  none
+}
+
+// The stacks of the claimant's household that can change lockers without a move.
+fn Search.own_stacks(self, layout: Layout) -> List<List<Size>> {
+  inventory = layout.inventory()
+  @ranking.parcels
+    .filter(parcel => inventory.owners[parcel] == inventory.owners[@claimant])
+    .filter(parcel => layout.place_of(parcel) is :inside(at) and layout.kind_of(at) is :locker)
+    .group_by(parcel => layout.place_of(parcel))
+    .values()
+    .filter(stack => not stack.any(parcel => inventory.was_stored(parcel)))
 }
 
 // The parcel's own household's locker is best, then an empty locker, and then a shared compartment.

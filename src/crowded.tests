@@ -194,3 +194,15 @@ test "a plan that's been carried out can be the next day's contents" (seed: u32)
   next = Day { ..sample, date: days_ago(-1), parcels: carried_out(sample) }
   expect make_plan(next).outcomes.size == sample.parcels.size
 }
+
+test "a parcel isn't moved from a good place that it could have kept" (seed: u32) {
+  sample = random_day(seed)
+  after = carried_out(sample)
+  for index, parcel in sample.parcels {
+    origin = compartment_of(sample, parcel) else continue
+    if after[index].location == parcel.location or is_overdue(parcel) { continue }
+    is_warm = parcel.is_chilled and origin.kind is not :fridge
+    if is_warm or origin.door_height > reach_of(parcel) { continue }
+    expect not can_hold(origin, held_in(origin, after) + [parcel])
+  }
+}

@@ -106,6 +106,17 @@ pub fn Inventory.can_reach(self, parcel: Size, compartment: Size) -> Bool {
   @day.compartments[compartment].door_height <= reach
 }
 
+// Whether the parcel is chilled, and this place isn't a fridge.
+pub fn Inventory.would_warm(self, parcel: Size, place: Place) -> Bool {
+  is_cold = place is :inside(at) and @day.compartments[at].kind is :fridge
+  @day.parcels[parcel].is_chilled and not is_cold
+}
+
+// The desk and the back room are never too high, since the concierge hands those parcels over.
+pub fn Inventory.is_too_high(self, parcel: Size, place: Place) -> Bool {
+  place is :inside(at) and not @can_reach(parcel, at)
+}
+
 pub fn Inventory.days_waited(self, parcel: Size) -> Int {
   time.days_between(@day.parcels[parcel].arrived, @day.date)
 }

@@ -81,16 +81,6 @@ pub fn Layout.is_empty_locker(self, at: Size) -> Bool {
   @kind_of(at) is :locker and @contents.is_empty(at)
 }
 
-// Whether the parcel is chilled, and not in a fridge.
-pub fn Layout.is_warming(self, parcel: Size) -> Bool {
-  is_cold = @place_of(parcel) is :inside(at) and @kind_of(at) is :fridge
-  @inventory().day.parcels[parcel].is_chilled and not is_cold
-}
-
-pub fn Layout.is_out_of_reach(self, parcel: Size) -> Bool {
-  @place_of(parcel) is :inside(at) and not @inventory().can_reach(parcel, at)
-}
-
 // The moves that the plan would take if the parcel went to this place.
 fn Layout.moves_with(self, parcel: Size, place: Place) -> Int {
   origin = @inventory().origins[parcel]

@@ -55,8 +55,8 @@ fn outcome(layout: Layout, ranking: Ranking, parcel: Size) -> Outcome {
     stance: spot.stance,
     rank: ranking.ranks[parcel],
     days_waited: inventory.days_waited(parcel),
-    must_collect_now: layout.is_warming(parcel),
-    is_out_of_reach: layout.is_out_of_reach(parcel),
+    must_collect_now: inventory.would_warm(parcel, spot.place),
+    is_out_of_reach: inventory.is_too_high(parcel, spot.place),
     is_stale: inventory.is_stale(parcel),
     shortage: if spot.place is :desk { shortage(inventory, parcel) } else { none },
   }

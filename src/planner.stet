@@ -1,4 +1,5 @@
 // Decides where the parcels go. Each one in turn, by rank, is given the best place that's left.
+import ./inventory { Inventory, Place }
 import ./layout { Layout }
 import ./ranking { Ranking }
 import ./search { Search }
@@ -6,7 +7,9 @@ import ./search { Search }
 pub fn arrange(edit layout: Layout, ranking: Ranking) {
   // A change can leave room for a parcel that was passed over, so this goes round until nothing
   // changes. Moves are spent on tidying only once no waiting parcel can use them.
-  while improve_all(edit layout, ranking) or retire_stale(edit layout) {}
+  while improve_all(edit layout, ranking)
+    or undo_needless_moves(edit layout)
+    or retire_stale(edit layout) {}
 }
 
 // Returns whether anything changed.
@@ -15,6 +18,20 @@ fn improve_all(edit layout: Layout, ranking: Ranking) -> Bool {
   for parcel in ranking.parcels {
     layout = improved(layout, ranking, parcel) else continue
     has_changed = true
+  }
+
+  has_changed
+}
+
+// A parcel that made way for another may have its place back, if a later change left room there.
+// Returns whether any did.
+fn undo_needless_moves(edit layout: Layout) -> Bool {
+  inventory = layout.contents.inventory
+  var has_changed = false
+  for parcel, origin in inventory.origins {
+    if layout.place_of(parcel) == origin or inventory.is_stale(parcel) { continue }
+    if is_unfit(inventory.value, parcel, origin) { continue }
+    if layout.put(parcel, origin) { has_changed = true }
   }
 
   has_changed
@@ -40,7 +57,7 @@ fn retire_stale(edit layout: Layout) -> Bool {
 // parcels that it outranks can end up worse off, which is why the rounds come to an end.
 fn improved(layout: Layout, ranking: Ranking, parcel: Size) -> Layout? {
   if layout.inventory().is_stale(parcel) { return none }
-  is_in_need = needs_place(layout, parcel)
+  is_in_need = is_unfit(layout.inventory(), parcel, layout.place_of(parcel))
   if not is_in_need and not wants_locker(layout, parcel) { return none }
 
   // A locker that has to be cleared is still better than an open shelf.
@@ -50,11 +67,14 @@ fn improved(layout: Layout, ranking: Ranking, parcel: Size) -> Layout? {
   if behind_door is not none or not is_in_need { return behind_door }
 
   shelves = ranking.compartments.filter(at => layout.kind_of(at) is :shelf)
-  search.take_vacancy(layout, shelves) else search.clear(layout, shelves)
+  search.take_vacancy(layout, shelves)
+    else search.clear(layout, shelves)
+    else search.shuffle(layout)
 }
 
-fn needs_place(layout: Layout, parcel: Size) -> Bool {
-  layout.place_of(parcel) is :desk or layout.is_warming(parcel) or layout.is_out_of_reach(parcel)
+// Whether a parcel in this place needs another.
+fn is_unfit(inventory: Inventory, parcel: Size, place: Place) -> Bool {
+  place is :desk or inventory.would_warm(parcel, place) or inventory.is_too_high(parcel, place)
 }
 
 // An arrival's shelf is only pencilled in, but a stored parcel's isn't worth a move to change.

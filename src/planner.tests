@@ -1,5 +1,4 @@
 import ./day { Compartment, Parcel }
-import ./inventory { Inventory }
 import ./samples { compartment, day_of, parcel }
 
 // Returns where each parcel ends up, in the order given.
@@ -156,4 +155,50 @@ test "neither a move nor a low door is spent just to combine a stack" {
     Compartment { ..large(), door_height: 100 },
   ]
   expect places(copy room, [parcel("P0", "A", box), parcel("P1", "A", box)]) == "small other"
+}
+
+test "a neighbor's parcel is moved out of the low locker for a resident who needs it" {
+  parcels = [parcel("P0", "A", box, at: "low", value: 900), parcel("P1", "W", box)]
+  expect places([small(), low()], copy parcels) == "small low"
+  expect places([shelf(), low()], copy parcels) == "shelf low"
+  expect places([small(), low()], copy parcels, max_moves: 0) == "low desk"
+  expect places([low()], copy parcels) == "low desk"
+}
+
+test "a stale box makes way for the parcel that has to leave the low locker" {
+  parcels = [
+    parcel("P0", "A", box, at: "low"),
+    parcel("P1", "B", box, at: "small", age: 7),
+    parcel("P2", "W", box),
+    parcel("P3", "C", box, value: 900),
+  ]
+  expect places([small(), low()], copy parcels, max_moves: 2) == "small back low desk"
+  expect places([small(), low()], copy parcels, max_moves: 1) == "low back desk small"
+}
+
+test "a household's two lockers are merged when a neighbor needs one" {
+  stored = [parcel("P0", "A", box, at: "small"), parcel("P1", "A", box, at: "large")]
+  expect places([small(), large()], copy stored) == "small large"
+  expect places([small(), large()], stored + [parcel("P2", "B", box)]) == "large large small"
+}
+
+test "a parcel isn't put on an open shelf to give its locker to a lesser one" {
+  tall = parcel("P1", "B", "30x30x60", value: 50)
+  expect places([large(), shelf()], [parcel("P0", "A", box, value: 900), tall]) == "large desk"
+  expect places([large(), shelf()], [parcel("P0", "A", box, value: 5), tall]) == "shelf large"
+}
+
+test "dry goods leave the fridge when chilled goods need it" {
+  parcels = [parcel("P0", "A", box, at: "fridge"), parcel("P1", "B", box, chilled: true)]
+  expect places([fridge(), shelf()], copy parcels) == "shelf fridge"
+}
+
+test "a move is called off when another one has made enough room" {
+  room = [compartment("fridge", :fridge, "40x30x30"), small(), low()]
+  parcels = [
+    parcel("P0", "A", box, at: "fridge"),
+    parcel("P1", "W", box, at: "fridge"),
+    parcel("P2", "B", box, chilled: true),
+  ]
+  expect places(copy room, copy parcels) == "fridge low fridge"
 }

@@ -77,6 +77,40 @@ pub fn Search.clear(self, layout: Layout, choices: [Size]) -> Layout? {
   cheapest(choices, at => make_room(layout, @claimant, at, @yielding[at], dismiss))
 }
 
+// Makes room as `clear` does, and also by finding other compartments for the parcels in the way.
+pub fn Search.shuffle(self, layout: Layout) -> Layout? {
+  var occupants = @yielding
+  for parcel in reverse @ranking.parcels {
+    if layout.place_of(parcel) is :inside(at) { occupants[at].push_unique(parcel) }
+  }
+
+  cheapest(@ranking.compartments, at => {
+    make_room(
+      layout,
+      @claimant,
+      at,
+      occupants[at],
+      (edit trial, each) => @evict(edit trial, each, at),
+    )
+  })
+}
+
+// A parcel that needn't give way is found another compartment, which may itself have to be cleared.
+fn Search.evict(self, edit layout: Layout, parcel: Size, from: Size) -> Bool {
+  if @yielding[from].has(parcel) { return dismiss(edit layout, parcel) }
+
+  keeps_locker = layout.kind_of(from) is :locker and @ranking.outranks(parcel, @claimant)
+  choices = @ranking.compartments.filter(at => {
+    at != from and not (keeps_locker and layout.kind_of(at) is :shelf)
+  })
+
+  if vacancy(layout, parcel, choices) is some(at) { return layout.put(parcel, :inside(at)) }
+
+  cleared = cheapest(choices, at => make_room(layout, parcel, at, @yielding[at], dismiss))
+  layout = cleared else return false
+  true
+}
+
 fn dismiss(edit layout: Layout, parcel: Size) -> Bool {
   layout.put(parcel, :back_room) or layout.put(parcel, :desk)
 }
@@ -94,6 +128,7 @@ fn make_room(
   var trial = copy layout, evicted = List<Size>()
   for occupant in occupants {
     if trial.accepts(parcel, at) { break }
+    if trial.place_of(occupant) != :inside(at) { continue }  // It has made way for another already.
     if evict(edit trial, occupant) { evicted.push(occupant) }
   }
 

@@ -86,6 +86,21 @@ pub fn Contents.stance_for(self, parcel: Size, at: Size) -> Dimensions? {
   if filling_length(stance, compartment.kind) <= @free[at] { stance } else { none }
 }
 
+// Whether the compartment could take the parcel if those of `leaving` that are in it came out.
+pub fn Contents.would_take(self, parcel: Size, at: Size, leaving: [Size]) -> Bool {
+  compartment = @inventory.day.compartments[at]
+  var room = @free[at]
+  for other in leaving {
+    spot = @spots[other]
+    if spot.place == :inside(at) { room += filling_length(spot.stance, compartment.kind) }
+  }
+
+  would_be_empty = room == filling_length(compartment.size, compartment.kind)
+  if @is_taken(parcel, at) and not would_be_empty { return false }
+  stance = best_stance(@inventory.day.parcels[parcel], compartment) else return false
+  filling_length(stance, compartment.kind) <= room
+}
+
 // Returns false, and changes nothing, if the place is a compartment that can't take the parcel.
 pub fn Contents.put(edit self, parcel: Size, place: Place) -> Bool {
   claim identical(@inventory, old @inventory)

@@ -36,3 +36,13 @@ test "households share a shelf until it's full" {
   expect contents.put(0, :inside(1)) and contents.put(3, :inside(1))
   expect not contents.put(2, :inside(1))
 }
+
+test "would_take says what would happen, for every set of parcels that might leave" {
+  var contents = room()
+  (at, parcel) = (each(0..2), each(2..4))
+  expect contents.put(0, :inside(at)) and contents.put(1, :inside(at))
+  leaving: List<Size> = each(List<Size>(), [0], [1], [0, 1])
+  predicted = contents.would_take(parcel, at, leaving)
+  for other in leaving { expect contents.put(other, :desk) }
+  expect contents.put(parcel, :inside(at)) == predicted
+}

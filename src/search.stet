@@ -1,12 +1,14 @@
 // The ways of getting one parcel, the claimant, into a compartment. Each works on a copy of the
 // layout, and returns it only if the claimant got in, so a failed attempt costs nobody anything.
+import ./inventory { Inventory }
 import ./layout { Layout }
 import ./ranking { Ranking, dependents }
 
 pub type Search {
   ranking: read Ranking,
   claimant: Size,
-  // For each compartment, the parcels that have to give way to the claimant, in that order.
+  // For each compartment, the parcels that have to give way to the claimant, in that order. A stale
+  // box is left out if there's no move to spare for it.
   yielding: List<List<Size>>,
 }
 
@@ -15,13 +17,18 @@ pub fn Search.new(layout: Layout, ranking: Ranking, claimant: Size) -> Search {
   var yielding = List.filled(ranking.compartments.size, List<Size>())
   for parcel in reverse ranking.parcels {
     :inside(at) = layout.place_of(parcel) else continue
-    is_outranked_arrival = ranking.outranks(claimant, parcel) and not inventory.was_stored(parcel)
-    if inventory.is_stale(parcel) or is_outranked_arrival { yielding[at].push(parcel) }
+    if not gives_way(inventory, ranking, parcel, claimant) { continue }
+    if layout.can_afford(parcel, :back_room) { yielding[at].push(parcel) }
   }
 
   for edit parcels in yielding { parcels.sort_by(parcel => not inventory.is_stale(parcel)) }
 
   Search { ranking, claimant, yielding }
+}
+
+fn gives_way(inventory: Inventory, ranking: Ranking, parcel: Size, claimant: Size) -> Bool {
+  inventory.is_stale(parcel)
+    or (not inventory.was_stored(parcel) and ranking.outranks(claimant, parcel))
 }
 
 // Uses a compartment that has room as things stand.
@@ -81,7 +88,8 @@ pub fn Search.clear(self, layout: Layout, choices: [Size]) -> Layout? {
 pub fn Search.shuffle(self, layout: Layout) -> Layout? {
   var occupants = @yielding
   for parcel in reverse @ranking.parcels {
-    if layout.place_of(parcel) is :inside(at) { occupants[at].push_unique(parcel) }
+    :inside(at) = layout.place_of(parcel) else continue
+    if not gives_way(layout.inventory(), @ranking, parcel, @claimant) { occupants[at].push(parcel) }
   }
 
   cheapest(@ranking.compartments, at => {
@@ -97,7 +105,9 @@ pub fn Search.shuffle(self, layout: Layout) -> Layout? {
 
 // A parcel that needn't give way is found another compartment, which may itself have to be cleared.
 fn Search.evict(self, edit layout: Layout, parcel: Size, from: Size) -> Bool {
-  if @yielding[from].has(parcel) { return dismiss(edit layout, parcel) }
+  if gives_way(layout.inventory(), @ranking, parcel, @claimant) {
+    return dismiss(edit layout, parcel)
+  }
 
   keeps_locker = layout.kind_of(from) is :locker and @ranking.outranks(parcel, @claimant)
   choices = @ranking.compartments.filter(at => {
@@ -124,6 +134,10 @@ fn make_room(
   evict: fn(edit Layout, Size) -> Bool,
 ) -> Layout? {
   if occupants.is_empty() or not layout.inventory().suits(parcel, :inside(at)) { return none }
+
+  // Most attempts are hopeless, and on a crowded day copying the layout for each would take
+  // minutes.
+  if not layout.contents.would_take(parcel, at, occupants) { return none }
 
   var trial = copy layout, evicted = List<Size>()
   for occupant in occupants {

@@ -1,0 +1,45 @@
+#!/bin/sh
+# Plans a tower's worst day with the built program, $PROGRAM: a full room, and far more arrivals than
+# fit. SCALE sets the number of compartments. There are twice as many households, and four times as
+# many parcels.
+set -eu
+scale=${SCALE:-250}
+moves=${MOVES:-100}
+
+awk -v scale="$scale" -v moves="$moves" '
+  function below(n) { seed = seed * 16807 % 2147483647; return seed % n }
+  function item(i) { return i == 0 ? "" : "," }
+  BEGIN {
+    seed = 1
+    printf "{\"date\": \"2027-01-20\", \"max_moves\": %d, \"compartments\": [\n", moves
+    for (i = 0; i < scale; i++) {
+      kind = i % 20 == 0 ? "fridge" : i % 10 == 1 ? "shelf" : "locker"
+      size = kind == "locker" ? "45x50x" (30 + 15 * below(3)) : "90x45x40"
+      printf "%s{\"id\": \"C%d\", \"kind\": \"%s\", \"size\": \"%s\", \"door_height\": %d}\n",
+        item(i), i, kind, size, 60 + below(120)
+    }
+    print "], \"households\": ["
+    for (i = 0; i < 2 * scale; i++) {
+      printf "%s{\"id\": \"H%d\"%s}\n", item(i), i, i % 25 == 0 ? ", \"reach\": 110" : ""
+    }
+    print "], \"parcels\": ["
+    for (i = 0; i < 4 * scale; i++) {
+      is_stored = i < scale && i % 4 != 0
+      printf "%s{\"id\": \"P%d\", \"household\": \"H%d\", \"size\": \"%dx%dx%d\", \"value\": %d,",
+        item(i), i, below(2 * scale), 10 + below(35), 10 + below(30), 2 + below(28), below(500)
+      printf " \"chilled\": %s, \"arrived\": \"2027-01-%02d\"%s}\n",
+        below(12) == 0 ? "true" : "false", is_stored ? 19 - below(8) : 20,
+        is_stored ? ", \"location\": \"C" i "\"" : ""
+    }
+    print "]}"
+  }' > day.json
+
+"$PROGRAM" day.json > out
+head -1 out
+
+# Every parcel is in the placement list exactly once, and the moves are within the limit.
+sed '/^PICKUP NOTICES/,$d' out | awk '/^  P[0-9]/ { print $1 }' > listed
+[ "$(wc -l < listed)" -eq $((4 * scale)) ]
+[ "$(sort -u listed | wc -l)" -eq $((4 * scale)) ]
+[ "$(grep -c -- ' -> ' out)" -le "$moves" ]
+grep -q '^UNPLACED' out

@@ -40,6 +40,15 @@ pub type Inventory {
     @owners[index] < @day.households.size and @day.households[@owners[index]].id == parcel.household
   }
   claim every index, parcel in @day.parcels { is_called(@origins[index], parcel.location, @day) }
+  claim are_distinct(@day.households.map(household => household.id))
+  claim are_distinct(@day.compartments.map(compartment => compartment.id))
+  claim every compartment in @day.compartments { compartment.id != back_room_name }
+
+pub spec fn are_distinct(ids: [Name]) -> Bool {
+  every i in 0..ids.size {
+    every j in 0..ids.size { i == j or ids[i] != ids[j] }
+  }
+}
 
 // Whether `location` is how a parcel's record names this place.
 pub spec fn is_called(place: Place, location: Name?, day: Day) -> Bool {
@@ -83,6 +92,10 @@ fn find_origin(parcel: Name, location: Name?, compartments: Map<Text, Size>) -> 
 fn positions(ids: [Name]) -> Map<Text, Size> fails Problem {
   claim if succeeds {
     every id, at in result { at < ids.size and ids[at] == id }
+  }
+
+  claim if succeeds {
+    every at, id in ids { result.get(id) == at }
   }
 
   var found = Map<Text, Size>()

@@ -2,9 +2,11 @@
 import ./inventory { Inventory, Place }
 import ./layout { Layout }
 import ./ranking { Ranking }
-import ./search { Search }
+import ./search { Search, is_same_day }
 
 pub fn arrange(edit layout: Layout, ranking: Ranking) {
+  claim identical(layout.contents.inventory, old layout.contents.inventory)
+
   // A change can leave room for a parcel that was passed over, so this goes round until nothing
   // changes. Moves are spent on tidying only once no waiting parcel can use them.
   while improve_all(edit layout, ranking)
@@ -14,6 +16,8 @@ pub fn arrange(edit layout: Layout, ranking: Ranking) {
 
 // Returns whether anything changed.
 fn improve_all(edit layout: Layout, ranking: Ranking) -> Bool {
+  claim identical(layout.contents.inventory, old layout.contents.inventory)
+
   var has_changed = false
   for parcel in ranking.parcels {
     layout = improved(layout, ranking, parcel) else continue
@@ -26,6 +30,8 @@ fn improve_all(edit layout: Layout, ranking: Ranking) -> Bool {
 // A parcel that made way for another may have its place back, if a later change left room there.
 // Returns whether any did.
 fn undo_needless_moves(edit layout: Layout) -> Bool {
+  claim identical(layout.contents.inventory, old layout.contents.inventory)
+
   inventory = layout.contents.inventory
   var has_changed = false
   for parcel, origin in inventory.origins {
@@ -39,6 +45,8 @@ fn undo_needless_moves(edit layout: Layout) -> Bool {
 
 // Sends stale boxes to the back room, oldest first, while moves last. Returns whether any went.
 fn retire_stale(edit layout: Layout) -> Bool {
+  claim identical(layout.contents.inventory, old layout.contents.inventory)
+
   inventory = layout.inventory()
   stale = List
     .filled_by(inventory.origins.size, parcel => parcel)
@@ -56,6 +64,8 @@ fn retire_stale(edit layout: Layout) -> Bool {
 // Returns a layout that has the parcel in a better place, if it wants one and there is one. Only
 // parcels that it outranks can end up worse off, which is why the rounds come to an end.
 fn improved(layout: Layout, ranking: Ranking, parcel: Size) -> Layout? {
+  claim is_same_day(result, layout)
+
   if layout.inventory().is_stale(parcel) { return none }
   is_in_need = is_unfit(layout.inventory(), parcel, layout.place_of(parcel))
   if not is_in_need and not wants_locker(layout, parcel) { return none }

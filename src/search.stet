@@ -12,6 +12,14 @@ pub type Search {
   yielding: List<List<Size>>,
 }
 
+pub spec fn is_same_day(trial: Layout?, layout: Layout) -> Bool {
+  if trial is some(changed) {
+    identical(changed.contents.inventory, layout.contents.inventory)
+  } else {
+    true
+  }
+}
+
 pub fn Search.new(layout: Layout, ranking: Ranking, claimant: Size) -> Search {
   inventory = layout.inventory()
   var yielding = List.filled(ranking.compartments.size, List<Size>())
@@ -33,6 +41,8 @@ fn gives_way(inventory: Inventory, ranking: Ranking, parcel: Size, claimant: Siz
 
 // Uses a compartment that has room as things stand.
 pub fn Search.take_vacancy(self, layout: Layout, choices: [Size]) -> Layout? {
+  claim is_same_day(result, layout)
+
   at = try vacancy(layout, @claimant, choices)
   if layout.is_empty_locker(at) and @restack(layout, choices, at) is some(combined) {
     return combined
@@ -45,6 +55,8 @@ pub fn Search.take_vacancy(self, layout: Layout, choices: [Size]) -> Layout? {
 // In place of giving the household a second locker, `spare`, finds one that takes both the claimant
 // and a stack of that household's arrivals. It won't use up a scarcer low door to do so.
 fn Search.restack(self, layout: Layout, choices: [Size], spare: Size) -> Layout? {
+  claim is_same_day(result, layout)
+
   inventory = layout.inventory()
   day = inventory.day
   allowance = dependents(day, day.compartments[spare])
@@ -81,11 +93,15 @@ fn vacancy(layout: Layout, parcel: Size, choices: [Size]) -> Size? {
 
 // Makes room by sending stale boxes to the back room, and lower-ranked arrivals back to the desk.
 pub fn Search.clear(self, layout: Layout, choices: [Size]) -> Layout? {
+  claim is_same_day(result, layout)
+
   cheapest(choices, at => make_room(layout, @claimant, at, @yielding[at], dismiss))
 }
 
 // Makes room as `clear` does, and also by finding other compartments for the parcels in the way.
 pub fn Search.shuffle(self, layout: Layout) -> Layout? {
+  claim is_same_day(result, layout)
+
   var occupants = @yielding
   for parcel in reverse @ranking.parcels {
     :inside(at) = layout.place_of(parcel) else continue
@@ -105,6 +121,8 @@ pub fn Search.shuffle(self, layout: Layout) -> Layout? {
 
 // A parcel that needn't give way is found another compartment, which may itself have to be cleared.
 fn Search.evict(self, edit layout: Layout, parcel: Size, from: Size) -> Bool {
+  claim identical(layout.contents.inventory, old layout.contents.inventory)
+
   if gives_way(layout.inventory(), @ranking, parcel, @claimant) {
     return dismiss(edit layout, parcel)
   }
@@ -133,6 +151,8 @@ fn make_room(
   occupants: [Size],
   evict: fn(edit Layout, Size) -> Bool,
 ) -> Layout? {
+  claim is_same_day(result, layout)
+
   if occupants.is_empty() or not layout.inventory().suits(parcel, :inside(at)) { return none }
 
   // Most attempts are hopeless, and on a crowded day copying the layout for each would take

@@ -78,8 +78,26 @@ pub fn Contents.is_taken(self, parcel: Size, at: Size) -> Bool {
     and not @is_empty(at)
 }
 
+// Whether the parcel, standing like this, could be added to what's in the compartment.
+pub spec fn Contents.has_room(self, parcel: Size, at: Size, stance: Dimensions) -> Bool {
+  compartment = @inventory.day.compartments[at]
+  is_open = compartment.kind is not :locker or every other, spot in @spots {
+    if spot.place == :inside(at) { @inventory.owners[other] == @inventory.owners[parcel] }
+  }
+
+  is_open
+    and is_stance_of(stance, @inventory.day.parcels[parcel])
+    and is_within(stance, compartment.size)
+    and filled(@spots, at, compartment.kind) + filling_length(stance, compartment.kind)
+      <= filling_length(compartment.size, compartment.kind)
+}
+
 // Returns how the parcel would stand if it were added to the compartment, or none if it can't be.
 pub fn Contents.stance_for(self, parcel: Size, at: Size) -> Dimensions? {
+  claim every stance: Dimensions {
+    if @has_room(parcel, at, stance) { result is not none }
+  }
+
   if @is_taken(parcel, at) { return none }
   compartment = @inventory.day.compartments[at]
   stance = try best_stance(@inventory.day.parcels[parcel], compartment)

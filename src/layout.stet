@@ -1,7 +1,7 @@
 // A plan in the making. This module keeps the rules about where a parcel may be sent, and how many
 // may be moved. The planner changes a layout only by `Layout.put`, so it can't break them.
 import ./contents { Contents, Spot }
-import ./day { Count, Kind, Name }
+import ./day { Count, Dimensions, Kind, Name }
 import ./inventory { Inventory, Place }
 
 // The day's current contents already break a rule, so its records can't be trusted.
@@ -93,8 +93,17 @@ pub fn Layout.can_afford(self, parcel: Size, place: Place) -> Bool {
   @moves_with(parcel, place) <= @inventory().day.max_moves
 }
 
+// Whether the parcel is left at the desk though it could go in this compartment.
+pub spec fn Layout.overlooks(self, parcel: Size, at: Size) -> Bool {
+  @contents.spots[parcel].place is :desk
+    and is_fair(@contents.inventory.value, parcel, :inside(at))
+    and any stance: Dimensions { @contents.has_room(parcel, at, stance) }
+}
+
 // Whether the compartment suits the parcel, and it could be put there now.
 pub fn Layout.accepts(self, parcel: Size, at: Size) -> Bool {
+  claim if @overlooks(parcel, at) { result }
+
   not @contents.is_taken(parcel, at)
     and @inventory().suits(parcel, :inside(at))
     and @can_afford(parcel, :inside(at))
@@ -105,6 +114,10 @@ pub fn Layout.accepts(self, parcel: Size, at: Size) -> Bool {
 // started, even if it wouldn't have been sent there.
 pub fn Layout.put(edit self, parcel: Size, place: Place) -> Bool {
   claim identical(@contents.inventory, old @contents.inventory)
+  claim if place is :back_room and (old self).place_of(parcel) is :desk {
+    result == @inventory().is_stale(parcel)
+  }
+
   claim if result { @place_of(parcel) == place } else { identical(self, old self) }
   claim every other, spot in old @contents.spots {
     other == parcel or @contents.spots[other] == spot

@@ -111,6 +111,24 @@ pub fn make_plan(day: Day) -> Plan {
       <= day.max_moves
   }
 
+  // No parcel is unplaced that could be added to a compartment, however it were turned.
+  claim if succeeds {
+    every each in result.outcomes {
+      every compartment in day.compartments {
+        every stance: Dimensions {
+          if each.location is none
+              and (compartment.kind is :fridge) == each.parcel.is_chilled
+              and is_in_reach(each.parcel, compartment, day)
+              and is_open_to(each.parcel, compartment, result.outcomes)
+              and is_stance_of(stance, each.parcel)
+              and is_within(stance, compartment.size) {
+            extent(stance, compartment) > room_left(result.outcomes, compartment)
+          }
+        }
+      }
+    }
+  }
+
   inventory = Inventory(day)
   ranking = Ranking(inventory)
   var layout = Layout(inventory)

@@ -5,17 +5,31 @@ import ./ranking { Ranking }
 import ./search { Search, is_same_day }
 
 pub fn arrange(edit layout: Layout, ranking: Ranking) {
+  proved require ranking.lists_all(layout.contents.inventory.day)
+  claim every parcel in 0..layout.contents.spots.size { is_served(layout, parcel) }
   claim identical(layout.contents.inventory, old layout.contents.inventory)
 
   // A change can leave room for a parcel that was passed over, so this goes round until nothing
   // changes. Moves are spent on tidying only once no waiting parcel can use them.
   while improve_all(edit layout, ranking)
     or undo_needless_moves(edit layout)
-    or retire_stale(edit layout) {}
+    or retire_stale(edit layout, ranking) {}
+}
+
+pub spec fn is_served(layout: Layout, parcel: Size) -> Bool {
+  every at in 0..layout.contents.inventory.day.compartments.size {
+    not layout.overlooks(parcel, at)
+  }
 }
 
 // Returns whether anything changed.
 fn improve_all(edit layout: Layout, ranking: Ranking) -> Bool {
+  proved require ranking.lists_all(layout.contents.inventory.day)
+  claim result or identical(layout, old layout)
+  claim result or every parcel in ranking.parcels {
+    layout.inventory().is_stale(parcel) or is_served(layout, parcel)
+  }
+
   claim identical(layout.contents.inventory, old layout.contents.inventory)
 
   var has_changed = false
@@ -30,6 +44,7 @@ fn improve_all(edit layout: Layout, ranking: Ranking) -> Bool {
 // A parcel that made way for another may have its place back, if a later change left room there.
 // Returns whether any did.
 fn undo_needless_moves(edit layout: Layout) -> Bool {
+  claim result or identical(layout, old layout)
   claim identical(layout.contents.inventory, old layout.contents.inventory)
 
   inventory = layout.contents.inventory
@@ -44,17 +59,25 @@ fn undo_needless_moves(edit layout: Layout) -> Bool {
 }
 
 // Sends stale boxes to the back room, oldest first, while moves last. Returns whether any went.
-fn retire_stale(edit layout: Layout) -> Bool {
+fn retire_stale(edit layout: Layout, ranking: Ranking) -> Bool {
+  proved require ranking.lists_all(layout.contents.inventory.day)
+  claim result or identical(layout, old layout)
+  claim result or every parcel, spot in layout.contents.spots {
+    not (spot.place is :desk and layout.inventory().is_stale(parcel))
+  }
+
   claim identical(layout.contents.inventory, old layout.contents.inventory)
 
   inventory = layout.inventory()
-  stale = List
-    .filled_by(inventory.origins.size, parcel => parcel)
+  stale = ranking.parcels
     .filter(parcel => inventory.is_stale(parcel) and layout.place_of(parcel) is not :back_room)
     .sorted_by(parcel => -inventory.days_waited(parcel))
 
   var has_changed = false
-  for parcel in stale {
+  for done, parcel in stale {
+    invariant has_changed or identical(layout, old layout)
+    invariant has_changed or every each in stale[..done] { layout.place_of(each) is not :desk }
+
     if layout.put(parcel, :back_room) { has_changed = true }
   }
 
@@ -64,6 +87,11 @@ fn retire_stale(edit layout: Layout) -> Bool {
 // Returns a layout that has the parcel in a better place, if it wants one and there is one. Only
 // parcels that it outranks can end up worse off, which is why the rounds come to an end.
 fn improved(layout: Layout, ranking: Ranking, parcel: Size) -> Layout? {
+  proved require ranking.lists_all(layout.contents.inventory.day)
+  claim if result is none {
+    layout.inventory().is_stale(parcel) or is_served(layout, parcel)
+  }
+
   claim is_same_day(result, layout)
 
   if layout.inventory().is_stale(parcel) { return none }

@@ -9,6 +9,8 @@ pub type Ranking {
 }
 
 pub fn Ranking.new(inventory: Inventory) -> Ranking {
+  claim result.lists_all(inventory.day)
+
   day = inventory.day
 
   // Chilled goods, then residents who need a low door, then value, then age. The sort is stable,
@@ -30,6 +32,11 @@ pub fn Ranking.new(inventory: Inventory) -> Ranking {
   for rank, parcel in parcels { ranks[parcel] = rank }
 
   Ranking { parcels, compartments, ranks }
+}
+
+pub spec fn Ranking.lists_all(self, day: Day) -> Bool {
+  (every parcel in 0..day.parcels.size { @parcels.has(parcel) })
+    and every at in 0..day.compartments.size { @compartments.has(at) }
 }
 
 pub fn Ranking.outranks(self, parcel: Size, other: Size) -> Bool { @ranks[parcel] < @ranks[other] }

@@ -42,6 +42,9 @@ fn gives_way(inventory: Inventory, ranking: Ranking, parcel: Size, claimant: Siz
 // Uses a compartment that has room as things stand.
 pub fn Search.take_vacancy(self, layout: Layout, choices: [Size]) -> Layout? {
   claim is_same_day(result, layout)
+  claim if result is none {
+    every at in choices { not layout.overlooks(@claimant, at) }
+  }
 
   at = try vacancy(layout, @claimant, choices)
   if layout.is_empty_locker(at) and @restack(layout, choices, at) is some(combined) {
@@ -49,7 +52,8 @@ pub fn Search.take_vacancy(self, layout: Layout, choices: [Size]) -> Layout? {
   }
 
   var trial = copy layout
-  if trial.put(@claimant, :inside(at)) { trial } else { none }
+  if not trial.put(@claimant, :inside(at)) { panic("a vacancy takes its parcel") }
+  trial
 }
 
 // In place of giving the household a second locker, `spare`, finds one that takes both the claimant

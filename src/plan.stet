@@ -1,14 +1,12 @@
 // The library's entry point: `make_plan` takes a day, and says what becomes of each parcel.
 import time
-import ./contents { Spot, filled }
-import ./day { Compartment, Count, Day, Dimensions, Name, Parcel }
-import ./fitting { best_stance, is_stance_of, is_within }
+import ./contents { filled }
+import ./day { Count, Day, Dimensions, Name, Parcel }
+import ./fitting { best_stance }
 import ./inventory { Inventory, Place, back_room_name }
 import ./layout { Layout }
 import ./planner
-import ./promises {
-  extent, is_in, is_in_back_room, is_in_reach, is_long_uncollected, is_open_to, is_sent, room_left,
-}
+import ./promises { extent, is_in, room_left, same_room }
 import ./ranking { Ranking }
 
 pub data Plan {
@@ -41,93 +39,13 @@ pub fn Outcome.action(self) -> Action {
 
 // Fails if the day's records contradict each other, or its current contents can't be as recorded.
 pub fn make_plan(day: Day) -> Plan {
-  // Every parcel has one outcome, whose location is real or none. One that had a location has one.
-  claim if succeeds { result.outcomes.size == day.parcels.size }
-  claim if succeeds {
-    every index, each in result.outcomes { each.parcel == day.parcels[index] }
-  }
-
-  claim if succeeds {
-    every each in result.outcomes {
-      if each.location is none {
-        each.parcel.location is none
-      } else {
-        is_in_back_room(each) or any compartment in day.compartments { is_in(each, compartment) }
-      }
-    }
-  }
-
-  // A locker holds one household's parcels, and everything fits as it's turned.
-  claim if succeeds {
-    every each in result.outcomes {
-      every compartment in day.compartments {
-        if is_in(each, compartment) {
-          is_open_to(each.parcel, compartment, result.outcomes)
-            and is_stance_of(each.stance, each.parcel)
-            and is_within(each.stance, compartment.size)
-        }
-      }
-    }
-  }
-
-  claim if succeeds {
-    every compartment in day.compartments { room_left(result.outcomes, compartment) >= 0 }
-  }
-
-  // Chilled goods are in a fridge or flagged.
-  claim if succeeds {
-    every each in result.outcomes {
-      if each.parcel.is_chilled and not each.must_collect_now {
-        any compartment in day.compartments {
-          compartment.kind is :fridge and is_in(each, compartment)
-        }
-      }
-    }
-  }
-
-  // No parcel is put out of its household's reach, and chilled goods are put only in a fridge.
-  claim if succeeds {
-    every each in result.outcomes {
-      every compartment in day.compartments {
-        if is_sent(each) and is_in(each, compartment) {
-          is_in_reach(each.parcel, compartment, day)
-            and (compartment.kind is :fridge) == each.parcel.is_chilled
-        }
-      }
-    }
-  }
-
-  // Only long-uncollected dry goods are sent to the back room, and the moves are within the limit.
-  claim if succeeds {
-    every each in result.outcomes {
-      if is_sent(each) and is_in_back_room(each) {
-        is_long_uncollected(each.parcel, day) and not each.parcel.is_chilled
-      }
-    }
-  }
-
-  claim if succeeds {
-    result.outcomes.count(each => each.parcel.location is not none and is_sent(each))
-      <= day.max_moves
-  }
-
-  // No parcel is unplaced that could be added to a compartment, however it were turned.
-  claim if succeeds {
-    every each in result.outcomes {
-      every compartment in day.compartments {
-        every stance: Dimensions {
-          if each.location is none
-              and (compartment.kind is :fridge) == each.parcel.is_chilled
-              and is_in_reach(each.parcel, compartment, day)
-              and is_open_to(each.parcel, compartment, result.outcomes)
-              and is_stance_of(stance, each.parcel)
-              and is_within(stance, compartment.size) {
-            extent(stance, compartment) > room_left(result.outcomes, compartment)
-          }
-        }
-      }
-    }
-  }
+  claim if succeeds { promises.no_parcel_is_lost(day, result.outcomes) }
+  claim if succeeds { promises.no_locker_is_shared(day, result.outcomes) }
+  claim if succeeds { promises.everything_fits(day, result.outcomes) }
+  claim if succeeds { promises.chilled_is_cold_or_flagged(day, result.outcomes) }
+  claim if succeeds { promises.parcels_go_where_they_suit(day, result.outcomes) }
+  claim if succeeds { promises.moves_are_limited(day, result.outcomes) }
+  claim if succeeds { promises.no_room_is_overlooked(day, result.outcomes) }
 
   inventory = Inventory(day)
   ranking = Ranking(inventory)
@@ -135,6 +53,14 @@ pub fn make_plan(day: Day) -> Plan {
   planner.arrange(edit layout, ranking)
 
   outcomes = List.filled_by(day.parcels.size, parcel => outcome(layout, ranking, parcel))
+
+  // A compartment's name stands for its position, since no two have the same one.
+  prove every at, compartment in day.compartments {
+    every parcel, each in outcomes {
+      is_in(each, compartment) == (layout.contents.spots[parcel].place == :inside(at))
+    }
+  }
+
   prove every at, compartment in day.compartments {
     room_left(outcomes, compartment)
       == extent(compartment.size, compartment) - filled(layout.contents.spots, at, compartment.kind)
@@ -143,21 +69,6 @@ pub fn make_plan(day: Day) -> Plan {
   }
 
   Plan { date: day.date, outcomes, max_moves: day.max_moves }
-}
-
-proof fn same_room(outcomes: [Outcome], spots: [Spot], at: Size, compartment: Compartment) {
-  require outcomes.size == spots.size
-  require every index, each in outcomes {
-    each.stance == spots[index].stance
-      and is_in(each, compartment) == (spots[index].place == :inside(at))
-  }
-
-  claim room_left(outcomes, compartment)
-    == extent(compartment.size, compartment) - filled(spots, at, compartment.kind)
-
-  if outcomes.size > 0 {
-    same_room(outcomes[..outcomes.size - 1], spots[..spots.size - 1], at, compartment)
-  }
 }
 
 fn outcome(layout: Layout, ranking: Ranking, parcel: Size) -> Outcome {

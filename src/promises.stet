@@ -1,18 +1,97 @@
-// The terms in which `make_plan` states its rules. They speak of names and sizes as the concierge
-// sees them, and use none of the planner's bookkeeping.
+// The rules that `make_plan` is proved to keep. They speak of names and sizes as the concierge sees
+// them, and use none of the planner's bookkeeping.
+import ./contents { Spot, filled }
 import ./day { Compartment, Day, Dimensions, Parcel }
+import ./fitting { is_stance_of, is_within }
 import ./plan { Outcome }
+
+// Each parcel has one outcome, whose location is real or none. One that had a location has one.
+pub spec fn no_parcel_is_lost(day: Day, outcomes: [Outcome]) -> Bool {
+  outcomes.size == day.parcels.size and every index, each in outcomes {
+    each.parcel == day.parcels[index]
+      and if each.location is none {
+        each.parcel.location is none
+      } else {
+        is_in_back_room(each) or any compartment in day.compartments { is_in(each, compartment) }
+      }
+  }
+}
+
+pub spec fn no_locker_is_shared(day: Day, outcomes: [Outcome]) -> Bool {
+  every compartment in day.compartments {
+    every each in outcomes {
+      if is_in(each, compartment) { is_open_to(each.parcel, compartment, outcomes) }
+    }
+  }
+}
+
+pub spec fn everything_fits(day: Day, outcomes: [Outcome]) -> Bool {
+  every compartment in day.compartments {
+    room_left(outcomes, compartment) >= 0 and every each in outcomes {
+      if is_in(each, compartment) {
+        is_stance_of(each.stance, each.parcel) and is_within(each.stance, compartment.size)
+      }
+    }
+  }
+}
+
+pub spec fn chilled_is_cold_or_flagged(day: Day, outcomes: [Outcome]) -> Bool {
+  every each in outcomes {
+    if each.parcel.is_chilled and not each.must_collect_now {
+      any compartment in day.compartments {
+        compartment.kind is :fridge and is_in(each, compartment)
+      }
+    }
+  }
+}
+
+// Nothing is put out of reach, chilled goods are put only in a fridge, and only long-uncollected
+// boxes are sent to the back room.
+pub spec fn parcels_go_where_they_suit(day: Day, outcomes: [Outcome]) -> Bool {
+  every each in outcomes {
+    if is_sent(each) and is_in_back_room(each) {
+      is_long_uncollected(each.parcel, day) and not each.parcel.is_chilled
+    } else if is_sent(each) {
+      every compartment in day.compartments {
+        if is_in(each, compartment) { is_suitable(each.parcel, compartment, day) }
+      }
+    } else {
+      true
+    }
+  }
+}
+
+pub spec fn moves_are_limited(day: Day, outcomes: [Outcome]) -> Bool {
+  outcomes.count(each => each.parcel.location is not none and is_sent(each)) <= day.max_moves
+}
+
+// No unplaced parcel could be added to a compartment that suits it, however it were turned.
+pub spec fn no_room_is_overlooked(day: Day, outcomes: [Outcome]) -> Bool {
+  every each in outcomes {
+    every compartment in day.compartments {
+      if each.location is none
+          and is_suitable(each.parcel, compartment, day)
+          and is_open_to(each.parcel, compartment, outcomes) {
+        every stance: Dimensions {
+          if is_stance_of(stance, each.parcel) and is_within(stance, compartment.size) {
+            extent(stance, compartment) > room_left(outcomes, compartment)
+          }
+        }
+      }
+    }
+  }
+}
 
 pub spec fn is_in(outcome: Outcome, compartment: Compartment) -> Bool {
   outcome.location is some(name) and name == compartment.id
 }
 
-pub spec fn is_in_back_room(outcome: Outcome) -> Bool {
+spec fn is_in_back_room(outcome: Outcome) -> Bool {
   outcome.location is some(name) and name == "back room"
 }
 
 // Whether the plan gives the parcel another location than it had.
-pub spec fn is_sent(outcome: Outcome) -> Bool { outcome.location != outcome.parcel.location }
+spec fn is_sent(outcome: Outcome) -> Bool { outcome.location != outcome.parcel.location }
 
 // A locker fills upward, and a shelf or a fridge across.
 pub spec fn extent(size: Dimensions, compartment: Compartment) -> Int {
@@ -28,13 +107,17 @@ pub spec fn room_left(outcomes: [Outcome], compartment: Compartment) -> Int {
 }
 
 // Whether the compartment isn't a locker that holds anything for a household but this parcel's.
-pub spec fn is_open_to(parcel: Parcel, compartment: Compartment, outcomes: [Outcome]) -> Bool {
+spec fn is_open_to(parcel: Parcel, compartment: Compartment, outcomes: [Outcome]) -> Bool {
   compartment.kind is not :locker or every other in outcomes {
     if is_in(other, compartment) { other.parcel.household == parcel.household }
   }
 }
 
-pub spec fn is_in_reach(parcel: Parcel, compartment: Compartment, day: Day) -> Bool {
+spec fn is_suitable(parcel: Parcel, compartment: Compartment, day: Day) -> Bool {
+  (compartment.kind is :fridge) == parcel.is_chilled and is_in_reach(parcel, compartment, day)
+}
+
+spec fn is_in_reach(parcel: Parcel, compartment: Compartment, day: Day) -> Bool {
   every household in day.households {
     if household.id == parcel.household and household.reach is some(reach) {
       compartment.door_height <= reach
@@ -42,6 +125,22 @@ pub spec fn is_in_reach(parcel: Parcel, compartment: Compartment, day: Day) -> B
   }
 }
 
-pub spec fn is_long_uncollected(parcel: Parcel, day: Day) -> Bool {
+spec fn is_long_uncollected(parcel: Parcel, day: Day) -> Bool {
   day.date.day_number() - parcel.arrived.day_number() >= day.back_room_after_days
+}
+
+// Adding up a compartment's parcels by its name gives the same as by its position.
+pub proof fn same_room(outcomes: [Outcome], spots: [Spot], at: Size, compartment: Compartment) {
+  require outcomes.size == spots.size
+  require every index, each in outcomes {
+    each.stance == spots[index].stance
+      and is_in(each, compartment) == (spots[index].place == :inside(at))
+  }
+
+  claim room_left(outcomes, compartment)
+    == extent(compartment.size, compartment) - filled(spots, at, compartment.kind)
+
+  if outcomes.size > 0 {
+    same_room(outcomes[..outcomes.size - 1], spots[..spots.size - 1], at, compartment)
+  }
 }

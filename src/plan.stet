@@ -6,7 +6,7 @@ import ./fitting { best_stance }
 import ./inventory { Inventory, Place, back_room_name }
 import ./layout { Layout }
 import ./planner
-import ./promises { extent, is_in, room_left, same_room }
+import ./promises { extent, is_in, is_suitable, room_left, same_room }
 import ./ranking { Ranking }
 
 pub data Plan {
@@ -66,6 +66,16 @@ pub fn make_plan(day: Day) -> Plan {
       == extent(compartment.size, compartment) - filled(layout.contents.spots, at, compartment.kind)
   } by {
     same_room(outcomes, layout.contents.spots, at, compartment)
+  }
+
+  prove every parcel, each in outcomes {
+    every at, compartment in day.compartments {
+      if each.location is none and is_suitable(each.parcel, compartment, day) {
+        every stance: Dimensions { not layout.contents.has_room(parcel, at, stance) }
+      }
+    }
+  } by {
+    prove not layout.overlooks(parcel, at)
   }
 
   Plan { date: day.date, outcomes, max_moves: day.max_moves }

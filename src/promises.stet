@@ -113,7 +113,7 @@ spec fn is_open_to(parcel: Parcel, compartment: Compartment, outcomes: [Outcome]
   }
 }
 
-spec fn is_suitable(parcel: Parcel, compartment: Compartment, day: Day) -> Bool {
+pub spec fn is_suitable(parcel: Parcel, compartment: Compartment, day: Day) -> Bool {
   (compartment.kind is :fridge) == parcel.is_chilled and is_in_reach(parcel, compartment, day)
 }
 

@@ -206,3 +206,18 @@ test "a parcel isn't moved from a good place that it could have kept" (seed: u32
     expect not can_hold(origin, held_in(origin, after) + [parcel])
   }
 }
+
+test "a household's arrivals don't take a locker if they fit in its other one" (seed: u32) {
+  sample = random_day(seed)
+  after = carried_out(sample)
+  arrivals = sample.parcels.filter(parcel => parcel.location is none).map(parcel => parcel.id)
+  lockers =
+    sample.compartments.filter(each => each.kind is :locker and held_in(each, after).size > 0)
+  for locker in lockers {
+    stack = held_in(locker, after)
+    if not stack.all(parcel => arrivals.has(parcel.id)) { continue }
+    for other in lockers.filter(each => each != locker and is_suitable(each, stack[0])) {
+      expect not can_hold(other, held_in(other, after) + stack)
+    }
+  }
+}

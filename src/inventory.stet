@@ -130,6 +130,11 @@ pub fn Inventory.is_too_high(self, parcel: Size, place: Place) -> Bool {
   place is :inside(at) and not @can_reach(parcel, at)
 }
 
+// Whether a parcel in this place needs another.
+pub fn Inventory.is_unfit(self, parcel: Size, place: Place) -> Bool {
+  place is :desk or @would_warm(parcel, place) or @is_too_high(parcel, place)
+}
+
 pub fn Inventory.days_waited(self, parcel: Size) -> Int {
   time.days_between(@day.parcels[parcel].arrived, @day.date)
 }

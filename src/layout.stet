@@ -81,6 +81,10 @@ pub fn Layout.is_empty_locker(self, at: Size) -> Bool {
   @kind_of(at) is :locker and @contents.is_empty(at)
 }
 
+pub fn Layout.is_on_shelf(self, parcel: Size) -> Bool {
+  @place_of(parcel) is :inside(at) and @kind_of(at) is :shelf
+}
+
 // The moves that the plan would take if the parcel went to this place.
 fn Layout.moves_with(self, parcel: Size, place: Place) -> Int {
   origin = @inventory().origins[parcel]
@@ -130,4 +134,16 @@ pub fn Layout.put(edit self, parcel: Size, place: Place) -> Bool {
   if not @contents.put(parcel, place) { return false }
   @moves = moves
   true
+}
+
+// Returns a copy that has all of the parcels in the compartment, or none if any can't go there.
+pub fn Layout.with_all(self, parcels: [Size], at: Size) -> Layout? {
+  claim if result is some(trial) { identical(trial.contents.inventory, @contents.inventory) }
+
+  var trial = copy self
+  for parcel in parcels {
+    if not trial.put(parcel, :inside(at)) { return none }
+  }
+
+  trial
 }

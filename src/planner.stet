@@ -1,8 +1,8 @@
 // Decides where the parcels go. Each one in turn, by rank, is given the best place that's left.
-import ./inventory { Inventory, Place }
 import ./layout { Layout }
 import ./ranking { Ranking }
 import ./search { Search, is_same_day }
+import ./tidying
 
 pub fn arrange(edit layout: Layout, ranking: Ranking) {
   proved require ranking.lists_all(layout.contents.inventory.day)
@@ -12,8 +12,10 @@ pub fn arrange(edit layout: Layout, ranking: Ranking) {
   // A change can leave room for a parcel that was passed over, so this goes round until nothing
   // changes. Moves are spent on tidying only once no waiting parcel can use them.
   while improve_all(edit layout, ranking)
-    or undo_needless_moves(edit layout)
-    or retire_stale(edit layout, ranking) {}
+    or tidying.undo_needless_moves(edit layout)
+    or tidying.merge_stacks(edit layout, ranking)
+    or tidying.retire_stale(edit layout, ranking)
+    or tidying.lock_up_moved(edit layout, ranking) {}
 }
 
 pub spec fn is_served(layout: Layout, parcel: Size) -> Bool {
@@ -41,49 +43,6 @@ fn improve_all(edit layout: Layout, ranking: Ranking) -> Bool {
   has_changed
 }
 
-// A parcel that made way for another may have its place back, if a later change left room there.
-// Returns whether any did.
-fn undo_needless_moves(edit layout: Layout) -> Bool {
-  claim result or identical(layout, old layout)
-  claim identical(layout.contents.inventory, old layout.contents.inventory)
-
-  inventory = layout.contents.inventory
-  var has_changed = false
-  for parcel, origin in inventory.origins {
-    if layout.place_of(parcel) == origin or inventory.is_stale(parcel) { continue }
-    if is_unfit(inventory.value, parcel, origin) { continue }
-    if layout.put(parcel, origin) { has_changed = true }
-  }
-
-  has_changed
-}
-
-// Sends stale boxes to the back room, oldest first, while moves last. Returns whether any went.
-fn retire_stale(edit layout: Layout, ranking: Ranking) -> Bool {
-  proved require ranking.lists_all(layout.contents.inventory.day)
-  claim result or identical(layout, old layout)
-  claim result or every parcel, spot in layout.contents.spots {
-    not (spot.place is :desk and layout.inventory().is_stale(parcel))
-  }
-
-  claim identical(layout.contents.inventory, old layout.contents.inventory)
-
-  inventory = layout.inventory()
-  stale = ranking.parcels
-    .filter(parcel => inventory.is_stale(parcel) and layout.place_of(parcel) is not :back_room)
-    .sorted_by(parcel => -inventory.days_waited(parcel))
-
-  var has_changed = false
-  for done, parcel in stale {
-    invariant has_changed or identical(layout, old layout)
-    invariant has_changed or every each in stale[..done] { layout.place_of(each) is not :desk }
-
-    if layout.put(parcel, :back_room) { has_changed = true }
-  }
-
-  has_changed
-}
-
 // Returns a layout that has the parcel in a better place, if it wants one and there is one. Only
 // parcels that it outranks can end up worse off, which is why the rounds come to an end.
 fn improved(layout: Layout, ranking: Ranking, parcel: Size) -> Layout? {
@@ -95,7 +54,7 @@ fn improved(layout: Layout, ranking: Ranking, parcel: Size) -> Layout? {
   claim is_same_day(result, layout)
 
   if layout.inventory().is_stale(parcel) { return none }
-  is_in_need = is_unfit(layout.inventory(), parcel, layout.place_of(parcel))
+  is_in_need = layout.inventory().is_unfit(parcel, layout.place_of(parcel))
   if not is_in_need and not wants_locker(layout, parcel) { return none }
 
   // A locker that has to be cleared is still better than an open shelf.
@@ -110,13 +69,7 @@ fn improved(layout: Layout, ranking: Ranking, parcel: Size) -> Layout? {
     else search.shuffle(layout)
 }
 
-// Whether a parcel in this place needs another.
-fn is_unfit(inventory: Inventory, parcel: Size, place: Place) -> Bool {
-  place is :desk or inventory.would_warm(parcel, place) or inventory.is_too_high(parcel, place)
-}
-
 // An arrival's shelf is only pencilled in, but a stored parcel's isn't worth a move to change.
 fn wants_locker(layout: Layout, parcel: Size) -> Bool {
-  is_on_shelf = layout.place_of(parcel) is :inside(at) and layout.kind_of(at) is :shelf
-  is_on_shelf and not layout.inventory().was_stored(parcel)
+  layout.is_on_shelf(parcel) and not layout.inventory().was_stored(parcel)
 }

@@ -1,5 +1,6 @@
 import ./day { Compartment, Parcel }
 import ./samples { compartment, day_of, parcel }
+import ./inventory { Inventory }
 
 // Returns where each parcel ends up, in the order given.
 fn places(compartments: List<Compartment>, parcels: List<Parcel>, max_moves: Int = 10) -> Text {
@@ -201,4 +202,13 @@ test "a move is called off when another one has made enough room" {
     parcel("P2", "B", box, chilled: true),
   ]
   expect places(copy room, copy parcels) == "fridge low fridge"
+}
+
+test "stacks that were placed apart are merged, and the locker goes to the parcel that made way" {
+  parcels = [
+    parcel("books", "A", box, at: "large"),
+    parcel("laptop", "B", box, value: 900),
+    parcel("printer", "B", "30x30x40", value: 100),
+  ]
+  expect places([small(), large(), shelf()], copy parcels) == "small large large"
 }

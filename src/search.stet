@@ -68,9 +68,7 @@ fn Search.restack(self, layout: Layout, choices: [Size], spare: Size) -> Layout?
     for at in choices {
       if not layout.is_empty_locker(at) { continue }
       if dependents(day, day.compartments[at]) > allowance { continue }
-
-      var trial = copy layout
-      if (stack + [@claimant]).all(parcel => trial.put(parcel, :inside(at))) { return trial }
+      if layout.with_all(stack + [@claimant], at) is some(combined) { return combined }
     }
   }
 
@@ -89,7 +87,7 @@ fn Search.own_stacks(self, layout: Layout) -> List<List<Size>> {
 }
 
 // The parcel's own household's locker is best, then an empty locker, and then a shared compartment.
-fn vacancy(layout: Layout, parcel: Size, choices: [Size]) -> Size? {
+pub fn vacancy(layout: Layout, parcel: Size, choices: [Size]) -> Size? {
   choices
     .filter(at => layout.accepts(parcel, at))
     .min_by(at => (layout.kind_of(at) is not :locker, layout.is_empty_locker(at)))

@@ -1,0 +1,91 @@
+// Changes that are made only once no waiting parcel can be helped. None costs a parcel its place.
+// Each returns whether it changed anything, since that may have left room for another parcel.
+import ./layout { Layout }
+import ./ranking { Ranking }
+import ./search { vacancy }
+
+// A parcel that made way for another may have its place back, if a later change left room there.
+pub fn undo_needless_moves(edit layout: Layout) -> Bool {
+  claim result or identical(layout, old layout)
+  claim identical(layout.contents.inventory, old layout.contents.inventory)
+
+  inventory = layout.contents.inventory
+  var has_changed = false
+  for parcel, origin in inventory.origins {
+    if layout.place_of(parcel) == origin or inventory.is_stale(parcel) { continue }
+    if inventory.is_unfit(parcel, origin) { continue }
+    if layout.put(parcel, origin) { has_changed = true }
+  }
+
+  has_changed
+}
+
+// Sends stale boxes to the back room, oldest first, while moves last.
+pub fn retire_stale(edit layout: Layout, ranking: Ranking) -> Bool {
+  proved require ranking.lists_all(layout.contents.inventory.day)
+  claim result or identical(layout, old layout)
+  claim result or every parcel, spot in layout.contents.spots {
+    not (spot.place is :desk and layout.inventory().is_stale(parcel))
+  }
+
+  claim identical(layout.contents.inventory, old layout.contents.inventory)
+
+  inventory = layout.inventory()
+  stale = ranking.parcels
+    .filter(parcel => inventory.is_stale(parcel) and layout.place_of(parcel) is not :back_room)
+    .sorted_by(parcel => -inventory.days_waited(parcel))
+
+  var has_changed = false
+  for done, parcel in stale {
+    invariant has_changed or identical(layout, old layout)
+    invariant has_changed or every each in stale[..done] { layout.place_of(each) is not :desk }
+
+    if layout.put(parcel, :back_room) { has_changed = true }
+  }
+
+  has_changed
+}
+
+// Adds a stack to another of its household's lockers, where that takes no further move. The
+// scarcest lockers are freed first.
+pub fn merge_stacks(edit layout: Layout, ranking: Ranking) -> Bool {
+  claim result or identical(layout, old layout)
+  claim identical(layout.contents.inventory, old layout.contents.inventory)
+
+  inventory = layout.contents.inventory
+  var has_changed = false
+  for from in reverse ranking.compartments {
+    if layout.kind_of(from) is not :locker { continue }
+    stack = ranking.parcels.filter(parcel => layout.place_of(parcel) == :inside(from))
+    if stack.is_empty() or stack.any(parcel => inventory.origins[parcel] == :inside(from)) {
+      continue
+    }
+
+    for to in ranking.compartments {
+      if to == from or layout.kind_of(to) is not :locker or layout.is_empty_locker(to) { continue }
+      if not layout.accepts(stack[0], to) { continue }
+      layout = layout.with_all(stack, to) else continue
+      has_changed = true
+      break
+    }
+  }
+
+  has_changed
+}
+
+// A parcel that's being moved to a shelf goes to a locker instead, if one has come free.
+pub fn lock_up_moved(edit layout: Layout, ranking: Ranking) -> Bool {
+  claim result or identical(layout, old layout)
+  claim identical(layout.contents.inventory, old layout.contents.inventory)
+
+  lockers = ranking.compartments.filter(at => layout.kind_of(at) is :locker)
+  var has_changed = false
+  for parcel in ranking.parcels {
+    if not layout.is_on_shelf(parcel) { continue }
+    if layout.place_of(parcel) == layout.inventory().origins[parcel] { continue }
+    at = vacancy(layout, parcel, lockers) else continue
+    if layout.put(parcel, :inside(at)) { has_changed = true }
+  }
+
+  has_changed
+}

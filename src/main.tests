@@ -40,12 +40,12 @@ const small_plan = """
 
   PICKUP NOTICES
   To 2B: COLLECT NOW, chilled goods aren't cold. You have 3 parcels.
-    P4 is at the desk. It's chilled and not in a fridge.
-    P2 is in S1.
-    P3 is in L1.
+    P4: at the desk. It's chilled and not in a fridge.
+    P2: in S1.
+    P3: in L1.
 
   To 1A: You have 1 parcel.
-    P1 is now in L2. It was in L1.
+    P1: now in L2. It was in L1.
 
   """
 

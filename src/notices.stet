@@ -33,15 +33,15 @@ pub Notice is Shown {
     urgency = if @is_urgent() { "COLLECT NOW, chilled goods aren't cold. " } else { "" }
     var text =
       "To {@household}: {urgency}You have {@parcels.size.with_noun("parcel", "parcels")}.\n"
-    for outcome in @parcels { text.add("  {outcome.parcel.id} {directions(outcome)}\n") }
+    for outcome in @parcels { text.add("  {outcome.parcel.id}: {directions(outcome)}\n") }
     text
   }
 }
 
 fn directions(outcome: Outcome) -> Text {
-  var text = "is {whereabouts(outcome.location)}."
+  var text = "{whereabouts(outcome.location)}."
   if outcome.action() is :move {
-    text = "is now {whereabouts(outcome.location)}. It was {whereabouts(outcome.parcel.location)}."
+    text = "now {whereabouts(outcome.location)}. It was {whereabouts(outcome.parcel.location)}."
   }
 
   if outcome.must_collect_now { text.add(" It's chilled and not in a fridge.") }

@@ -11,13 +11,13 @@ test "a household gets one notice for all its parcels, and none if nothing has c
   stored = parcel("P0", "A", "9x9x9", at: "L1", age: 1)
   expect notices_for([stored]) == ""
   expect notices_for([stored, parcel("P1", "A", "9x9x9")])
-    == "To A: You have 2 parcels.\n  P0 is in L1.\n  P1 is in L1.\n"
+    == "To A: You have 2 parcels.\n  P0: in L1.\n  P1: in L1.\n"
 }
 
 test "chilled goods that aren't cold are urgent, even if they haven't moved" {
   expect notices_for([parcel("P0", "B", "9x9x9", at: "L1", chilled: true)])
     == "To B: COLLECT NOW, chilled goods aren't cold. You have 1 parcel.\n"
-      + "  P0 is in L1. It's chilled and not in a fridge.\n"
+      + "  P0: in L1. It's chilled and not in a fridge.\n"
 }
 
 test "an urgent notice comes before one for a parcel that ranks higher" {
@@ -35,9 +35,9 @@ test "an urgent notice comes before one for a parcel that ranks higher" {
 
 test "a notice says where a parcel was moved from, and when to ask at the desk" {
   expect notices_for([parcel("P0", "W", "9x9x9", at: "L1")])
-    == "To W: You have 1 parcel.\n  P0 is now in S1. It was in L1.\n"
+    == "To W: You have 1 parcel.\n  P0: now in S1. It was in L1.\n"
   expect notices_for([parcel("P0", "X", "9x9x9", at: "L1")])
-    == "To X: You have 1 parcel.\n  P0 is in L1. That's too high for you, so ask at the desk.\n"
+    == "To X: You have 1 parcel.\n  P0: in L1. That's too high for you, so ask at the desk.\n"
   expect notices_for([parcel("P0", "A", "9x9x9", at: "back room", age: 9)])
-    == "To A: You have 1 parcel.\n  P0 is in the back room. It has waited 9 days. Ask at the desk.\n"
+    == "To A: You have 1 parcel.\n  P0: in the back room. It has waited 9 days. Ask at the desk.\n"
 }

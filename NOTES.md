@@ -22,3 +22,25 @@
 6. I'm never asked for more moves than I allowed, and only long-uncollected boxes go to the back
    room.
 7. No parcel is left at the desk while a compartment could take it.
+
+## Other rules that a user would notice
+- Parcels rank by chilling, then need of a low door, then value, then age, then the order listed.
+- Parcels in a locker are never side by side, and those on a shelf or in a fridge are never piled.
+  Weight isn't considered.
+- The plan may count on a parcel that stays being turned, so the list gives a stance for those too.
+- A parcel is offered its household's locker, an empty one, one that can be cleared, and then a
+  shelf. Failing those, other parcels are moved to make room, up to two steps deep.
+- Doors that fewer low-reach households can use are given out first, and then smaller compartments.
+- A parcel loses its locker for a shelf only to one that outranks it.
+- Only chilled goods are put in a fridge. Dry goods found there stay until the room is needed.
+- A stored parcel that's warm or out of reach is moved at its rank, if room and moves allow.
+  Otherwise it's flagged where it is.
+- A box is long-uncollected from `back_room_after_days` after it arrived, wherever it has been and
+  whoever it's for. Chilled goods never are. Moves go first to boxes that are in the way, and then
+  to the oldest. One at the desk goes to the back room without using a move.
+- Only chilled goods are brought back from the back room.
+- A household gets one notice, listing all its parcels, if any is new, moved, unplaced, warm, out of
+  reach or long-uncollected. Urgent notices come first.
+- The whole day is refused for an unknown field, household or location, an id that's repeated in its
+  list, an arrival after the day's date, a locker recorded with two households' parcels, or contents
+  that couldn't fit. Ids have to match exactly, including their case.

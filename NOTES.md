@@ -36,8 +36,9 @@
 - A stored parcel that's warm or out of reach is moved at its rank, if room and moves allow.
   Otherwise it's flagged where it is.
 - A box is long-uncollected from `back_room_after_days` after it arrived, wherever it has been and
-  whoever it's for. Chilled goods never are. Moves go first to boxes that are in the way, and then
-  to the oldest. One at the desk goes to the back room without using a move.
+  whoever it's for. Chilled goods never are. Moves go first to boxes that are in the way, the
+  largest of those first, and then to the oldest. One at the desk goes to the back room without
+  using a move.
 - Only chilled goods are brought back from the back room.
 - A household gets one notice, listing all its parcels, if any is new, moved, unplaced, warm, out of
   reach or long-uncollected. Urgent notices come first.

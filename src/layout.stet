@@ -2,6 +2,7 @@
 // may be moved. The planner changes a layout only by `Layout.put`, so it can't break them.
 import ./contents { Contents, Spot }
 import ./day { Count, Dimensions, Kind, Name }
+import ./fitting { filling_length }
 import ./inventory { Inventory, Place }
 
 // The day's current contents already break a rule, so its records can't be trusted.
@@ -83,6 +84,23 @@ pub fn Layout.is_empty_locker(self, at: Size) -> Bool {
 
 pub fn Layout.is_on_shelf(self, parcel: Size) -> Bool {
   @place_of(parcel) is :inside(at) and @kind_of(at) is :shelf
+}
+
+// How much of its compartment's stack or row the parcel takes up.
+pub fn Layout.length_used(self, parcel: Size) -> Int {
+  spot = @contents.spots[parcel]
+  if spot.place is :inside(at) { filling_length(spot.stance, @kind_of(at)) } else { 0 }
+}
+
+pub fn Layout.moves_left(self) -> Int { @inventory().day.max_moves - @moves }
+
+// An arrival takes no move, and nor does a parcel that's being moved already.
+pub fn Layout.cost_of_moving(self, parcel: Size) -> Int {
+  if @inventory().was_stored(parcel) and @place_of(parcel) == @inventory().origins[parcel] {
+    1
+  } else {
+    0
+  }
 }
 
 // The moves that the plan would take if the parcel went to this place.

@@ -212,3 +212,53 @@ test "stacks that were placed apart are merged, and the locker goes to the parce
   ]
   expect places([small(), large(), shelf()], copy parcels) == "small large large"
 }
+
+test "the one move goes to the stale box that's large enough to let an arrival in" {
+  parcels = [
+    parcel("small", "A", "10x10x10", at: "shelf", age: 18),
+    parcel("large", "B", "40x40x40", at: "shelf", value: 50, age: 13),
+    parcel("new", "C", "40x40x40", value: 500),
+  ]
+  expect places([compartment("shelf", :shelf, "60x40x40")], copy parcels, max_moves: 1)
+    == "shelf back shelf"
+}
+
+test "of two stale boxes that make as much room, the older one goes" {
+  parcels = [
+    parcel("P0", "A", box, at: "shelf", age: 7),
+    parcel("P1", "B", box, at: "shelf", value: 50, age: 8),
+    parcel("P2", "C", box),
+  ]
+  expect places([compartment("shelf", :shelf, "40x30x30")], copy parcels, max_moves: 1)
+    == "shelf back shelf"
+}
+
+test "a warm parcel gets into a fridge that holds two stale boxes, and keeps a move to do so" {
+  room = [compartment("fridge", :fridge, "60x40x40"), compartment("locker", :locker, "40x40x40")]
+  parcels = [
+    parcel("small", "A", "10x10x10", at: "fridge", age: 18),
+    parcel("large", "B", "40x40x40", at: "fridge", value: 50, age: 13),
+    parcel("warm", "C", "40x40x40", at: "locker", chilled: true),
+  ]
+  expect places(copy room, copy parcels, max_moves: 2) == "fridge back fridge"
+}
+
+test "a small stale box doesn't use up the move that a large parcel needs to make way" {
+  room = [compartment("fridge", :fridge, "30x30x30"), small()]
+  parcels = [
+    parcel("stale", "A", "5x5x5", at: "fridge", age: 7),
+    parcel("dry", "B", box, at: "fridge"),
+    parcel("milk", "C", box, chilled: true),
+  ]
+  expect places(copy room, copy parcels, max_moves: 1) == "fridge small fridge"
+}
+
+test "a small parcel doesn't take the locker that a large one needs to make way" {
+  room = [compartment("fridge", :fridge, "30x30x30"), small()]
+  parcels = [
+    parcel("little", "A", "5x5x5", at: "fridge"),
+    parcel("dry", "B", box, at: "fridge", value: 1),
+    parcel("milk", "C", box, chilled: true),
+  ]
+  expect places(copy room, copy parcels) == "fridge small fridge"
+}

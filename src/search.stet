@@ -7,8 +7,9 @@ import ./ranking { Ranking, dependents }
 pub type Search {
   ranking: read Ranking,
   claimant: Size,
-  // For each compartment, the parcels that have to give way to the claimant, in that order. A stale
-  // box is left out if there's no move to spare for it.
+  // For each compartment, the parcels that have to give way to the claimant, in that order: stale
+  // boxes, largest first so that each move makes all the room it can, and then the least deserving
+  // arrivals. A stale box is left out if there's no move to spare for it.
   yielding: List<List<Size>>,
 }
 
@@ -29,7 +30,13 @@ pub fn Search.new(layout: Layout, ranking: Ranking, claimant: Size) -> Search {
     if layout.can_afford(parcel, :back_room) { yielding[at].push(parcel) }
   }
 
-  for edit parcels in yielding { parcels.sort_by(parcel => not inventory.is_stale(parcel)) }
+  for edit parcels in yielding {
+    parcels.sort_by(parcel => if inventory.is_stale(parcel) {
+      (-layout.length_used(parcel), -inventory.days_waited(parcel))
+    } else {
+      (0, 0)
+    })
+  }
 
   Search { ranking, claimant, yielding }
 }
@@ -97,7 +104,7 @@ pub fn vacancy(layout: Layout, parcel: Size, choices: [Size]) -> Size? {
 pub fn Search.clear(self, layout: Layout, choices: [Size]) -> Layout? {
   claim is_same_day(result, layout)
 
-  cheapest(choices, at => make_room(layout, @claimant, at, @yielding[at], dismiss))
+  cheapest(choices, at => make_room(layout, @claimant, at, @yielding[at], 0, dismiss))
 }
 
 // Makes room as `clear` does, and also by finding other compartments for the parcels in the way.
@@ -110,23 +117,34 @@ pub fn Search.shuffle(self, layout: Layout) -> Layout? {
     if not gives_way(layout.inventory(), @ranking, parcel, @claimant) { occupants[at].push(parcel) }
   }
 
-  cheapest(@ranking.compartments, at => {
-    make_room(
-      layout,
-      @claimant,
-      at,
-      occupants[at],
-      (edit trial, each) => @evict(edit trial, each, at),
-    )
+  cheapest(@ranking.compartments, at => @shuffle_into(layout, at, occupants[at]))
+}
+
+fn Search.shuffle_into(self, layout: Layout, at: Size, occupants: [Size]) -> Layout? {
+  claim is_same_day(result, layout)
+
+  if @displace(layout, at, occupants) is some(trial) { return trial }
+
+  // Small parcels may have used up the moves, or the space, that one large parcel needed to leave.
+  // The order matters less in another household's locker, since they all have to go.
+  if occupants.size < 2 or layout.contents.is_taken(@claimant, at) { return none }
+  @displace(layout, at, occupants.sorted_by(parcel => -layout.length_used(parcel)))
+}
+
+fn Search.displace(self, layout: Layout, at: Size, occupants: [Size]) -> Layout? {
+  claim is_same_day(result, layout)
+
+  make_room(layout, @claimant, at, occupants, 0, (edit trial, each, reserved) => {
+    @evict(edit trial, each, at, reserved)
   })
 }
 
 // A parcel that needn't give way is found another compartment, which may itself have to be cleared.
-fn Search.evict(self, edit layout: Layout, parcel: Size, from: Size) -> Bool {
+fn Search.evict(self, edit layout: Layout, parcel: Size, from: Size, reserved: Int) -> Bool {
   claim identical(layout.contents.inventory, old layout.contents.inventory)
 
   if gives_way(layout.inventory(), @ranking, parcel, @claimant) {
-    return dismiss(edit layout, parcel)
+    return dismiss(edit layout, parcel, reserved)
   }
 
   keeps_locker = layout.kind_of(from) is :locker and @ranking.outranks(parcel, @claimant)
@@ -136,22 +154,24 @@ fn Search.evict(self, edit layout: Layout, parcel: Size, from: Size) -> Bool {
 
   if vacancy(layout, parcel, choices) is some(at) { return layout.put(parcel, :inside(at)) }
 
-  cleared = cheapest(choices, at => make_room(layout, parcel, at, @yielding[at], dismiss))
+  cleared = cheapest(choices, at => make_room(layout, parcel, at, @yielding[at], reserved, dismiss))
   layout = cleared else return false
   true
 }
 
-fn dismiss(edit layout: Layout, parcel: Size) -> Bool {
+fn dismiss(edit layout: Layout, parcel: Size, _reserved: Int) -> Bool {
   layout.put(parcel, :back_room) or layout.put(parcel, :desk)
 }
 
-// Takes `occupants` out of the compartment in turn, by `evict`, until the parcel can go in.
+// Takes `occupants` out of the compartment in turn, by `evict`, until the parcel can go in. It
+// leaves `reserved` moves unspent, for the parcels that are waiting for this one to get out.
 fn make_room(
   layout: Layout,
   parcel: Size,
   at: Size,
   occupants: [Size],
-  evict: fn(edit Layout, Size) -> Bool,
+  reserved: Int,
+  evict: fn(edit Layout, Size, Int) -> Bool,
 ) -> Layout? {
   claim is_same_day(result, layout)
 
@@ -161,11 +181,16 @@ fn make_room(
   // minutes.
   if not layout.contents.would_take(parcel, at, occupants) { return none }
 
+  // The parcel's own move is set aside first, since room is no use to it without one.
+  needed = reserved + layout.cost_of_moving(parcel)
+  if needed > layout.moves_left() { return none }
+
   var trial = copy layout, evicted = List<Size>()
   for occupant in occupants {
     if trial.accepts(parcel, at) { break }
     if trial.place_of(occupant) != :inside(at) { continue }  // It has made way for another already.
-    if evict(edit trial, occupant) { evicted.push(occupant) }
+    if trial.cost_of_moving(occupant) > trial.moves_left() - needed { continue }
+    if evict(edit trial, occupant, needed) { evicted.push(occupant) }
   }
 
   if not trial.put(parcel, :inside(at)) { return none }

@@ -51,6 +51,47 @@ pub fn random_day(seed: u32) -> Day {
   sample
 }
 
+// A room that's nearly full before the day's few arrivals, so that most plans turn on the moves.
+fn full_day(edit rng: random.Rng) -> Day {
+  var compartments = List<Compartment>()
+  kinds: [Kind; 6] = [:locker, :locker, :locker, :shelf, :shelf, :fridge]
+  for number in 0..2 + rng.below(5) {
+    size = random_size(edit rng, [3, 3, 4, 6])
+    door_height = pick(edit rng, [90, 120, 150])
+    compartments.push(Compartment { id: "C{number}", kind: kinds[rng.below(6)], size, door_height })
+  }
+
+  var sample = day_of(copy compartments, [], pick(edit rng, [1, 1, 2, 2, 3, 4, 20]))
+  stored_count = rng.below(16)
+  for number in 0..stored_count + rng.below(6) {
+    var parcel = Parcel {
+      id: "P{number}",
+      household: sample.households[pick(edit rng, [0, 0, 1, 1, 2, 4, 5])].id,
+      size: random_size(edit rng, [1, 2, 3, 3, 4]),
+      arrived: days_ago(if number < stored_count { pick(edit rng, [1, 2, 6, 7, 30]) } else { 0 }),
+      value: day.Amount.units(rng.below(20)),
+      is_chilled: rng.below(7) == 0,
+      is_upright: rng.below(4) == 0,
+    }
+
+    if number < stored_count {
+      compartment = compartments[rng.below(compartments.size)]
+      if not can_hold(compartment, held_in(compartment, sample.parcels) + [parcel]) { continue }
+      parcel.location = compartment.id
+    }
+
+    sample.parcels.push(parcel)
+  }
+
+  sample
+}
+
+pub fn full_days(seed: u32) -> List<Day> {
+  var rng = random.new(seed), days = List<Day>()
+  for _ in 0..100 { days.push(full_day(edit rng)) }
+  days
+}
+
 pub fn turnings(parcel: Parcel) -> List<Dimensions> {
   sides = [parcel.size.width, parcel.size.depth, parcel.size.height]
   var found = List<Dimensions>()
@@ -120,4 +161,12 @@ pub fn carried_out(sample: Day) -> List<Parcel> {
 
 pub fn compartment_of(sample: Day, parcel: Parcel) -> Compartment? {
   try sample.compartments.first_where(compartment => parcel.location == compartment.id)
+}
+
+pub fn is_warm(sample: Day, parcel: Parcel) -> Bool {
+  parcel.is_chilled and compartment_of(sample, parcel)?.kind != :fridge
+}
+
+pub fn is_too_high(sample: Day, parcel: Parcel) -> Bool {
+  compartment_of(sample, parcel) is some(compartment) and compartment.door_height > reach_of(parcel)
 }

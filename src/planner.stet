@@ -1,4 +1,5 @@
 // Decides where the parcels go. Each one in turn, by rank, is given the best place that's left.
+import ./fitting { best_stance, filling_length }
 import ./layout { Layout }
 import ./ranking { Ranking }
 import ./search { Search, is_same_day }
@@ -15,7 +16,8 @@ pub fn arrange(edit layout: Layout, ranking: Ranking) {
     or tidying.undo_needless_moves(edit layout)
     or tidying.merge_stacks(edit layout, ranking)
     or tidying.retire_stale(edit layout, ranking)
-    or tidying.lock_up_moved(edit layout, ranking) {}
+    or tidying.lock_up_moved(edit layout, ranking)
+    or reclaim_moves(edit layout, ranking) {}
 }
 
 pub spec fn is_served(layout: Layout, parcel: Size) -> Bool {
@@ -43,6 +45,63 @@ fn improve_all(edit layout: Layout, ranking: Ranking) -> Bool {
   has_changed
 }
 
+// Room can open up for a parcel after its turn, and lesser ones may take it, or spend the moves. So
+// a parcel that's still waiting is offered what it would have if their moves were called off.
+fn reclaim_moves(edit layout: Layout, ranking: Ranking) -> Bool {
+  proved require ranking.lists_all(layout.contents.inventory.day)
+  claim result or identical(layout, old layout)
+  claim identical(layout.contents.inventory, old layout.contents.inventory)
+
+  moved = smallest_moved(layout)
+  for parcel in ranking.parcels {
+    if want(layout, parcel) is :nothing { continue }
+
+    // An arrival that has a move to spare isn't being held up by the limit.
+    if layout.moves_left() > 0 and not layout.inventory().was_stored(parcel) { continue }
+    trial = call_off(layout, ranking, moved, parcel) else continue
+    layout = admitted(trial, ranking, Search(trial, ranking, parcel)) else continue
+    return true
+  }
+
+  false
+}
+
+// The parcels that have left a compartment, smallest first so that as many as possible can go back.
+fn smallest_moved(layout: Layout) -> List<Size> {
+  day = layout.inventory().day
+  var found = List<(Int, Size)>()
+  for parcel, origin in layout.inventory().origins {
+    :inside(at) = origin else continue
+    if layout.place_of(parcel) == origin { continue }
+    stance = best_stance(day.parcels[parcel], day.compartments[at]) else continue
+    found.push((filling_length(stance, layout.kind_of(at)), parcel))
+  }
+
+  found.sorted().map(((_, parcel)) => parcel)
+}
+
+// Sends lesser arrivals back to the desk, and those of `moved` that are lesser or stale back to
+// where they started. Returns none if that saves no move.
+fn call_off(layout: Layout, ranking: Ranking, moved: [Size], claimant: Size) -> Layout? {
+  claim is_same_day(result, layout)
+
+  if moved.is_empty() { return none }
+  inventory = layout.inventory()
+  arrivals = ranking.parcels.filter(parcel => not inventory.was_stored(parcel))
+  var trial = copy layout
+  for parcel in arrivals + moved {
+    origin = inventory.origins[parcel]
+
+    // A stale box can be sent away again, but any other parcel would stay in the claimant's way.
+    is_in_the_way = origin is :inside(_) and inventory.suits(claimant, origin)
+    if inventory.is_stale(parcel) or (ranking.outranks(claimant, parcel) and not is_in_the_way) {
+      _ = trial.put(parcel, origin)
+    }
+  }
+
+  if trial.moves < layout.moves { trial } else { none }
+}
+
 // Returns a layout that has the parcel in a better place, if it wants one and there is one. Only
 // parcels that it outranks can end up worse off, which is why the rounds come to an end.
 fn improved(layout: Layout, ranking: Ranking, parcel: Size) -> Layout? {
@@ -53,23 +112,31 @@ fn improved(layout: Layout, ranking: Ranking, parcel: Size) -> Layout? {
 
   claim is_same_day(result, layout)
 
-  if layout.inventory().is_stale(parcel) { return none }
-  is_in_need = layout.inventory().is_unfit(parcel, layout.place_of(parcel))
-  if not is_in_need and not wants_locker(layout, parcel) { return none }
+  wanted = want(layout, parcel)
+  if wanted is :nothing { return none }
 
-  // A locker that has to be cleared is still better than an open shelf.
   search = Search(layout, ranking, parcel)
-  closed = ranking.compartments.filter(at => layout.kind_of(at) is not :shelf)
-  behind_door = search.take_vacancy(layout, closed) else search.clear(layout, closed)
-  if behind_door is not none or not is_in_need { return behind_door }
-
-  shelves = ranking.compartments.filter(at => layout.kind_of(at) is :shelf)
-  search.take_vacancy(layout, shelves)
-    else search.clear(layout, shelves)
-    else search.shuffle(layout)
+  if admitted(layout, ranking, search) is some(trial) { return trial }
+  if wanted is :any_place { search.shuffle(layout) } else { none }
 }
 
+// Finds the claimant a place without having to find one for any other parcel.
+fn admitted(layout: Layout, ranking: Ranking, search: Search) -> Layout? {
+  // A locker that has to be cleared is still better than an open shelf.
+  closed = ranking.compartments.filter(at => layout.kind_of(at) is not :shelf)
+  behind_door = search.take_vacancy(layout, closed) else search.clear(layout, closed)
+  if behind_door is not none or want(layout, search.claimant) is :locker { return behind_door }
+
+  shelves = ranking.compartments.filter(at => layout.kind_of(at) is :shelf)
+  search.take_vacancy(layout, shelves) else search.clear(layout, shelves)
+}
+
+type Want = nothing | locker | any_place
+
 // An arrival's shelf is only pencilled in, but a stored parcel's isn't worth a move to change.
-fn wants_locker(layout: Layout, parcel: Size) -> Bool {
-  layout.is_on_shelf(parcel) and not layout.inventory().was_stored(parcel)
+fn want(layout: Layout, parcel: Size) -> Want {
+  inventory = layout.inventory()
+  if inventory.is_stale(parcel) { return :nothing }
+  if inventory.is_unfit(parcel, layout.place_of(parcel)) { return :any_place }
+  if layout.is_on_shelf(parcel) and not inventory.was_stored(parcel) { :locker } else { :nothing }
 }

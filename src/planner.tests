@@ -262,3 +262,36 @@ test "a small parcel doesn't take the locker that a large one needs to make way"
   ]
   expect places(copy room, copy parcels) == "fridge small fridge"
 }
+
+test "a move that has become needless is called off for a parcel that's waiting" {
+  room = [
+    compartment("low", :locker, "6x6x3", door: 90),
+    compartment("shelf", :shelf, "4x3x4"),
+    compartment("high", :locker, "6x3x3"),
+  ]
+  parcels = [
+    parcel("P0", "A", "3x3x3", at: "high", age: 30),
+    parcel("P1", "X", "3x3x4", at: "shelf"),
+    parcel("P2", "C", "3x1x3", at: "shelf", age: 30),
+    parcel("P3", "A", "1x3x4", at: "low"),
+    parcel("P4", "B", "2x3x3"),
+  ]
+  expect places(copy room, copy parcels, max_moves: 3) == "back low shelf shelf high"
+}
+
+test "a parcel that's out of reach gets its move, though room opens up after a lesser one's turn" {
+  room = [
+    compartment("shelf", :shelf, "4x4x4", door: 120),
+    compartment("high", :locker, "4x3x3"),
+    compartment("low", :locker, "6x3x3", door: 90),
+  ]
+  parcels = [
+    parcel("P0", "A", "2x1x2", at: "shelf", value: 13),
+    parcel("P1", "X", "2x3x2", at: "high", value: 19),
+    parcel("P2", "A", "1x4x1", at: "low", value: 18),
+    parcel("P3", "B", "4x2x4", at: "shelf", age: 30),
+    parcel("P4", "X", "1x3x4", at: "shelf", value: 14),
+    parcel("P5", "W", "2x1x3", value: 11),
+  ]
+  expect places(copy room, copy parcels, max_moves: 3) == "shelf low high shelf low shelf"
+}

@@ -2,7 +2,7 @@
 // what they'd read against the day's records.
 import ./day { Day, Dimensions, Parcel }
 import ./judging {
-  can_hold, carried_out, compartment_of, is_overdue, merit, random_day, reach_of, stances_fit,
+  can_hold, carried_out, is_too_high, is_warm, is_overdue, merit, random_day, reach_of, stances_fit,
   turnings,
 }
 import ./plan { make_plan }
@@ -31,14 +31,6 @@ fn printed_rows(sample: Day) -> List<Row> {
   }
 
   rows
-}
-
-fn is_warm(sample: Day, parcel: Parcel) -> Bool {
-  parcel.is_chilled and compartment_of(sample, parcel)?.kind != :fridge
-}
-
-fn is_too_high(sample: Day, parcel: Parcel) -> Bool {
-  compartment_of(sample, parcel) is some(compartment) and compartment.door_height > reach_of(parcel)
 }
 
 fn age(parcel: Parcel) -> Int { today().day_number() - parcel.arrived.day_number() }

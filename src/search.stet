@@ -6,7 +6,7 @@ import ./ranking { Ranking, dependents }
 
 pub type Search {
   ranking: read Ranking,
-  claimant: Size,
+  pub readonly claimant: Size,
   // For each compartment, the parcels that have to give way to the claimant, in that order: stale
   // boxes, largest first so that each move makes all the room it can, and then the least deserving
   // arrivals. A stale box is left out if there's no move to spare for it.

@@ -1,0 +1,117 @@
+// Judges how the moves are spent, on generated days that start with a full room. A plan that breaks
+// one of these rules is rare, so each seed gives many days.
+import ./day { Compartment, Day, Parcel }
+import ./judging {
+  can_hold, carried_out, compartment_of, full_days, held_in, is_overdue, is_suitable, merit,
+  is_too_high, is_warm,
+}
+
+// A day, and its parcels as the plan leaves them.
+data Planned { day: Day, after: List<Parcel> }
+
+fn planned(sample: Day) -> Planned { Planned { day: sample, after: carried_out(sample) } }
+
+fn Planned.is_arrival(self, parcel: Parcel) -> Bool {
+  @day.parcels.any(each => each.id == parcel.id and each.location is none)
+}
+
+fn Planned.move_cost(self, parcel: Parcel) -> Int {
+  if parcel.location is not none and @day.parcels.has(parcel) { 1 } else { 0 }
+}
+
+fn Planned.moves_left(self) -> Int {
+  @day.max_moves - @after.count(parcel => not @is_arrival(parcel) and not @day.parcels.has(parcel))
+}
+
+fn Planned.is_in_need(self, parcel: Parcel) -> Bool {
+  not is_overdue(parcel)
+    and (parcel.location is none or is_warm(@day, parcel) or is_too_high(@day, parcel))
+}
+
+// The compartments that would be better for the parcel than where the plan leaves it.
+fn Planned.wishes(self, parcel: Parcel) -> List<Compartment> {
+  suitable = @day.compartments.filter(each => is_suitable(each, parcel))
+  if @is_in_need(parcel) { return suitable }
+  is_shelved = @is_arrival(parcel) and compartment_of(@day, parcel)?.kind == :shelf
+  suitable.filter(each => is_shelved and each.kind is :locker)
+}
+
+// What the compartment holds, but for arrivals that should give way to this parcel.
+fn Planned.rivals(self, parcel: Parcel, compartment: Compartment) -> List<Parcel> {
+  held_in(compartment, @after).filter(each => not @is_arrival(each) or merit(each) >= merit(parcel))
+}
+
+// The plan, but with each stale box left where it was if it's in nobody's way there.
+fn Planned.without_idle_moves(self) -> Planned {
+  var after = copy @after
+  for index, before in @day.parcels {
+    origin = compartment_of(@day, before) else continue
+    if after[index] == before or not is_overdue(before) { continue }
+    if can_hold(origin, held_in(origin, after) + [before]) { after[index] = before }
+  }
+
+  Planned { day: @day, after }
+}
+
+fn subsets(parcels: [Parcel]) -> List<List<Parcel>> {
+  var found: List<List<Parcel>> = [[]]
+  for parcel in parcels { found += found.map(each => each + [parcel]) }
+  found
+}
+
+// Whether the parcel could go in the compartment if some stale boxes left it, in this many moves.
+fn Planned.could_admit(self, parcel: Parcel, compartment: Compartment, moves: Int) -> Bool {
+  rivals = @rivals(parcel, compartment)
+  subsets(rivals.filter(is_overdue)).any(leaving => {
+    leaving.size + @move_cost(parcel) <= moves
+      and can_hold(compartment, rivals.filter(each => not leaving.has(each)) + [parcel])
+  })
+}
+
+test "no parcel waits for a move that went to a box which was in nobody's way" (seed: u32) {
+  for plan in full_days(seed).map(planned) {
+    thrifty = plan.without_idle_moves()
+    for parcel in plan.after {
+      for compartment in plan.wishes(parcel) {
+        expect not thrifty.could_admit(parcel, compartment, thrifty.moves_left())
+      }
+    }
+  }
+}
+
+test "no parcel stays warm or out of reach for a move that went to a lesser one" (seed: u32) {
+  for plan in full_days(seed).map(planned) {
+    for parcel in plan.after.filter(each => plan.is_in_need(each) and not plan.is_arrival(each)) {
+      for index, other in plan.day.parcels {
+        origin = compartment_of(plan.day, other) else continue
+        if plan.after[index] == other or merit(other) >= merit(parcel) { continue }
+        if is_suitable(origin, parcel) { continue }
+        if not can_hold(origin, plan.rivals(parcel, origin) + [other]) { continue }
+        for compartment in plan.wishes(parcel) {
+          expect not plan.could_admit(parcel, compartment, plan.moves_left() + 1)
+        }
+      }
+    }
+  }
+}
+
+test "no parcel is left in need while another could step aside for it" (seed: u32) {
+  for plan in full_days(seed).map(planned) {
+    for parcel in plan.after.filter(each => plan.is_in_need(each)) {
+      for compartment in plan.wishes(parcel) {
+        held = held_in(compartment, plan.after)
+        for other in held {
+          if plan.move_cost(parcel) + plan.move_cost(other) > plan.moves_left() { continue }
+          if not can_hold(compartment, held.filter(each => each != other) + [parcel]) { continue }
+          for to in plan.day.compartments.filter(each => each != compartment) {
+            if compartment.kind is :locker and to.kind is :shelf and merit(other) >= merit(parcel) {
+              continue
+            }
+
+            expect not is_suitable(to, other) or not can_hold(to, held_in(to, plan.after) + [other])
+          }
+        }
+      }
+    }
+  }
+}

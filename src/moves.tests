@@ -115,3 +115,15 @@ test "no parcel is left in need while another could step aside for it" (seed: u3
     }
   }
 }
+
+test "the moves that are left over go to the oldest boxes" (seed: u32) {
+  for plan in full_days(seed).map(planned) {
+    kept = plan.after.filter(parcel => is_overdue(parcel) and parcel.location != "back room")
+    for index, before in plan.day.parcels {
+      origin = compartment_of(plan.day, before) else continue
+      if plan.after[index].location != "back room" { continue }
+      if not can_hold(origin, held_in(origin, plan.after) + [before]) { continue }
+      expect kept.all(parcel => parcel.arrived >= before.arrived)
+    }
+  }
+}

@@ -17,7 +17,8 @@ pub fn arrange(edit layout: Layout, ranking: Ranking) {
     or tidying.merge_stacks(edit layout, ranking)
     or tidying.retire_stale(edit layout, ranking)
     or tidying.lock_up_moved(edit layout, ranking)
-    or reclaim_moves(edit layout, ranking) {}
+    or reclaim_moves(edit layout, ranking)
+    or tidying.retire_older_instead(edit layout, ranking) {}
 }
 
 pub spec fn is_served(layout: Layout, parcel: Size) -> Bool {

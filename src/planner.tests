@@ -295,3 +295,18 @@ test "a parcel that's out of reach gets its move, though room opens up after a l
   ]
   expect places(copy room, copy parcels, max_moves: 3) == "shelf low high shelf low shelf"
 }
+
+test "the move of a box that turns out not to be in the way goes to an older one" {
+  room = [
+    compartment("low", :locker, "6x6x3", door: 90),
+    compartment("shelf", :shelf, "4x3x4"),
+    compartment("high", :locker, "6x3x3"),
+  ]
+  parcels = [
+    parcel("P0", "A", "3x3x3", at: "high", age: 30),
+    parcel("P1", "X", "3x3x4", at: "shelf"),
+    parcel("P2", "C", "3x1x3", at: "shelf", age: 7),
+    parcel("P3", "A", "1x3x4", at: "low"),
+  ]
+  expect places(copy room, copy parcels, max_moves: 3) == "back low shelf high"
+}

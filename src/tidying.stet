@@ -46,6 +46,33 @@ pub fn retire_stale(edit layout: Layout, ranking: Ranking) -> Bool {
   has_changed
 }
 
+// A box that was sent to the back room to make way may no longer be in anyone's. Then its move is
+// given to an older box, if one had to stay.
+pub fn retire_older_instead(edit layout: Layout, ranking: Ranking) -> Bool {
+  claim result or identical(layout, old layout)
+  claim identical(layout.contents.inventory, old layout.contents.inventory)
+
+  inventory = layout.contents.inventory
+  stale = ranking.parcels
+    .filter(parcel => inventory.is_stale(parcel) and inventory.origins[parcel] is :inside(_))
+    .sorted_by(parcel => inventory.days_waited(parcel))
+
+  var has_changed = false
+  for parcel in stale {
+    if layout.place_of(parcel) is not :back_room { continue }
+    oldest = stale.last_where(each => layout.place_of(each) is not :back_room) else break
+    if inventory.days_waited(oldest) <= inventory.days_waited(parcel) { break }
+
+    var trial = copy layout
+    if trial.put(parcel, inventory.origins[parcel]) and trial.put(oldest, :back_room) {
+      layout = trial
+      has_changed = true
+    }
+  }
+
+  has_changed
+}
+
 // Adds a stack to another of its household's lockers, where that takes no further move. The
 // scarcest lockers are freed first.
 pub fn merge_stacks(edit layout: Layout, ranking: Ranking) -> Bool {

@@ -31,7 +31,8 @@
 - A parcel is offered its household's locker, an empty one, one that can be cleared, and then a
   shelf. Failing those, other parcels are moved to make room, up to two steps deep.
 - Doors that fewer low-reach households can use are given out first, and then smaller compartments.
-- A parcel loses its locker for a shelf only to one that outranks it.
+- A parcel loses its locker for a shelf only to one that outranks it, even if a chain of moves would
+  otherwise let a third parcel in. The newcomer's household may add lesser parcels to that locker.
 - Only chilled goods are put in a fridge. Dry goods found there stay until the room is needed.
 - A stored parcel that's warm or out of reach is moved at its rank, if room and moves allow.
   Otherwise it's flagged where it is. If room opens up after its turn, the moves of lesser parcels

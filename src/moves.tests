@@ -127,3 +127,15 @@ test "the moves that are left over go to the oldest boxes" (seed: u32) {
     }
   }
 }
+
+test "a parcel loses its locker for a shelf only to one that outranks it" (seed: u32) {
+  for plan in full_days(seed).map(planned) {
+    for index, before in plan.day.parcels {
+      locker = compartment_of(plan.day, before) else continue
+      if locker.kind is not :locker or not is_suitable(locker, before) { continue }
+      if compartment_of(plan.day, plan.after[index])?.kind != :shelf { continue }
+      newcomers = held_in(locker, plan.after).filter(each => not plan.day.parcels.has(each))
+      expect newcomers.any(each => merit(each) >= merit(before))
+    }
+  }
+}

@@ -1,6 +1,7 @@
 // Decides where the parcels go. Each one in turn, by rank, is given the best place that's left.
 import ./fitting { best_stance, filling_length }
 import ./layout { Layout }
+import ./ousting { reinstate }
 import ./ranking { Ranking }
 import ./search { Search, is_same_day }
 import ./tidying
@@ -13,7 +14,7 @@ pub fn arrange(edit layout: Layout, ranking: Ranking) {
   // A change can leave room for a parcel that was passed over, so this goes round until nothing
   // changes. Moves are spent on tidying only once no waiting parcel can use them.
   while improve_all(edit layout, ranking)
-    or tidying.undo_needless_moves(edit layout)
+    or tidying.undo_needless_moves(edit layout, ranking)
     or tidying.merge_stacks(edit layout, ranking)
     or tidying.retire_stale(edit layout, ranking)
     or tidying.lock_up_moved(edit layout, ranking)
@@ -60,7 +61,8 @@ fn reclaim_moves(edit layout: Layout, ranking: Ranking) -> Bool {
     // An arrival that has a move to spare isn't being held up by the limit.
     if layout.moves_left() > 0 and not layout.inventory().was_stored(parcel) { continue }
     trial = call_off(layout, ranking, moved, parcel) else continue
-    layout = admitted(trial, ranking, Search(trial, ranking, parcel)) else continue
+    changed = admitted(trial, ranking, Search(trial, ranking, parcel)) else continue
+    layout = reinstate(changed, ranking) else continue
     return true
   }
 

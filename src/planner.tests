@@ -310,3 +310,17 @@ test "the move of a box that turns out not to be in the way goes to an older one
   ]
   expect places(copy room, copy parcels, max_moves: 3) == "back low shelf high"
 }
+
+test "a chain of moves doesn't give a parcel's locker to a lesser one" {
+  room = [
+    compartment("locker", :locker, "6x6x3", door: 120),
+    compartment("shelf", :shelf, "3x6x3", door: 90),
+  ]
+  parcels = [
+    parcel("P0", "A", "1x3x2", at: "locker", value: 60),
+    parcel("P1", "C", "2x3x2", at: "shelf", value: 35),
+    parcel("P2", "X", "3x3x2"),
+    parcel("P3", "A", "3x4x4", value: 100),
+  ]
+  expect places(copy room, copy parcels) == "shelf shelf desk locker"
+}

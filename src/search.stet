@@ -2,6 +2,7 @@
 // layout, and returns it only if the claimant got in, so a failed attempt costs nobody anything.
 import ./inventory { Inventory }
 import ./layout { Layout }
+import ./ousting { reinstate }
 import ./ranking { Ranking, dependents }
 
 pub type Search {
@@ -75,7 +76,8 @@ fn Search.restack(self, layout: Layout, choices: [Size], spare: Size) -> Layout?
     for at in choices {
       if not layout.is_empty_locker(at) { continue }
       if dependents(day, day.compartments[at]) > allowance { continue }
-      if layout.with_all(stack + [@claimant], at) is some(combined) { return combined }
+      combined = layout.with_all(stack + [@claimant], at) else continue
+      if reinstate(combined, @ranking) is some(fair) { return fair }
     }
   }
 
@@ -104,7 +106,10 @@ pub fn vacancy(layout: Layout, parcel: Size, choices: [Size]) -> Size? {
 pub fn Search.clear(self, layout: Layout, choices: [Size]) -> Layout? {
   claim is_same_day(result, layout)
 
-  cheapest(choices, at => make_room(layout, @claimant, at, @yielding[at], 0, dismiss))
+  cheapest(
+    choices,
+    at => reinstate(try make_room(layout, @claimant, at, @yielding[at], 0, dismiss), @ranking),
+  )
 }
 
 // Makes room as `clear` does, and also by finding other compartments for the parcels in the way.
@@ -134,9 +139,11 @@ fn Search.shuffle_into(self, layout: Layout, at: Size, occupants: [Size]) -> Lay
 fn Search.displace(self, layout: Layout, at: Size, occupants: [Size]) -> Layout? {
   claim is_same_day(result, layout)
 
-  make_room(layout, @claimant, at, occupants, 0, (edit trial, each, reserved) => {
+  shuffled = make_room(layout, @claimant, at, occupants, 0, (edit trial, each, reserved) => {
     @evict(edit trial, each, at, reserved)
   })
+
+  reinstate(try shuffled, @ranking)
 }
 
 // A parcel that needn't give way is found another compartment, which may itself have to be cleared.

@@ -1,11 +1,12 @@
 // Changes that are made only once no waiting parcel can be helped. None costs a parcel its place.
 // Each returns whether it changed anything, since that may have left room for another parcel.
 import ./layout { Layout }
+import ./ousting { reinstate }
 import ./ranking { Ranking }
 import ./search { vacancy }
 
 // A parcel that made way for another may have its place back, if a later change left room there.
-pub fn undo_needless_moves(edit layout: Layout) -> Bool {
+pub fn undo_needless_moves(edit layout: Layout, ranking: Ranking) -> Bool {
   claim result or identical(layout, old layout)
   claim identical(layout.contents.inventory, old layout.contents.inventory)
 
@@ -13,8 +14,11 @@ pub fn undo_needless_moves(edit layout: Layout) -> Bool {
   var has_changed = false
   for parcel, origin in inventory.origins {
     if layout.place_of(parcel) == origin or inventory.is_stale(parcel) { continue }
+    :inside(at) = origin else continue
     if inventory.is_unfit(parcel, origin) { continue }
-    if layout.put(parcel, origin) { has_changed = true }
+    undone = layout.with_all([parcel], at) else continue
+    layout = reinstate(undone, ranking) else continue
+    has_changed = true
   }
 
   has_changed
@@ -91,7 +95,8 @@ pub fn merge_stacks(edit layout: Layout, ranking: Ranking) -> Bool {
     for to in ranking.compartments {
       if to == from or layout.kind_of(to) is not :locker or layout.is_empty_locker(to) { continue }
       if not layout.accepts(stack[0], to) { continue }
-      layout = layout.with_all(stack, to) else continue
+      merged = layout.with_all(stack, to) else continue
+      layout = reinstate(merged, ranking) else continue
       has_changed = true
       break
     }

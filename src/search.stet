@@ -193,11 +193,16 @@ fn make_room(
   if needed > layout.moves_left() { return none }
 
   var trial = copy layout, evicted = List<Size>()
-  for occupant in occupants {
+  for index, occupant in occupants {
     if trial.accepts(parcel, at) { break }
     if trial.place_of(occupant) != :inside(at) { continue }  // It has made way for another already.
-    if trial.cost_of_moving(occupant) > trial.moves_left() - needed { continue }
-    if evict(edit trial, occupant, needed) { evicted.push(occupant) }
+
+    is_affordable = trial.cost_of_moving(occupant) <= trial.moves_left() - needed
+    if is_affordable and evict(edit trial, occupant, needed) {
+      evicted.push(occupant)
+    } else if not trial.contents.would_take(parcel, at, occupants[index + 1..]) {
+      return none
+    }
   }
 
   if not trial.put(parcel, :inside(at)) { return none }

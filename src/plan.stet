@@ -43,6 +43,9 @@ pub fn make_plan(day: Day) -> Plan {
   claim if succeeds { promises.no_locker_is_shared(day, result.outcomes) }
   claim if succeeds { promises.everything_fits(day, result.outcomes) }
   claim if succeeds { promises.chilled_is_cold_or_flagged(day, result.outcomes) }
+  claim if succeeds { promises.only_warm_goods_are_urgent(day, result.outcomes) }
+  claim if succeeds { promises.out_of_reach_is_flagged(day, result.outcomes) }
+  claim if succeeds { promises.long_waits_are_flagged(day, result.outcomes) }
   claim if succeeds { promises.parcels_go_where_they_suit(day, result.outcomes) }
   claim if succeeds { promises.moves_are_limited(day, result.outcomes) }
   claim if succeeds { promises.no_room_is_overlooked(day, result.outcomes) }

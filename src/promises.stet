@@ -45,6 +45,34 @@ pub spec fn chilled_is_cold_or_flagged(day: Day, outcomes: [Outcome]) -> Bool {
   }
 }
 
+// A false alarm would teach residents to ignore the real ones.
+pub spec fn only_warm_goods_are_urgent(day: Day, outcomes: [Outcome]) -> Bool {
+  every each in outcomes {
+    if each.must_collect_now {
+      each.parcel.is_chilled and every compartment in day.compartments {
+        if is_in(each, compartment) { compartment.kind is not :fridge }
+      }
+    }
+  }
+}
+
+// A parcel is flagged if its household can't reach it, and not otherwise.
+pub spec fn out_of_reach_is_flagged(day: Day, outcomes: [Outcome]) -> Bool {
+  every each in outcomes {
+    each.is_out_of_reach == any compartment in day.compartments {
+      is_in(each, compartment) and not is_in_reach(each.parcel, compartment, day)
+    }
+  }
+}
+
+// A box is flagged if it's long-uncollected, and not otherwise, and its wait is counted right.
+pub spec fn long_waits_are_flagged(day: Day, outcomes: [Outcome]) -> Bool {
+  every each in outcomes {
+    each.is_stale == (is_long_uncollected(each.parcel, day) and not each.parcel.is_chilled)
+      and each.days_waited == day.date.day_number() - each.parcel.arrived.day_number()
+  }
+}
+
 // Nothing is put out of reach, chilled goods are put only in a fridge, and only long-uncollected
 // boxes are sent to the back room.
 pub spec fn parcels_go_where_they_suit(day: Day, outcomes: [Outcome]) -> Bool {

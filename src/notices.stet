@@ -10,13 +10,52 @@ pub data Notice {
 
 // One notice for each household that has news, with the urgent ones first.
 pub fn pickup_notices(plan: Plan) -> List<Notice> {
-  var notices = List<Notice>()
-  ranked = plan.outcomes.sorted_by(outcome => outcome.rank)
-  for household, parcels in ranked.group_by(outcome => outcome.parcel.household) {
-    if parcels.any(is_news) { notices.push(Notice { household, parcels }) }
+  // Nobody misses a parcel that's new, moved, unplaced or flagged.
+  claim every outcome in plan.outcomes {
+    if outcome.location is none
+        or outcome.location != outcome.parcel.location
+        or outcome.must_collect_now
+        or outcome.is_out_of_reach
+        or outcome.is_stale {
+      any notice in result { notice.parcels.has(outcome) }
+    }
   }
 
-  notices.sorted_by(notice => not notice.is_urgent())
+  // A notice has only what the plan says of that household's own parcels.
+  claim every notice in result {
+    every outcome in notice.parcels {
+      outcome.parcel.household == notice.household and plan.outcomes.has(outcome)
+    }
+  }
+
+  by_household(plan.outcomes.sorted_by(outcome => outcome.rank))
+    .filter(notice => notice.parcels.any(is_news))
+    .sorted_by(notice => not notice.is_urgent())
+}
+
+fn by_household(outcomes: [Outcome]) -> List<Notice> {
+  claim every outcome in outcomes {
+    any notice in result { notice.parcels.has(outcome) }
+  }
+
+  claim every notice in result {
+    every outcome in notice.parcels {
+      outcome.parcel.household == notice.household and outcomes.has(outcome)
+    }
+  }
+
+  groups = outcomes.group_by(outcome => outcome.parcel.household)
+  prove every household, parcels in groups {
+    every outcome in parcels {
+      outcome.parcel.household == household and outcomes.has(outcome)
+    }
+  }
+
+  prove every outcome in outcomes {
+    groups.get(outcome.parcel.household) is some(parcels) and parcels.has(outcome)
+  }
+
+  groups.entry_list().map(group => Notice { household: group.key, parcels: group.value })
 }
 
 fn is_news(outcome: Outcome) -> Bool {
@@ -30,6 +69,9 @@ pub fn Notice.is_urgent(self) -> Bool { @parcels.any(outcome => outcome.must_col
 
 pub Notice is Shown {
   fn text(self) -> Text {
+    claim result.starts_with("To {@household}: COLLECT NOW")
+      == any outcome in @parcels { outcome.must_collect_now }
+
     urgency = if @is_urgent() { "COLLECT NOW, chilled goods aren't cold. " } else { "" }
     var text =
       "To {@household}: {urgency}You have {@parcels.size.with_noun("parcel", "parcels")}.\n"

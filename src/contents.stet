@@ -2,6 +2,7 @@
 import ./day { Day, Dimensions, Kind }
 import ./fitting { best_stance, filling_length, is_stance_of, is_within }
 import ./inventory { Inventory, Place }
+import ./soundness { extent, least_extent }
 
 // Outside a compartment, the stance is just the parcel's size.
 pub data Spot { place: Place, stance: Dimensions }
@@ -48,6 +49,15 @@ pub spec fn filled(spots: [Spot], at: Size, kind: Kind) -> Int {
   })
 }
 
+// Whether the parcel could be added to what's in the compartment.
+pub spec fn Contents.could_add(self, parcel: Size, at: Size) -> Bool {
+  compartment = @inventory.day.compartments[at]
+  @is_open_to(parcel, at)
+    and filled(@spots, at, compartment.kind)
+        + least_extent(@inventory.day.parcels[parcel], compartment)
+      <= extent(compartment.size, compartment)
+}
+
 // Every parcel starts at the desk.
 pub fn Contents.new(take inventory: Inventory) -> Contents {
   claim identical(result.inventory.value, old inventory)
@@ -78,14 +88,16 @@ pub fn Contents.is_taken(self, parcel: Size, at: Size) -> Bool {
     and not @is_empty(at)
 }
 
+pub spec fn Contents.is_open_to(self, parcel: Size, at: Size) -> Bool {
+  @inventory.day.compartments[at].kind is not :locker or every other, spot in @spots {
+    if spot.place == :inside(at) { @inventory.owners[other] == @inventory.owners[parcel] }
+  }
+}
+
 // Whether the parcel, standing like this, could be added to what's in the compartment.
 pub spec fn Contents.has_room(self, parcel: Size, at: Size, stance: Dimensions) -> Bool {
   compartment = @inventory.day.compartments[at]
-  is_open = compartment.kind is not :locker or every other, spot in @spots {
-    if spot.place == :inside(at) { @inventory.owners[other] == @inventory.owners[parcel] }
-  }
-
-  is_open
+  @is_open_to(parcel, at)
     and is_stance_of(stance, @inventory.day.parcels[parcel])
     and is_within(stance, compartment.size)
     and filled(@spots, at, compartment.kind) + filling_length(stance, compartment.kind)
@@ -96,6 +108,12 @@ pub spec fn Contents.has_room(self, parcel: Size, at: Size, stance: Dimensions) 
 pub fn Contents.stance_for(self, parcel: Size, at: Size) -> Dimensions? {
   claim every stance: Dimensions {
     if @has_room(parcel, at, stance) { result is not none }
+  }
+
+  claim (result is not none) == @could_add(parcel, at)
+  claim if result is some(stance) {
+    compartment = @inventory.day.compartments[at]
+    extent(stance, compartment) == least_extent(@inventory.day.parcels[parcel], compartment)
   }
 
   if @is_taken(parcel, at) { return none }
@@ -124,6 +142,17 @@ pub fn Contents.put(edit self, parcel: Size, place: Place) -> Bool {
   claim identical(@inventory, old @inventory)
   claim if result { @spots[parcel].place == place } else { identical(self, old self) }
   claim every other, spot in old @spots { other == parcel or @spots[other] == spot }
+  claim if place is :inside(at) and (old @spots)[parcel].place != place {
+    result == (old self).could_add(parcel, at)
+  } else {
+    result
+  }
+
+  claim if result and place is :inside(at) and (old @spots)[parcel].place != place {
+    compartment = @inventory.day.compartments[at]
+    extent(@spots[parcel].stance, compartment)
+      == least_extent(@inventory.day.parcels[parcel], compartment)
+  }
 
   before = @spots[parcel]
   if before.place == place { return true }

@@ -3,6 +3,7 @@
 // A compartment fills in one direction: a locker upward, and a shelf or a fridge from left to
 // right. So each parcel can be turned by itself, to use as little of that length as it can.
 import ./day { Compartment, Dimensions, Kind, Length, Parcel }
+import ./soundness { extent, least_extent }
 
 // The length of something in the direction that this kind of compartment fills.
 pub fn filling_length(size: Dimensions, kind: Kind) -> Length {
@@ -43,6 +44,13 @@ pub fn best_stance(parcel: Parcel, compartment: Compartment) -> Dimensions? {
         and filling_length(stance, compartment.kind) <= filling_length(other, compartment.kind)
     }
   }
+
+  claim least_extent(parcel, compartment)
+    == if result is some(stance) {
+      extent(stance, compartment)
+    } else {
+      extent(compartment.size, compartment) + 1
+    }
 
   Dimensions { width, depth, height } = parcel.size
   upright = on_base(width, depth, height, compartment)

@@ -2,6 +2,7 @@
 // compartment is known by its position in the day's list.
 import time
 import ./day { Day, Name }
+import ./soundness { are_distinct, has_sound_names, is_sound_record }
 
 pub const back_room_name = "back room"
 
@@ -44,12 +45,6 @@ pub type Inventory {
   claim are_distinct(@day.compartments.map(compartment => compartment.id))
   claim every compartment in @day.compartments { compartment.id != back_room_name }
 
-pub spec fn are_distinct(ids: [Name]) -> Bool {
-  every i in 0..ids.size {
-    every j in 0..ids.size { i == j or ids[i] != ids[j] }
-  }
-}
-
 // Whether `location` is how a parcel's record names this place.
 pub spec fn is_called(place: Place, location: Name?, day: Day) -> Bool {
   match place {
@@ -61,6 +56,7 @@ pub spec fn is_called(place: Place, location: Name?, day: Day) -> Bool {
 }
 
 pub fn Inventory.new(take day: Day) -> Inventory fails Problem {
+  claim succeeds == has_sound_names(old day)
   claim if succeeds { identical(result.day, old day) }
 
   _ = positions(day.parcels.map(parcel => parcel.id))
@@ -69,7 +65,9 @@ pub fn Inventory.new(take day: Day) -> Inventory fails Problem {
   if compartments.has(back_room_name) { fail :reserved_id }
 
   var owners = List<Size>(), origins = List<Place>()
-  for parcel in day.parcels {
+  for index, parcel in day.parcels {
+    invariant every each in day.parcels[..index] { is_sound_record(each, day) }
+
     if parcel.arrived > day.date { fail :arrives_later(parcel.id) }
 
     // If households didn't have to be listed, a mistyped name would lose a resident their low door.
@@ -90,6 +88,7 @@ fn find_origin(parcel: Name, location: Name?, compartments: Map<Text, Size>) -> 
 }
 
 fn positions(ids: [Name]) -> Map<Text, Size> fails Problem {
+  claim succeeds == are_distinct(ids)
   claim if succeeds {
     every id, at in result { at < ids.size and ids[at] == id }
   }
@@ -100,6 +99,8 @@ fn positions(ids: [Name]) -> Map<Text, Size> fails Problem {
 
   var found = Map<Text, Size>()
   for at, id in ids {
+    invariant every each, index in found { index < at and ids[index] == each }
+
     if found.has(id) { fail :repeated_id(id) }
     found[id] = at
   }

@@ -1,9 +1,12 @@
 // A plan in the making. This module keeps the rules about where a parcel may be sent, and how many
 // may be moved. The planner changes a layout only by `Layout.put`, so it can't break them.
-import ./contents { Contents, Spot }
+import ./contents { Contents, Spot, filled }
 import ./day { Count, Dimensions, Kind, Name }
 import ./fitting { filling_length }
 import ./inventory { Inventory, Place }
+import ./soundness {
+  could_hold, has_possible_contents, is_recorded_in, recorded_extent, least_extent, extent,
+}
 
 // The day's current contents already break a rule, so its records can't be trusted.
 pub type Conflict =
@@ -53,10 +56,28 @@ pub spec fn moved_count(origins: [Place], spots: [Spot]) -> Int {
 
 // Starts with every parcel where the day's records have it.
 pub fn Layout.new(take inventory: Inventory) -> Layout fails Conflict {
+  claim succeeds == has_possible_contents((old inventory).day)
   claim if succeeds { identical(result.contents.inventory.value, old inventory) }
 
   var contents = Contents(inventory)
+  spec day = inventory.day
+  prove every parcel, record in day.parcels {
+    every at, compartment in day.compartments {
+      is_recorded_in(record, compartment) == (inventory.origins[parcel] == :inside(at))
+    }
+  }
+
   for parcel, origin in inventory.origins {
+    invariant identical(contents.inventory.value, inventory)
+    invariant every each, spot in contents.spots {
+      if each < parcel { spot.place == inventory.origins[each] } else { spot.place is :desk }
+    }
+
+    invariant every at, compartment in day.compartments {
+      filled(contents.spots, at, compartment.kind)
+        == recorded_extent(compartment, day.parcels[..parcel])
+    }
+
     if not contents.put(parcel, origin) { fail conflict(contents, parcel, origin) }
   }
 

@@ -6,8 +6,9 @@ import ./fitting { best_stance }
 import ./inventory { Inventory, Place, back_room_name }
 import ./layout { Layout }
 import ./planner
-import ./promises { extent, is_in, is_suitable, room_left, same_room }
+import ./promises { is_in, is_suitable, room_left, same_room }
 import ./ranking { Ranking }
+import ./soundness { extent, is_sound }
 
 pub data Plan {
   date: time.Date,
@@ -39,6 +40,7 @@ pub fn Outcome.action(self) -> Action {
 
 // Fails if the day's records contradict each other, or its current contents can't be as recorded.
 pub fn make_plan(day: Day) -> Plan {
+  claim succeeds == is_sound(day)
   claim if succeeds { promises.no_parcel_is_lost(day, result.outcomes) }
   claim if succeeds { promises.no_locker_is_shared(day, result.outcomes) }
   claim if succeeds { promises.everything_fits(day, result.outcomes) }

@@ -4,6 +4,7 @@ import ./contents { Spot, filled }
 import ./day { Compartment, Day, Dimensions, Parcel }
 import ./fitting { is_stance_of, is_within }
 import ./plan { Outcome }
+import ./soundness { extent }
 
 // Each parcel has one outcome, whose location is real or none. One that had a location has one.
 pub spec fn no_parcel_is_lost(day: Day, outcomes: [Outcome]) -> Bool {
@@ -120,11 +121,6 @@ spec fn is_in_back_room(outcome: Outcome) -> Bool {
 
 // Whether the plan gives the parcel another location than it had.
 spec fn is_sent(outcome: Outcome) -> Bool { outcome.location != outcome.parcel.location }
-
-// A locker fills upward, and a shelf or a fridge across.
-pub spec fn extent(size: Dimensions, compartment: Compartment) -> Int {
-  if compartment.kind is :locker { size.height } else { size.width }
-}
 
 pub spec fn room_left(outcomes: [Outcome], compartment: Compartment) -> Int {
   extent(compartment.size, compartment) - outcomes.sum(each => if is_in(each, compartment) {

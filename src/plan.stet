@@ -51,6 +51,7 @@ pub fn make_plan(day: Day) -> Plan {
   claim if succeeds { promises.parcels_go_where_they_suit(day, result.outcomes) }
   claim if succeeds { promises.moves_are_limited(day, result.outcomes) }
   claim if succeeds { promises.no_room_is_overlooked(day, result.outcomes) }
+  claim if succeeds { promises.ranks_follow_merit(day, result.outcomes) }
 
   inventory = Inventory(day)
   ranking = Ranking(inventory)

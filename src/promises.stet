@@ -111,6 +111,33 @@ pub spec fn no_room_is_overlooked(day: Day, outcomes: [Outcome]) -> Bool {
   }
 }
 
+// Chilled goods come first, then residents who need a low door, then value, age and the order
+// given.
+pub spec fn ranks_follow_merit(day: Day, outcomes: [Outcome]) -> Bool {
+  every i, first in outcomes {
+    every j, second in outcomes {
+      (first.rank < second.rank) == comes_before(first.parcel, second.parcel, i < j, day)
+    }
+  }
+}
+
+pub spec fn comes_before(a: Parcel, b: Parcel, is_listed_first: Bool, day: Day) -> Bool {
+  if a.is_chilled != b.is_chilled { return a.is_chilled }
+  if needs_low_door(a, day) != needs_low_door(b, day) { return needs_low_door(a, day) }
+  if a.value != b.value { return a.value > b.value }
+  if a.arrived.day_number() != b.arrived.day_number() {
+    return a.arrived.day_number() < b.arrived.day_number()
+  }
+
+  is_listed_first
+}
+
+pub spec fn needs_low_door(parcel: Parcel, day: Day) -> Bool {
+  any household in day.households {
+    household.id == parcel.household and household.reach is not none
+  }
+}
+
 pub spec fn is_in(outcome: Outcome, compartment: Compartment) -> Bool {
   outcome.location is some(name) and name == compartment.id
 }

@@ -1,15 +1,24 @@
 // Which parcels get first choice, and which compartments are given out first.
 import ./day { Compartment, Day }
 import ./inventory { Inventory }
+import ./promises { comes_before, needs_low_door }
 
 pub type Ranking {
   pub readonly parcels: List<Size>,       // the most deserving first
   pub readonly compartments: List<Size>,  // the one to give out first comes first
   pub readonly ranks: List<Size>,         // each parcel's position in `parcels`
 }
+  claim @ranks.size == @parcels.size
+  claim every rank, parcel in @parcels { parcel < @ranks.size and @ranks[parcel] == rank }
+  claim every parcel, rank in @ranks { rank < @parcels.size and @parcels[rank] == parcel }
 
 pub fn Ranking.new(inventory: Inventory) -> Ranking {
   claim result.lists_all(inventory.day)
+  claim every a, first in inventory.day.parcels {
+    every b, second in inventory.day.parcels {
+      (result.ranks[a] < result.ranks[b]) == comes_before(first, second, a < b, inventory.day)
+    }
+  }
 
   day = inventory.day
 
@@ -28,14 +37,36 @@ pub fn Ranking.new(inventory: Inventory) -> Ranking {
   scarcity = day.compartments.map(each => (dependents(day, each), volume(each)))
   compartments = indexes(day.compartments.size).sorted_by(at => scarcity[at])
 
+  prove every parcel, record in day.parcels {
+    inventory.needs_low_door(parcel) == needs_low_door(record, day)
+  }
+
+  prove every parcel in parcels { parcel < parcels.size }
+  prove every parcel in 0..parcels.size { parcels.has(parcel) }
+  prove every i in 0..parcels.size {
+    every j in 0..i { parcels[i] != parcels[j] }
+  }
+
+  prove every i in 0..parcels.size {
+    every j in 0..i {
+      comes_before(day.parcels[parcels[j]], day.parcels[parcels[i]], parcels[j] < parcels[i], day)
+    }
+  }
+
   var ranks = indexes(parcels.size)
-  for rank, parcel in parcels { ranks[parcel] = rank }
+  for rank, parcel in parcels {
+    invariant ranks.size == parcels.size
+    invariant every done in 0..rank { ranks[parcels[done]] == done }
+
+    ranks[parcel] = rank
+  }
 
   Ranking { parcels, compartments, ranks }
 }
 
 pub spec fn Ranking.lists_all(self, day: Day) -> Bool {
-  (every parcel in 0..day.parcels.size { @parcels.has(parcel) })
+  @parcels.size == day.parcels.size
+    and (every parcel in 0..day.parcels.size { @parcels.has(parcel) })
     and every at in 0..day.compartments.size { @compartments.has(at) }
 }
 

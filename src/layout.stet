@@ -58,6 +58,11 @@ pub spec fn moved_count(origins: [Place], spots: [Spot]) -> Int {
 pub fn Layout.new(take inventory: Inventory) -> Layout fails Conflict {
   claim succeeds == has_possible_contents((old inventory).day)
   claim if succeeds { identical(result.contents.inventory.value, old inventory) }
+  claim if succeeds {
+    every parcel, spot in result.contents.spots {
+      spot.place == result.contents.inventory.origins[parcel]
+    }
+  }
 
   var contents = Contents(inventory)
   spec day = inventory.day

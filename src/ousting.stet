@@ -1,8 +1,31 @@
 // A parcel loses its locker for a shelf only to one that outranks it. A chain of changes that are
 // each fair can still end with a lesser parcel in that locker, so the rule is kept on whole
 // layouts.
-import ./layout { Layout }
+import ./layout { Layout, is_fair }
 import ./ranking { Ranking }
+
+pub spec fn nobody_is_ousted(layout: Layout, ranking: Ranking) -> Bool {
+  every parcel in 0..layout.contents.spots.size { not was_ousted(layout, ranking, parcel) }
+}
+
+// Whether the parcel has left a locker that suited it for a shelf, though no parcel that outranks
+// it has been put in that locker.
+pub spec fn was_ousted(layout: Layout, ranking: Ranking, parcel: Size) -> Bool {
+  inventory = layout.contents.inventory.value
+  origin = inventory.origins[parcel]
+  origin is :inside(at)
+    and inventory.day.compartments[at].kind is :locker
+    and is_fair(inventory, parcel, origin)
+    and layout.contents.spots[parcel].place is :inside(now)
+    and inventory.day.compartments[now].kind is :shelf
+    and every other, spot in layout.contents.spots {
+      if spot.place == origin
+          and inventory.origins[other] != origin
+          and not is_fair(inventory, other, :back_room) {
+        not ranking.is_above(other, parcel)
+      }
+    }
+}
 
 // Gives each ousted parcel its locker back. Returns none if one can't have it, and then the change
 // that led to this layout mustn't be made.
@@ -11,17 +34,22 @@ pub fn reinstate(take layout: Layout, ranking: Ranking) -> Layout? {
     identical(fair.contents.inventory, old layout.contents.inventory)
   }
 
+  claim if result is some(fair) { nobody_is_ousted(fair, ranking) }
+
   inventory = layout.contents.inventory
   for parcel, origin in inventory.origins {
+    invariant identical(layout.contents.inventory, inventory)
+    invariant every done in 0..parcel { not was_ousted(layout, ranking, done) }
+
     if is_ousted(layout, ranking, parcel) and not layout.put(parcel, origin) { return none }
   }
 
   layout
 }
 
-// Whether the parcel has left a locker that suited it for a shelf, though no parcel that outranks
-// it has been put in that locker.
 fn is_ousted(layout: Layout, ranking: Ranking, parcel: Size) -> Bool {
+  claim result == was_ousted(layout, ranking, parcel)
+
   inventory = layout.inventory()
   origin = inventory.origins[parcel]
   :inside(at) = origin else return false

@@ -52,6 +52,7 @@ pub fn make_plan(day: Day) -> Plan {
   claim if succeeds { promises.moves_are_limited(day, result.outcomes) }
   claim if succeeds { promises.no_room_is_overlooked(day, result.outcomes) }
   claim if succeeds { promises.ranks_follow_merit(day, result.outcomes) }
+  claim if succeeds { promises.lockers_are_lost_only_by_rank(day, result.outcomes) }
 
   inventory = Inventory(day)
   ranking = Ranking(inventory)

@@ -1,7 +1,8 @@
 // Decides where the parcels go. Each one in turn, by rank, is given the best place that's left.
 import ./fitting { best_stance, filling_length }
 import ./layout { Layout }
-import ./ousting { reinstate }
+import ./ousting { nobody_is_ousted, reinstate }
+import ./progress { need, want }
 import ./ranking { Ranking }
 import ./search { Search, is_same_day }
 import ./tidying
@@ -10,6 +11,7 @@ pub fn arrange(edit layout: Layout, ranking: Ranking) {
   proved require ranking.lists_all(layout.contents.inventory.day)
   claim every parcel in 0..layout.contents.spots.size { is_served(layout, parcel) }
   claim identical(layout.contents.inventory, old layout.contents.inventory)
+  claim if nobody_is_ousted(old layout, ranking) { nobody_is_ousted(layout, ranking) }
 
   // A change can leave room for a parcel that was passed over, so this goes round until nothing
   // changes. Moves are spent on tidying only once no waiting parcel can use them.
@@ -37,6 +39,7 @@ fn improve_all(edit layout: Layout, ranking: Ranking) -> Bool {
   }
 
   claim identical(layout.contents.inventory, old layout.contents.inventory)
+  claim if nobody_is_ousted(old layout, ranking) { nobody_is_ousted(layout, ranking) }
 
   var has_changed = false
   for parcel in ranking.parcels {
@@ -53,6 +56,7 @@ fn reclaim_moves(edit layout: Layout, ranking: Ranking) -> Bool {
   proved require ranking.lists_all(layout.contents.inventory.day)
   claim result or identical(layout, old layout)
   claim identical(layout.contents.inventory, old layout.contents.inventory)
+  claim if nobody_is_ousted(old layout, ranking) { nobody_is_ousted(layout, ranking) }
 
   moved = smallest_moved(layout)
   for parcel in ranking.parcels {
@@ -114,6 +118,9 @@ fn improved(layout: Layout, ranking: Ranking, parcel: Size) -> Layout? {
   }
 
   claim is_same_day(result, layout)
+  claim if result is some(changed) and nobody_is_ousted(layout, ranking) {
+    nobody_is_ousted(changed, ranking)
+  }
 
   wanted = want(layout, parcel)
   if wanted is :nothing { return none }
@@ -125,6 +132,13 @@ fn improved(layout: Layout, ranking: Ranking, parcel: Size) -> Layout? {
 
 // Finds the claimant a place without having to find one for any other parcel.
 fn admitted(layout: Layout, ranking: Ranking, search: Search) -> Layout? {
+  claim is_same_day(result, layout)
+  claim if result is some(changed)
+      and need(layout, search.claimant) > 0
+      and nobody_is_ousted(layout, search.ranking) {
+    nobody_is_ousted(changed, search.ranking)
+  }
+
   // A locker that has to be cleared is still better than an open shelf.
   closed = ranking.compartments.filter(at => layout.kind_of(at) is not :shelf)
   behind_door = search.take_vacancy(layout, closed) else search.clear(layout, closed)
@@ -132,14 +146,4 @@ fn admitted(layout: Layout, ranking: Ranking, search: Search) -> Layout? {
 
   shelves = ranking.compartments.filter(at => layout.kind_of(at) is :shelf)
   search.take_vacancy(layout, shelves) else search.clear(layout, shelves)
-}
-
-type Want = nothing | locker | any_place
-
-// An arrival's shelf is only pencilled in, but a stored parcel's isn't worth a move to change.
-fn want(layout: Layout, parcel: Size) -> Want {
-  inventory = layout.inventory()
-  if inventory.is_stale(parcel) { return :nothing }
-  if inventory.is_unfit(parcel, layout.place_of(parcel)) { return :any_place }
-  if layout.is_on_shelf(parcel) and not inventory.was_stored(parcel) { :locker } else { :nothing }
 }

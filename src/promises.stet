@@ -4,7 +4,7 @@ import ./contents { Spot, filled }
 import ./day { Compartment, Day, Dimensions, Parcel }
 import ./fitting { is_stance_of, is_within }
 import ./plan { Outcome }
-import ./soundness { extent }
+import ./soundness { extent, is_recorded_in }
 
 // Each parcel has one outcome, whose location is real or none. One that had a location has one.
 pub spec fn no_parcel_is_lost(day: Day, outcomes: [Outcome]) -> Bool {
@@ -117,6 +117,22 @@ pub spec fn ranks_follow_merit(day: Day, outcomes: [Outcome]) -> Bool {
   every i, first in outcomes {
     every j, second in outcomes {
       (first.rank < second.rank) == comes_before(first.parcel, second.parcel, i < j, day)
+    }
+  }
+}
+
+// A parcel goes from a locker that suited it to a shelf only if one that outranks it is put there.
+pub spec fn lockers_are_lost_only_by_rank(day: Day, outcomes: [Outcome]) -> Bool {
+  every each in outcomes {
+    every locker in day.compartments {
+      if locker.kind is :locker
+          and is_recorded_in(each.parcel, locker)
+          and is_suitable(each.parcel, locker, day)
+          and (any shelf in day.compartments { shelf.kind is :shelf and is_in(each, shelf) }) {
+        any other in outcomes {
+          is_in(other, locker) and is_sent(other) and other.rank < each.rank
+        }
+      }
     }
   }
 }

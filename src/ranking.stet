@@ -70,6 +70,11 @@ pub spec fn Ranking.lists_all(self, day: Day) -> Bool {
     and every at in 0..day.compartments.size { @compartments.has(at) }
 }
 
+// This is `outranks` for claims, which need an answer for any two numbers.
+pub spec fn Ranking.is_above(self, parcel: Int, other: Int) -> Bool {
+  0 <= parcel < @ranks.size and 0 <= other < @ranks.size and @ranks[parcel] < @ranks[other]
+}
+
 pub fn Ranking.outranks(self, parcel: Size, other: Size) -> Bool { @ranks[parcel] < @ranks[other] }
 
 // How many of the households that need a low door can use this one.

@@ -2,11 +2,12 @@
 // layout, and returns it only if the claimant got in, so a failed attempt costs nobody anything.
 import ./inventory { Inventory }
 import ./layout { Layout }
-import ./ousting { reinstate }
+import ./ousting { nobody_is_ousted, reinstate }
+import ./progress { need }
 import ./ranking { Ranking, dependents }
 
 pub type Search {
-  ranking: read Ranking,
+  pub readonly ranking: read Ranking,
   pub readonly claimant: Size,
   // For each compartment, the parcels that have to give way to the claimant, in that order: stale
   // boxes, largest first so that each move makes all the room it can, and then the least deserving
@@ -23,6 +24,8 @@ pub spec fn is_same_day(trial: Layout?, layout: Layout) -> Bool {
 }
 
 pub fn Search.new(layout: Layout, ranking: Ranking, claimant: Size) -> Search {
+  claim identical(result.ranking, ranking) and result.claimant == claimant
+
   inventory = layout.inventory()
   var yielding = List.filled(ranking.compartments.size, List<Size>())
   for parcel in reverse ranking.parcels {
@@ -50,6 +53,12 @@ fn gives_way(inventory: Inventory, ranking: Ranking, parcel: Size, claimant: Siz
 // Uses a compartment that has room as things stand.
 pub fn Search.take_vacancy(self, layout: Layout, choices: [Size]) -> Layout? {
   claim is_same_day(result, layout)
+  claim if result is some(changed)
+      and need(layout, @claimant) > 0
+      and nobody_is_ousted(layout, @ranking) {
+    nobody_is_ousted(changed, @ranking)
+  }
+
   claim if result is none {
     every at in choices { not layout.overlooks(@claimant, at) }
   }
@@ -68,6 +77,7 @@ pub fn Search.take_vacancy(self, layout: Layout, choices: [Size]) -> Layout? {
 // and a stack of that household's arrivals. It won't use up a scarcer low door to do so.
 fn Search.restack(self, layout: Layout, choices: [Size], spare: Size) -> Layout? {
   claim is_same_day(result, layout)
+  claim if result is some(changed) { nobody_is_ousted(changed, @ranking) }
 
   inventory = layout.inventory()
   day = inventory.day
@@ -105,6 +115,7 @@ pub fn vacancy(layout: Layout, parcel: Size, choices: [Size]) -> Size? {
 // Makes room by sending stale boxes to the back room, and lower-ranked arrivals back to the desk.
 pub fn Search.clear(self, layout: Layout, choices: [Size]) -> Layout? {
   claim is_same_day(result, layout)
+  claim if result is some(changed) { nobody_is_ousted(changed, @ranking) }
 
   cheapest(
     choices,
@@ -115,6 +126,7 @@ pub fn Search.clear(self, layout: Layout, choices: [Size]) -> Layout? {
 // Makes room as `clear` does, and also by finding other compartments for the parcels in the way.
 pub fn Search.shuffle(self, layout: Layout) -> Layout? {
   claim is_same_day(result, layout)
+  claim if result is some(changed) { nobody_is_ousted(changed, @ranking) }
 
   var occupants = @yielding
   for parcel in reverse @ranking.parcels {
@@ -127,6 +139,7 @@ pub fn Search.shuffle(self, layout: Layout) -> Layout? {
 
 fn Search.shuffle_into(self, layout: Layout, at: Size, occupants: [Size]) -> Layout? {
   claim is_same_day(result, layout)
+  claim if result is some(changed) { nobody_is_ousted(changed, @ranking) }
 
   if @displace(layout, at, occupants) is some(trial) { return trial }
 
@@ -138,6 +151,7 @@ fn Search.shuffle_into(self, layout: Layout, at: Size, occupants: [Size]) -> Lay
 
 fn Search.displace(self, layout: Layout, at: Size, occupants: [Size]) -> Layout? {
   claim is_same_day(result, layout)
+  claim if result is some(changed) { nobody_is_ousted(changed, @ranking) }
 
   shuffled = make_room(layout, @claimant, at, occupants, 0, (edit trial, each, reserved) => {
     @evict(edit trial, each, at, reserved)

@@ -1,7 +1,7 @@
 // Changes that are made only once no waiting parcel can be helped. None costs a parcel its place.
 // Each returns whether it changed anything, since that may have left room for another parcel.
 import ./layout { Layout }
-import ./ousting { reinstate }
+import ./ousting { nobody_is_ousted, reinstate }
 import ./ranking { Ranking }
 import ./search { vacancy }
 
@@ -9,6 +9,7 @@ import ./search { vacancy }
 pub fn undo_needless_moves(edit layout: Layout, ranking: Ranking) -> Bool {
   claim result or identical(layout, old layout)
   claim identical(layout.contents.inventory, old layout.contents.inventory)
+  claim if nobody_is_ousted(old layout, ranking) { nobody_is_ousted(layout, ranking) }
 
   inventory = layout.contents.inventory
   var has_changed = false
@@ -33,6 +34,7 @@ pub fn retire_stale(edit layout: Layout, ranking: Ranking) -> Bool {
   }
 
   claim identical(layout.contents.inventory, old layout.contents.inventory)
+  claim if nobody_is_ousted(old layout, ranking) { nobody_is_ousted(layout, ranking) }
 
   inventory = layout.inventory()
   stale = ranking.parcels
@@ -55,6 +57,7 @@ pub fn retire_stale(edit layout: Layout, ranking: Ranking) -> Bool {
 pub fn retire_older_instead(edit layout: Layout, ranking: Ranking) -> Bool {
   claim result or identical(layout, old layout)
   claim identical(layout.contents.inventory, old layout.contents.inventory)
+  claim if nobody_is_ousted(old layout, ranking) { nobody_is_ousted(layout, ranking) }
 
   inventory = layout.contents.inventory
   stale = ranking.parcels
@@ -82,6 +85,7 @@ pub fn retire_older_instead(edit layout: Layout, ranking: Ranking) -> Bool {
 pub fn merge_stacks(edit layout: Layout, ranking: Ranking) -> Bool {
   claim result or identical(layout, old layout)
   claim identical(layout.contents.inventory, old layout.contents.inventory)
+  claim if nobody_is_ousted(old layout, ranking) { nobody_is_ousted(layout, ranking) }
 
   inventory = layout.contents.inventory
   var has_changed = false
@@ -109,6 +113,7 @@ pub fn merge_stacks(edit layout: Layout, ranking: Ranking) -> Bool {
 pub fn lock_up_moved(edit layout: Layout, ranking: Ranking) -> Bool {
   claim result or identical(layout, old layout)
   claim identical(layout.contents.inventory, old layout.contents.inventory)
+  claim if nobody_is_ousted(old layout, ranking) { nobody_is_ousted(layout, ranking) }
 
   lockers = ranking.compartments.filter(at => layout.kind_of(at) is :locker)
   var has_changed = false

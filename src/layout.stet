@@ -183,9 +183,20 @@ pub fn Layout.put(edit self, parcel: Size, place: Place) -> Bool {
 // Returns a copy that has all of the parcels in the compartment, or none if any can't go there.
 pub fn Layout.with_all(self, parcels: [Size], at: Size) -> Layout? {
   claim if result is some(trial) { identical(trial.contents.inventory, @contents.inventory) }
+  claim if result is some(trial) {
+    every parcel, spot in trial.contents.spots {
+      spot.place == if parcels.has(parcel) { :inside(at) } else { @contents.spots[parcel].place }
+    }
+  }
 
   var trial = copy self
-  for parcel in parcels {
+  for done, parcel in parcels {
+    invariant identical(trial.contents.inventory, @contents.inventory)
+    invariant every each, spot in trial.contents.spots {
+      spot.place
+        == if parcels[..done].has(each) { :inside(at) } else { @contents.spots[each].place }
+    }
+
     if not trial.put(parcel, :inside(at)) { return none }
   }
 

@@ -2,6 +2,7 @@
 // each fair can still end with a lesser parcel in that locker, so the rule is kept on whole
 // layouts.
 import ./layout { Layout, is_fair }
+import ./progress { disorder, harms_nobody, one_put }
 import ./ranking { Ranking }
 
 pub spec fn nobody_is_ousted(layout: Layout, ranking: Ranking) -> Bool {
@@ -35,13 +36,20 @@ pub fn reinstate(take layout: Layout, ranking: Ranking) -> Layout? {
   }
 
   claim if result is some(fair) { nobody_is_ousted(fair, ranking) }
+  claim if result is some(fair) {
+    harms_nobody(fair, old layout) and disorder(fair) <= disorder(old layout)
+  }
 
   inventory = layout.contents.inventory
   for parcel, origin in inventory.origins {
     invariant identical(layout.contents.inventory, inventory)
     invariant every done in 0..parcel { not was_ousted(layout, ranking, done) }
+    invariant harms_nobody(layout, old layout) and disorder(layout) <= disorder(old layout)
 
-    if is_ousted(layout, ranking, parcel) and not layout.put(parcel, origin) { return none }
+    if not is_ousted(layout, ranking, parcel) { continue }
+    spec before = layout
+    if not layout.put(parcel, origin) { return none }
+    proof one_put(layout, before, parcel)
   }
 
   layout

@@ -40,6 +40,7 @@ pub fn Outcome.action(self) -> Action {
 
 // Fails if the day's records contradict each other, or its current contents can't be as recorded.
 pub fn make_plan(day: Day) -> Plan {
+  claim terminates
   claim succeeds == is_sound(day)
   claim if succeeds { promises.no_parcel_is_lost(day, result.outcomes) }
   claim if succeeds { promises.no_locker_is_shared(day, result.outcomes) }

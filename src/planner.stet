@@ -2,7 +2,10 @@
 import ./fitting { best_stance, filling_length }
 import ./layout { Layout }
 import ./ousting { nobody_is_ousted, reinstate }
-import ./progress { need, want }
+import ./progress {
+  disorder, harms_nobody, helps, is_tidier, need, shortfall, shortfall_falls, shortfall_holds,
+  spares_betters, want,
+}
 import ./ranking { Ranking }
 import ./search { Search, is_same_day }
 import ./tidying
@@ -12,16 +15,42 @@ pub fn arrange(edit layout: Layout, ranking: Ranking) {
   claim every parcel in 0..layout.contents.spots.size { is_served(layout, parcel) }
   claim identical(layout.contents.inventory, old layout.contents.inventory)
   claim if nobody_is_ousted(old layout, ranking) { nobody_is_ousted(layout, ranking) }
+  claim terminates
 
   // A change can leave room for a parcel that was passed over, so this goes round until nothing
-  // changes. Moves are spent on tidying only once no waiting parcel can use them.
-  while improve_all(edit layout, ranking)
+  // changes.
+  loop {
+    decreases (shortfall(layout, ranking.parcels), disorder(layout))
+
+    spec before = layout
+    if not advance(edit layout, ranking) { return }
+    prove if is_tidier(layout, before) {
+      shortfall(layout, ranking.parcels) <= shortfall(before, ranking.parcels)
+    } by {
+      shortfall_holds(layout, before, ranking.parcels)
+    }
+  }
+}
+
+// Makes the first kind of change that it can, and returns whether there was one. Moves are spent on
+// tidying only once no waiting parcel can use them.
+fn advance(edit layout: Layout, ranking: Ranking) -> Bool {
+  proved require ranking.lists_all(layout.contents.inventory.day)
+  claim result or every parcel in 0..layout.contents.spots.size { is_served(layout, parcel) }
+  claim identical(layout.contents.inventory, old layout.contents.inventory)
+  claim if nobody_is_ousted(old layout, ranking) { nobody_is_ousted(layout, ranking) }
+  claim if result {
+    shortfall(layout, ranking.parcels) < shortfall(old layout, ranking.parcels)
+      or is_tidier(layout, old layout)
+  }
+
+  improve_all(edit layout, ranking)
     or tidying.undo_needless_moves(edit layout, ranking)
     or tidying.merge_stacks(edit layout, ranking)
     or tidying.retire_stale(edit layout, ranking)
     or tidying.lock_up_moved(edit layout, ranking)
     or reclaim_moves(edit layout, ranking)
-    or tidying.retire_older_instead(edit layout, ranking) {}
+    or tidying.retire_older_instead(edit layout, ranking)
 }
 
 pub spec fn is_served(layout: Layout, parcel: Size) -> Bool {
@@ -33,7 +62,12 @@ pub spec fn is_served(layout: Layout, parcel: Size) -> Bool {
 // Returns whether anything changed.
 fn improve_all(edit layout: Layout, ranking: Ranking) -> Bool {
   proved require ranking.lists_all(layout.contents.inventory.day)
-  claim result or identical(layout, old layout)
+  claim if result {
+    shortfall(layout, ranking.parcels) < shortfall(old layout, ranking.parcels)
+  } else {
+    identical(layout, old layout)
+  }
+
   claim result or every parcel in ranking.parcels {
     layout.inventory().is_stale(parcel) or is_served(layout, parcel)
   }
@@ -43,7 +77,15 @@ fn improve_all(edit layout: Layout, ranking: Ranking) -> Bool {
 
   var has_changed = false
   for parcel in ranking.parcels {
+    invariant if has_changed {
+      shortfall(layout, ranking.parcels) < shortfall(old layout, ranking.parcels)
+    } else {
+      identical(layout, old layout)
+    }
+
+    spec before = layout
     layout = improved(layout, ranking, parcel) else continue
+    proof shortfall_falls(layout, before, ranking.parcels, ranking.ranks[parcel])
     has_changed = true
   }
 
@@ -54,7 +96,12 @@ fn improve_all(edit layout: Layout, ranking: Ranking) -> Bool {
 // a parcel that's still waiting is offered what it would have if their moves were called off.
 fn reclaim_moves(edit layout: Layout, ranking: Ranking) -> Bool {
   proved require ranking.lists_all(layout.contents.inventory.day)
-  claim result or identical(layout, old layout)
+  claim if result {
+    shortfall(layout, ranking.parcels) < shortfall(old layout, ranking.parcels)
+  } else {
+    identical(layout, old layout)
+  }
+
   claim identical(layout.contents.inventory, old layout.contents.inventory)
   claim if nobody_is_ousted(old layout, ranking) { nobody_is_ousted(layout, ranking) }
 
@@ -67,6 +114,7 @@ fn reclaim_moves(edit layout: Layout, ranking: Ranking) -> Bool {
     trial = call_off(layout, ranking, moved, parcel) else continue
     changed = admitted(trial, ranking, Search(trial, ranking, parcel)) else continue
     layout = reinstate(changed, ranking) else continue
+    proof shortfall_falls(layout, old layout, ranking.parcels, ranking.ranks[parcel])
     return true
   }
 
@@ -91,12 +139,20 @@ fn smallest_moved(layout: Layout) -> List<Size> {
 // where they started. Returns none if that saves no move.
 fn call_off(layout: Layout, ranking: Ranking, moved: [Size], claimant: Size) -> Layout? {
   claim is_same_day(result, layout)
+  claim if result is some(trial) {
+    need(trial, claimant) == need(layout, claimant)
+      and spares_betters(trial, layout, ranking, claimant)
+  }
 
   if moved.is_empty() { return none }
   inventory = layout.inventory()
   arrivals = ranking.parcels.filter(parcel => not inventory.was_stored(parcel))
   var trial = copy layout
   for parcel in arrivals + moved {
+    invariant identical(trial.contents.inventory, layout.contents.inventory)
+    invariant need(trial, claimant) == need(layout, claimant)
+      and spares_betters(trial, layout, ranking, claimant)
+
     origin = inventory.origins[parcel]
 
     // A stale box can be sent away again, but any other parcel would stay in the claimant's way.
@@ -122,6 +178,8 @@ fn improved(layout: Layout, ranking: Ranking, parcel: Size) -> Layout? {
     nobody_is_ousted(changed, ranking)
   }
 
+  claim if result is some(changed) { helps(changed, layout, ranking, parcel) }
+
   wanted = want(layout, parcel)
   if wanted is :nothing { return none }
 
@@ -137,6 +195,10 @@ fn admitted(layout: Layout, ranking: Ranking, search: Search) -> Layout? {
       and need(layout, search.claimant) > 0
       and nobody_is_ousted(layout, search.ranking) {
     nobody_is_ousted(changed, search.ranking)
+  }
+
+  claim if result is some(changed) and need(layout, search.claimant) > 0 {
+    helps(changed, layout, search.ranking, search.claimant)
   }
 
   // A locker that has to be cleared is still better than an open shelf.

@@ -1,9 +1,9 @@
 // The ways of getting one parcel, the claimant, into a compartment. Each works on a copy of the
 // layout, and returns it only if the claimant got in, so a failed attempt costs nobody anything.
 import ./inventory { Inventory }
-import ./layout { Layout }
+import ./layout { Layout, is_fair }
 import ./ousting { nobody_is_ousted, reinstate }
-import ./progress { need }
+import ./progress { helps, need, need_at, need_left, spares_betters }
 import ./ranking { Ranking, dependents }
 
 pub type Search {
@@ -50,9 +50,18 @@ fn gives_way(inventory: Inventory, ranking: Ranking, parcel: Size, claimant: Siz
     or (not inventory.was_stored(parcel) and ranking.outranks(claimant, parcel))
 }
 
+// Whether any of these compartments would be better for the claimant, if it suits it.
+pub spec fn Search.would_gain(self, layout: Layout, choices: [Size]) -> Bool {
+  every at in choices { need_left(layout, at) < need(layout, @claimant) }
+}
+
 // Uses a compartment that has room as things stand.
 pub fn Search.take_vacancy(self, layout: Layout, choices: [Size]) -> Layout? {
   claim is_same_day(result, layout)
+  claim if result is some(changed) and @would_gain(layout, choices) {
+    helps(changed, layout, @ranking, @claimant)
+  }
+
   claim if result is some(changed)
       and need(layout, @claimant) > 0
       and nobody_is_ousted(layout, @ranking) {
@@ -77,6 +86,10 @@ pub fn Search.take_vacancy(self, layout: Layout, choices: [Size]) -> Layout? {
 // and a stack of that household's arrivals. It won't use up a scarcer low door to do so.
 fn Search.restack(self, layout: Layout, choices: [Size], spare: Size) -> Layout? {
   claim is_same_day(result, layout)
+  claim if result is some(changed) and need(layout, @claimant) > 0 {
+    helps(changed, layout, @ranking, @claimant)
+  }
+
   claim if result is some(changed) { nobody_is_ousted(changed, @ranking) }
 
   inventory = layout.inventory()
@@ -96,6 +109,10 @@ fn Search.restack(self, layout: Layout, choices: [Size], spare: Size) -> Layout?
 
 // The stacks of the claimant's household that can change lockers without a move.
 fn Search.own_stacks(self, layout: Layout) -> List<List<Size>> {
+  claim every stack in result {
+    every parcel in stack { layout.contents.inventory.origins.get(parcel) is some(:desk) }
+  }
+
   inventory = layout.inventory()
   @ranking.parcels
     .filter(parcel => inventory.owners[parcel] == inventory.owners[@claimant])
@@ -115,17 +132,28 @@ pub fn vacancy(layout: Layout, parcel: Size, choices: [Size]) -> Size? {
 // Makes room by sending stale boxes to the back room, and lower-ranked arrivals back to the desk.
 pub fn Search.clear(self, layout: Layout, choices: [Size]) -> Layout? {
   claim is_same_day(result, layout)
+  claim if result is some(changed) and @would_gain(layout, choices) {
+    helps(changed, layout, @ranking, @claimant)
+  }
+
   claim if result is some(changed) { nobody_is_ousted(changed, @ranking) }
 
   cheapest(
     choices,
-    at => reinstate(try make_room(layout, @claimant, at, @yielding[at], 0, dismiss), @ranking),
+    at => reinstate(
+      try @make_room(layout, @claimant, at, @yielding[at], 0, Search.dismiss),
+      @ranking,
+    ),
   )
 }
 
 // Makes room as `clear` does, and also by finding other compartments for the parcels in the way.
 pub fn Search.shuffle(self, layout: Layout) -> Layout? {
   claim is_same_day(result, layout)
+  claim if result is some(changed) and need(layout, @claimant) == 2 {
+    helps(changed, layout, @ranking, @claimant)
+  }
+
   claim if result is some(changed) { nobody_is_ousted(changed, @ranking) }
 
   var occupants = @yielding
@@ -139,6 +167,10 @@ pub fn Search.shuffle(self, layout: Layout) -> Layout? {
 
 fn Search.shuffle_into(self, layout: Layout, at: Size, occupants: [Size]) -> Layout? {
   claim is_same_day(result, layout)
+  claim if result is some(changed) and need(layout, @claimant) == 2 {
+    helps(changed, layout, @ranking, @claimant)
+  }
+
   claim if result is some(changed) { nobody_is_ousted(changed, @ranking) }
 
   if @displace(layout, at, occupants) is some(trial) { return trial }
@@ -151,21 +183,24 @@ fn Search.shuffle_into(self, layout: Layout, at: Size, occupants: [Size]) -> Lay
 
 fn Search.displace(self, layout: Layout, at: Size, occupants: [Size]) -> Layout? {
   claim is_same_day(result, layout)
+  claim if result is some(changed) and need(layout, @claimant) == 2 {
+    helps(changed, layout, @ranking, @claimant)
+  }
+
   claim if result is some(changed) { nobody_is_ousted(changed, @ranking) }
 
-  shuffled = make_room(layout, @claimant, at, occupants, 0, (edit trial, each, reserved) => {
-    @evict(edit trial, each, at, reserved)
-  })
-
-  reinstate(try shuffled, @ranking)
+  reinstate(try @make_room(layout, @claimant, at, occupants, 0, Search.evict), @ranking)
 }
 
 // A parcel that needn't give way is found another compartment, which may itself have to be cleared.
 fn Search.evict(self, edit layout: Layout, parcel: Size, from: Size, reserved: Int) -> Bool {
   claim identical(layout.contents.inventory, old layout.contents.inventory)
+  claim if (old layout).contents.spots.get(parcel)?.place == :inside(from) {
+    spares_betters(layout, old layout, @ranking, @claimant)
+  }
 
   if gives_way(layout.inventory(), @ranking, parcel, @claimant) {
-    return dismiss(edit layout, parcel, reserved)
+    return @dismiss(edit layout, parcel, from, reserved)
   }
 
   keeps_locker = layout.kind_of(from) is :locker and @ranking.outranks(parcel, @claimant)
@@ -175,26 +210,45 @@ fn Search.evict(self, edit layout: Layout, parcel: Size, from: Size, reserved: I
 
   if vacancy(layout, parcel, choices) is some(at) { return layout.put(parcel, :inside(at)) }
 
-  cleared = cheapest(choices, at => make_room(layout, parcel, at, @yielding[at], reserved, dismiss))
+  cleared =
+    cheapest(choices, at => @make_room(layout, parcel, at, @yielding[at], reserved, Search.dismiss))
   layout = cleared else return false
   true
 }
 
-fn dismiss(edit layout: Layout, parcel: Size, _reserved: Int) -> Bool {
-  layout.put(parcel, :back_room) or layout.put(parcel, :desk)
+fn Search.dismiss(self, edit layout: Layout, parcel: Size, _from: Size, _reserved: Int) -> Bool {
+  claim identical(layout.contents.inventory, old layout.contents.inventory)
+  claim spares_betters(layout, old layout, @ranking, @claimant)
+
+  gives_way(layout.inventory(), @ranking, parcel, @claimant)
+    and (layout.put(parcel, :back_room) or layout.put(parcel, :desk))
 }
 
 // Takes `occupants` out of the compartment in turn, by `evict`, until the parcel can go in. It
 // leaves `reserved` moves unspent, for the parcels that are waiting for this one to get out.
-fn make_room(
+fn Search.make_room(
+  self,
   layout: Layout,
   parcel: Size,
   at: Size,
   occupants: [Size],
   reserved: Int,
-  evict: fn(edit Layout, Size, Int) -> Bool,
+  evict: fn(Search, edit Layout, Size, Size, Int) -> Bool,
 ) -> Layout? {
   claim is_same_day(result, layout)
+  claim if result is some(changed) {
+    changed.contents.spots.get(parcel)?.place == :inside(at)
+      and at < layout.contents.inventory.day.compartments.size
+      and is_fair(layout.contents.inventory.value, parcel, :inside(at))
+  }
+
+  claim if result is some(changed) {
+    every other in 0..@ranking.ranks.size {
+      if other != parcel and @ranking.is_above(other, @claimant) {
+        need(changed, other) <= need(layout, other)
+      }
+    }
+  }
 
   if occupants.is_empty() or not layout.inventory().suits(parcel, :inside(at)) { return none }
 
@@ -208,11 +262,19 @@ fn make_room(
 
   var trial = copy layout, evicted = List<Size>()
   for index, occupant in occupants {
+    invariant identical(trial.contents.inventory, layout.contents.inventory)
+    invariant spares_betters(trial, layout, @ranking, @claimant)
+    invariant every each in evicted {
+      if @ranking.is_above(each, @claimant) {
+        need_at(layout.contents.inventory.value, each, :inside(at)) <= need(layout, each)
+      }
+    }
+
     if trial.accepts(parcel, at) { break }
     if trial.place_of(occupant) != :inside(at) { continue }  // It has made way for another already.
 
     is_affordable = trial.cost_of_moving(occupant) <= trial.moves_left() - needed
-    if is_affordable and evict(edit trial, occupant, needed) {
+    if is_affordable and evict(self, edit trial, occupant, at, needed) {
       evicted.push(occupant)
     } else if not trial.contents.would_take(parcel, at, occupants[index + 1..]) {
       return none
@@ -222,7 +284,17 @@ fn make_room(
   if not trial.put(parcel, :inside(at)) { return none }
 
   // A small parcel may have left before a large one that made enough room by itself.
-  for occupant in reverse evicted { _ = trial.put(occupant, :inside(at)) }
+  for occupant in reverse evicted {
+    invariant identical(trial.contents.inventory, layout.contents.inventory)
+    invariant trial.contents.spots[parcel].place == :inside(at)
+    invariant every other in 0..@ranking.ranks.size {
+      if other != parcel and @ranking.is_above(other, @claimant) {
+        need(trial, other) <= need(layout, other)
+      }
+    }
+
+    _ = trial.put(occupant, :inside(at))
+  }
 
   trial
 }

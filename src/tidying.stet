@@ -2,22 +2,31 @@
 // Each returns whether it changed anything, since that may have left room for another parcel.
 import ./layout { Layout }
 import ./ousting { nobody_is_ousted, reinstate }
+import ./progress { is_tidier, harms_nobody, one_merge, one_put }
 import ./ranking { Ranking }
-import ./search { vacancy }
+import ./search { is_same_day, vacancy }
 
 // A parcel that made way for another may have its place back, if a later change left room there.
 pub fn undo_needless_moves(edit layout: Layout, ranking: Ranking) -> Bool {
-  claim result or identical(layout, old layout)
+  claim if result { is_tidier(layout, old layout) } else { identical(layout, old layout) }
   claim identical(layout.contents.inventory, old layout.contents.inventory)
   claim if nobody_is_ousted(old layout, ranking) { nobody_is_ousted(layout, ranking) }
 
   inventory = layout.contents.inventory
   var has_changed = false
   for parcel, origin in inventory.origins {
+    invariant identical(layout.contents.inventory, old layout.contents.inventory)
+    invariant if has_changed {
+      is_tidier(layout, old layout)
+    } else {
+      identical(layout, old layout)
+    }
+
     if layout.place_of(parcel) == origin or inventory.is_stale(parcel) { continue }
     :inside(at) = origin else continue
     if inventory.is_unfit(parcel, origin) { continue }
     undone = layout.with_all([parcel], at) else continue
+    proof one_put(undone, layout, parcel)
     layout = reinstate(undone, ranking) else continue
     has_changed = true
   }
@@ -28,7 +37,7 @@ pub fn undo_needless_moves(edit layout: Layout, ranking: Ranking) -> Bool {
 // Sends stale boxes to the back room, oldest first, while moves last.
 pub fn retire_stale(edit layout: Layout, ranking: Ranking) -> Bool {
   proved require ranking.lists_all(layout.contents.inventory.day)
-  claim result or identical(layout, old layout)
+  claim if result { is_tidier(layout, old layout) } else { identical(layout, old layout) }
   claim result or every parcel, spot in layout.contents.spots {
     not (spot.place is :desk and layout.inventory().is_stale(parcel))
   }
@@ -38,15 +47,24 @@ pub fn retire_stale(edit layout: Layout, ranking: Ranking) -> Bool {
 
   inventory = layout.inventory()
   stale = ranking.parcels
-    .filter(parcel => inventory.is_stale(parcel) and layout.place_of(parcel) is not :back_room)
+    .filter(parcel => inventory.is_stale(parcel))
     .sorted_by(parcel => -inventory.days_waited(parcel))
 
   var has_changed = false
   for done, parcel in stale {
-    invariant has_changed or identical(layout, old layout)
+    invariant identical(layout.contents.inventory, old layout.contents.inventory)
+    invariant if has_changed {
+      is_tidier(layout, old layout)
+    } else {
+      identical(layout, old layout)
+    }
+
     invariant has_changed or every each in stale[..done] { layout.place_of(each) is not :desk }
 
+    if layout.place_of(parcel) is :back_room { continue }
+    spec before = layout
     if layout.put(parcel, :back_room) { has_changed = true }
+    proof one_put(layout, before, parcel)
   }
 
   has_changed
@@ -55,7 +73,7 @@ pub fn retire_stale(edit layout: Layout, ranking: Ranking) -> Bool {
 // A box that was sent to the back room to make way may no longer be in anyone's. Then its move is
 // given to an older box, if one had to stay.
 pub fn retire_older_instead(edit layout: Layout, ranking: Ranking) -> Bool {
-  claim result or identical(layout, old layout)
+  claim if result { is_tidier(layout, old layout) } else { identical(layout, old layout) }
   claim identical(layout.contents.inventory, old layout.contents.inventory)
   claim if nobody_is_ousted(old layout, ranking) { nobody_is_ousted(layout, ranking) }
 
@@ -66,15 +84,25 @@ pub fn retire_older_instead(edit layout: Layout, ranking: Ranking) -> Bool {
 
   var has_changed = false
   for parcel in stale {
+    invariant identical(layout.contents.inventory, old layout.contents.inventory)
+    invariant if has_changed {
+      is_tidier(layout, old layout)
+    } else {
+      identical(layout, old layout)
+    }
+
     if layout.place_of(parcel) is not :back_room { continue }
     oldest = stale.last_where(each => layout.place_of(each) is not :back_room) else break
     if inventory.days_waited(oldest) <= inventory.days_waited(parcel) { break }
 
     var trial = copy layout
-    if trial.put(parcel, inventory.origins[parcel]) and trial.put(oldest, :back_room) {
-      layout = trial
-      has_changed = true
-    }
+    if not trial.put(parcel, inventory.origins[parcel]) { continue }
+    proof one_put(trial, layout, parcel)
+    spec recalled = trial
+    if not trial.put(oldest, :back_room) { continue }
+    proof one_put(trial, recalled, oldest)
+    layout = trial
+    has_changed = true
   }
 
   has_changed
@@ -83,45 +111,78 @@ pub fn retire_older_instead(edit layout: Layout, ranking: Ranking) -> Bool {
 // Adds a stack to another of its household's lockers, where that takes no further move. The
 // scarcest lockers are freed first.
 pub fn merge_stacks(edit layout: Layout, ranking: Ranking) -> Bool {
-  claim result or identical(layout, old layout)
+  proved require ranking.lists_all(layout.contents.inventory.day)
+  claim if result { is_tidier(layout, old layout) } else { identical(layout, old layout) }
   claim identical(layout.contents.inventory, old layout.contents.inventory)
   claim if nobody_is_ousted(old layout, ranking) { nobody_is_ousted(layout, ranking) }
 
-  inventory = layout.contents.inventory
   var has_changed = false
   for from in reverse ranking.compartments {
-    if layout.kind_of(from) is not :locker { continue }
-    stack = ranking.parcels.filter(parcel => layout.place_of(parcel) == :inside(from))
-    if stack.is_empty() or stack.any(parcel => inventory.origins[parcel] == :inside(from)) {
-      continue
+    invariant identical(layout.contents.inventory, old layout.contents.inventory)
+    invariant if has_changed {
+      is_tidier(layout, old layout)
+    } else {
+      identical(layout, old layout)
     }
 
-    for to in ranking.compartments {
-      if to == from or layout.kind_of(to) is not :locker or layout.is_empty_locker(to) { continue }
-      if not layout.accepts(stack[0], to) { continue }
-      merged = layout.with_all(stack, to) else continue
-      layout = reinstate(merged, ranking) else continue
-      has_changed = true
-      break
-    }
+    layout = merged(layout, ranking, from) else continue
+    has_changed = true
   }
 
   has_changed
 }
 
+fn merged(layout: Layout, ranking: Ranking, from: Size) -> Layout? {
+  proved require ranking.lists_all(layout.contents.inventory.day)
+  claim is_same_day(result, layout)
+  claim if result is some(changed) {
+    nobody_is_ousted(changed, ranking) and is_tidier(changed, layout)
+  }
+
+  if layout.kind_of(from) is not :locker { return none }
+  stack = ranking.parcels.filter(parcel => layout.place_of(parcel) == :inside(from))
+  if stack.is_empty() or stack.any(parcel => layout.inventory().origins[parcel] == :inside(from)) {
+    return none
+  }
+
+  prove every parcel, spot in layout.contents.spots {
+    stack.has(parcel) == (spot.place == :inside(from))
+  }
+
+  for to in ranking.compartments {
+    if to == from or layout.kind_of(to) is not :locker or layout.is_empty_locker(to) { continue }
+    if not layout.accepts(stack[0], to) { continue }
+    trial = layout.with_all(stack, to) else continue
+    prove harms_nobody(trial, layout)
+    proof one_merge(trial, layout, from)
+    if reinstate(trial, ranking) is some(fair) { return fair }
+  }
+
+  none
+}
+
 // A parcel that's being moved to a shelf goes to a locker instead, if one has come free.
 pub fn lock_up_moved(edit layout: Layout, ranking: Ranking) -> Bool {
-  claim result or identical(layout, old layout)
+  claim if result { is_tidier(layout, old layout) } else { identical(layout, old layout) }
   claim identical(layout.contents.inventory, old layout.contents.inventory)
   claim if nobody_is_ousted(old layout, ranking) { nobody_is_ousted(layout, ranking) }
 
   lockers = ranking.compartments.filter(at => layout.kind_of(at) is :locker)
   var has_changed = false
   for parcel in ranking.parcels {
+    invariant identical(layout.contents.inventory, old layout.contents.inventory)
+    invariant if has_changed {
+      is_tidier(layout, old layout)
+    } else {
+      identical(layout, old layout)
+    }
+
     if not layout.is_on_shelf(parcel) { continue }
     if layout.place_of(parcel) == layout.inventory().origins[parcel] { continue }
     at = vacancy(layout, parcel, lockers) else continue
+    spec before = layout
     if layout.put(parcel, :inside(at)) { has_changed = true }
+    proof one_put(layout, before, parcel)
   }
 
   has_changed

@@ -141,11 +141,22 @@ pub fn Layout.can_afford(self, parcel: Size, place: Place) -> Bool {
   @moves_with(parcel, place) <= @inventory().day.max_moves
 }
 
-// Whether the parcel is left at the desk though it could go in this compartment.
+// Whether the parcel is left at the desk, or warm or out of reach with a move to spare, though it
+// could go in this compartment.
 pub spec fn Layout.overlooks(self, parcel: Size, at: Size) -> Bool {
-  @contents.spots[parcel].place is :desk
+  inventory = @contents.inventory.value
+  place = @contents.spots[parcel].place
+  (place is :desk or (inventory.is_unfit(parcel, place) and @moves < inventory.day.max_moves))
     and is_fair(@contents.inventory.value, parcel, :inside(at))
     and any stance: Dimensions { @contents.has_room(parcel, at, stance) }
+}
+
+// Whether the parcel is due for the back room, and could be sent there within the limit.
+pub spec fn Layout.is_kept_too_long(self, parcel: Size) -> Bool {
+  inventory = @contents.inventory.value
+  is_fair(inventory, parcel, :back_room)
+    and @contents.spots[parcel].place is not :back_room
+    and (inventory.origins[parcel] is :desk or @moves < inventory.day.max_moves)
 }
 
 // Whether the compartment suits the parcel, and it could be put there now.
@@ -165,6 +176,8 @@ pub fn Layout.put(edit self, parcel: Size, place: Place) -> Bool {
   claim if place is :back_room and (old self).place_of(parcel) is :desk {
     result == @inventory().is_stale(parcel)
   }
+
+  claim if place is :back_room and (old self).is_kept_too_long(parcel) { result }
 
   claim if result { @place_of(parcel) == place } else { identical(self, old self) }
   claim every other, spot in old @contents.spots {

@@ -6,7 +6,7 @@ import ./fitting { best_stance }
 import ./inventory { Inventory, Place, back_room_name }
 import ./layout { Layout }
 import ./planner
-import ./promises { is_in, is_suitable, room_left, same_room }
+import ./promises { is_in, is_suitable, is_waiting, move_count, room_left, same_moves, same_room }
 import ./ranking { Ranking }
 import ./soundness { extent, is_sound }
 
@@ -51,6 +51,7 @@ pub fn make_plan(day: Day) -> Plan {
   claim if succeeds { promises.long_waits_are_flagged(day, result.outcomes) }
   claim if succeeds { promises.parcels_go_where_they_suit(day, result.outcomes) }
   claim if succeeds { promises.moves_are_limited(day, result.outcomes) }
+  claim if succeeds { promises.stale_boxes_leave(day, result.outcomes) }
   claim if succeeds { promises.no_room_is_overlooked(day, result.outcomes) }
   claim if succeeds { promises.ranks_follow_merit(day, result.outcomes) }
   claim if succeeds { promises.lockers_are_lost_only_by_rank(day, result.outcomes) }
@@ -76,9 +77,13 @@ pub fn make_plan(day: Day) -> Plan {
     same_room(outcomes, layout.contents.spots, at, compartment)
   }
 
+  prove move_count(outcomes) == layout.moves by {
+    same_moves(outcomes, layout.contents.inventory.origins, layout.contents.spots)
+  }
+
   prove every parcel, each in outcomes {
     every at, compartment in day.compartments {
-      if each.location is none and is_suitable(each.parcel, compartment, day) {
+      if is_waiting(each, day, outcomes) and is_suitable(each.parcel, compartment, day) {
         every stance: Dimensions { not layout.contents.has_room(parcel, at, stance) }
       }
     }

@@ -12,7 +12,10 @@ import ./tidying
 
 pub fn arrange(edit layout: Layout, ranking: Ranking) {
   proved require ranking.lists_all(layout.contents.inventory.day)
-  claim every parcel in 0..layout.contents.spots.size { is_served(layout, parcel) }
+  claim every parcel in 0..layout.contents.spots.size {
+    is_served(layout, parcel) and not layout.is_kept_too_long(parcel)
+  }
+
   claim identical(layout.contents.inventory, old layout.contents.inventory)
   claim if nobody_is_ousted(old layout, ranking) { nobody_is_ousted(layout, ranking) }
   claim terminates
@@ -36,7 +39,10 @@ pub fn arrange(edit layout: Layout, ranking: Ranking) {
 // tidying only once no waiting parcel can use them.
 fn advance(edit layout: Layout, ranking: Ranking) -> Bool {
   proved require ranking.lists_all(layout.contents.inventory.day)
-  claim result or every parcel in 0..layout.contents.spots.size { is_served(layout, parcel) }
+  claim result or every parcel in 0..layout.contents.spots.size {
+    is_served(layout, parcel) and not layout.is_kept_too_long(parcel)
+  }
+
   claim identical(layout.contents.inventory, old layout.contents.inventory)
   claim if nobody_is_ousted(old layout, ranking) { nobody_is_ousted(layout, ranking) }
   claim if result {

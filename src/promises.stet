@@ -3,6 +3,8 @@
 import ./contents { Spot, filled }
 import ./day { Compartment, Day, Dimensions, Parcel }
 import ./fitting { is_stance_of, is_within }
+import ./inventory { Place }
+import ./layout { moved_count }
 import ./plan { Outcome }
 import ./soundness { extent, is_recorded_in }
 
@@ -91,14 +93,27 @@ pub spec fn parcels_go_where_they_suit(day: Day, outcomes: [Outcome]) -> Bool {
 }
 
 pub spec fn moves_are_limited(day: Day, outcomes: [Outcome]) -> Bool {
-  outcomes.count(each => each.parcel.location is not none and is_sent(each)) <= day.max_moves
+  move_count(outcomes) <= day.max_moves
 }
 
-// No unplaced parcel could be added to a compartment that suits it, however it were turned.
+// A long-uncollected box goes to the back room, unless that would take a move and there's none
+// left.
+pub spec fn stale_boxes_leave(day: Day, outcomes: [Outcome]) -> Bool {
+  every each in outcomes {
+    if is_long_uncollected(each.parcel, day)
+        and not each.parcel.is_chilled
+        and not is_in_back_room(each) {
+      each.parcel.location is not none and move_count(outcomes) == day.max_moves
+    }
+  }
+}
+
+// No unplaced parcel could be added to a compartment that suits it, however it were turned. Nor
+// could one that's warm or out of reach, if there's a move left.
 pub spec fn no_room_is_overlooked(day: Day, outcomes: [Outcome]) -> Bool {
   every each in outcomes {
     every compartment in day.compartments {
-      if each.location is none
+      if is_waiting(each, day, outcomes)
           and is_suitable(each.parcel, compartment, day)
           and is_open_to(each.parcel, compartment, outcomes) {
         every stance: Dimensions {
@@ -152,6 +167,16 @@ pub spec fn needs_low_door(parcel: Parcel, day: Day) -> Bool {
   any household in day.households {
     household.id == parcel.household and household.reach is not none
   }
+}
+
+pub spec fn is_waiting(outcome: Outcome, day: Day, outcomes: [Outcome]) -> Bool {
+  outcome.location is none
+    or ((outcome.must_collect_now or outcome.is_out_of_reach)
+      and move_count(outcomes) < day.max_moves)
+}
+
+pub spec fn move_count(outcomes: [Outcome]) -> Int {
+  outcomes.count(each => each.parcel.location is not none and is_sent(each))
 }
 
 pub spec fn is_in(outcome: Outcome, compartment: Compartment) -> Bool {
@@ -209,5 +234,20 @@ pub proof fn same_room(outcomes: [Outcome], spots: [Spot], at: Size, compartment
 
   if outcomes.size > 0 {
     same_room(outcomes[..outcomes.size - 1], spots[..spots.size - 1], at, compartment)
+  }
+}
+
+// Counting the moves by the parcels' records gives the same as by their places.
+pub proof fn same_moves(outcomes: [Outcome], origins: [Place], spots: [Spot]) {
+  require outcomes.size == spots.size and spots.size <= origins.size
+  require every index, each in outcomes {
+    (each.parcel.location is not none and is_sent(each))
+      == (origins[index] is not :desk and spots[index].place != origins[index])
+  }
+
+  claim move_count(outcomes) == moved_count(origins, spots)
+
+  if outcomes.size > 0 {
+    same_moves(outcomes[..outcomes.size - 1], origins, spots[..spots.size - 1])
   }
 }

@@ -38,9 +38,8 @@ pub fn undo_needless_moves(edit layout: Layout, ranking: Ranking) -> Bool {
 pub fn retire_stale(edit layout: Layout, ranking: Ranking) -> Bool {
   proved require ranking.lists_all(layout.contents.inventory.day)
   claim if result { is_tidier(layout, old layout) } else { identical(layout, old layout) }
-  claim result or every parcel, spot in layout.contents.spots {
-    not (spot.place is :desk and layout.inventory().is_stale(parcel))
-  }
+  claim result
+    or every parcel in 0..layout.contents.spots.size { not layout.is_kept_too_long(parcel) }
 
   claim identical(layout.contents.inventory, old layout.contents.inventory)
   claim if nobody_is_ousted(old layout, ranking) { nobody_is_ousted(layout, ranking) }
@@ -59,7 +58,7 @@ pub fn retire_stale(edit layout: Layout, ranking: Ranking) -> Bool {
       identical(layout, old layout)
     }
 
-    invariant has_changed or every each in stale[..done] { layout.place_of(each) is not :desk }
+    invariant has_changed or every each in stale[..done] { not layout.is_kept_too_long(each) }
 
     if layout.place_of(parcel) is :back_room { continue }
     spec before = layout

@@ -1,7 +1,7 @@
 // Plans many small, crowded days, and judges each plan by rules that are written from the spec.
 import ./day { Day }
 import ./judging {
-  can_hold, carried_out, compartment_of, held_in, is_overdue, is_suitable, merit, random_day,
+  can_hold, carried_out, compartment_of, held_in, is_overdue, is_suitable, merit, each_day,
   reach_of, stances_fit, turnings,
 }
 import ./notices { pickup_notices }
@@ -10,7 +10,7 @@ import ./report
 import ./samples { days_ago }
 
 test "every compartment can hold what it's given, turned as the plan says" (seed: u32) {
-  sample = random_day(seed)
+  sample = each_day(seed)
   outcomes = make_plan(sample).outcomes
   expect outcomes.map(outcome => outcome.parcel) == sample.parcels
   expect outcomes.all(outcome => turnings(outcome.parcel).has(outcome.stance))
@@ -22,7 +22,7 @@ test "every compartment can hold what it's given, turned as the plan says" (seed
 }
 
 test "parcels go only where they should, and the moves are within the limit" (seed: u32) {
-  sample = random_day(seed)
+  sample = each_day(seed)
   after = carried_out(sample)
   var moves = 0
   for index, parcel in after {
@@ -42,7 +42,7 @@ test "parcels go only where they should, and the moves are within the limit" (se
 }
 
 test "no arrival is denied a place, or a locker, that's free or went to a lesser one" (seed: u32) {
-  sample = random_day(seed)
+  sample = each_day(seed)
   after = carried_out(sample)
   arrivals = sample.parcels.filter(parcel => parcel.location is none).map(parcel => parcel.id)
   for parcel in after.filter(each => arrivals.has(each.id)) {
@@ -58,7 +58,7 @@ test "no arrival is denied a place, or a locker, that's free or went to a lesser
 }
 
 test "each parcel is listed once, and its household hears what it needs to" (seed: u32) {
-  sample = random_day(seed)
+  sample = each_day(seed)
   plan = make_plan(sample)
   lines = report.placement_list(plan).lines().map(line => "{line}")
   notices = pickup_notices(plan)
@@ -77,13 +77,13 @@ test "each parcel is listed once, and its household hears what it needs to" (see
 }
 
 test "a plan that's been carried out can be the next day's contents" (seed: u32) {
-  sample = random_day(seed)
+  sample = each_day(seed)
   next = Day { ..sample, date: days_ago(-1), parcels: carried_out(sample) }
   expect make_plan(next).outcomes.size == sample.parcels.size
 }
 
 test "a parcel isn't moved from a good place that it could have kept" (seed: u32) {
-  sample = random_day(seed)
+  sample = each_day(seed)
   after = carried_out(sample)
   for index, parcel in sample.parcels {
     origin = compartment_of(sample, parcel) else continue
@@ -95,7 +95,7 @@ test "a parcel isn't moved from a good place that it could have kept" (seed: u32
 }
 
 test "a household's arrivals don't take a locker if they fit in its other one" (seed: u32) {
-  sample = random_day(seed)
+  sample = each_day(seed)
   after = carried_out(sample)
   arrivals = sample.parcels.filter(parcel => parcel.location is none).map(parcel => parcel.id)
   lockers =

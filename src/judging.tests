@@ -92,6 +92,12 @@ pub fn full_days(seed: u32) -> List<Day> {
   days
 }
 
+// A test that calls this runs twice, with one day of each kind.
+pub fn each_day(seed: u32) -> Day {
+  var rng = random.new(seed)
+  each(random_day(seed), full_day(edit rng))
+}
+
 pub fn turnings(parcel: Parcel) -> List<Dimensions> {
   sides = [parcel.size.width, parcel.size.depth, parcel.size.height]
   var found = List<Dimensions>()

@@ -2,7 +2,7 @@
 // what they'd read against the day's records.
 import ./day { Day, Dimensions, Parcel }
 import ./judging {
-  can_hold, carried_out, is_too_high, is_warm, is_overdue, merit, random_day, reach_of, stances_fit,
+  can_hold, carried_out, is_too_high, is_warm, is_overdue, merit, each_day, reach_of, stances_fit,
   turnings,
 }
 import ./plan { make_plan }
@@ -46,7 +46,7 @@ fn why_unplaced(sample: Day, parcel: Parcel) -> Text {
 }
 
 test "each row says where its parcel goes, under the heading for that job" (seed: u32) {
-  sample = random_day(seed)
+  sample = each_day(seed)
   rows = printed_rows(sample)
   expect rows.size == sample.parcels.size
   for index, parcel in carried_out(sample) {
@@ -77,7 +77,7 @@ test "each row says where its parcel goes, under the heading for that job" (seed
 }
 
 test "parcels that are turned as printed fit the places that are printed" (seed: u32) {
-  sample = random_day(seed)
+  sample = each_day(seed)
   rows = printed_rows(sample)
   for parcel in sample.parcels {
     expect rows.any(row => row.id == parcel.id and turnings(parcel).has(row.stance))
@@ -90,7 +90,7 @@ test "parcels that are turned as printed fit the places that are printed" (seed:
 }
 
 test "a row has each warning that applies to its parcel, and no other" (seed: u32) {
-  sample = random_day(seed)
+  sample = each_day(seed)
   rows = printed_rows(sample)
   for parcel in carried_out(sample) {
     var notes = List<Text>()
@@ -127,7 +127,7 @@ fn notice_line(sample: Day, before: Parcel, after: Parcel) -> Text {
 }
 
 test "a household with news is told where all its parcels are, and no others" (seed: u32) {
-  sample = random_day(seed)
+  sample = each_day(seed)
   after = carried_out(sample)
   printed = report.notice_list(make_plan(sample))
   notices = printed.trim_prefix("\nPICKUP NOTICES\n").split_text("\n\n").list()

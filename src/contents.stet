@@ -1,5 +1,5 @@
 // Where every parcel is. This module keeps the physical rules: what fits, and who shares a locker.
-import ./day { Day, Dimensions, Kind }
+import ./day { Dimensions, Kind }
 import ./fitting { best_stance, filling_length, is_stance_of, is_within }
 import ./inventory { Inventory, Place }
 import ./soundness { extent, least_extent }

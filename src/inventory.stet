@@ -2,7 +2,7 @@
 // compartment is known by its position in the day's list.
 import time
 import ./day { Day, Name }
-import ./soundness { are_distinct, has_sound_names, is_sound_record }
+import ./soundness { are_distinct, has_sound_names }
 
 pub const back_room_name = "back room"
 
@@ -65,9 +65,7 @@ pub fn Inventory.new(take day: Day) -> Inventory fails Problem {
   if compartments.has(back_room_name) { fail :reserved_id }
 
   var owners = List<Size>(), origins = List<Place>()
-  for index, parcel in day.parcels {
-    invariant every each in day.parcels[..index] { is_sound_record(each, day) }
-
+  for parcel in day.parcels {
     if parcel.arrived > day.date { fail :arrives_later(parcel.id) }
 
     // If households didn't have to be listed, a mistyped name would lose a resident their low door.

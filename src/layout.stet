@@ -4,9 +4,7 @@ import ./contents { Contents, Spot, filled }
 import ./day { Count, Dimensions, Kind, Name }
 import ./fitting { filling_length }
 import ./inventory { Inventory, Place }
-import ./soundness {
-  could_hold, has_possible_contents, is_recorded_in, recorded_extent, least_extent, extent,
-}
+import ./soundness { has_possible_contents, is_recorded_in, recorded_extent }
 
 // The day's current contents already break a rule, so its records can't be trusted.
 pub type Conflict =
@@ -204,7 +202,6 @@ pub fn Layout.with_all(self, parcels: [Size], at: Size) -> Layout? {
 
   var trial = copy self
   for done, parcel in parcels {
-    invariant identical(trial.contents.inventory, @contents.inventory)
     invariant every each, spot in trial.contents.spots {
       spot.place
         == if parcels[..done].has(each) { :inside(at) } else { @contents.spots[each].place }

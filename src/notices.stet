@@ -45,16 +45,6 @@ fn by_household(outcomes: [Outcome]) -> List<Notice> {
   }
 
   groups = outcomes.group_by(outcome => outcome.parcel.household)
-  prove every household, parcels in groups {
-    every outcome in parcels {
-      outcome.parcel.household == household and outcomes.has(outcome)
-    }
-  }
-
-  prove every outcome in outcomes {
-    groups.get(outcome.parcel.household) is some(parcels) and parcels.has(outcome)
-  }
-
   groups.entry_list().map(group => Notice { household: group.key, parcels: group.value })
 }
 

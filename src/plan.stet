@@ -91,6 +91,15 @@ pub fn make_plan(day: Day) -> Plan {
     prove not layout.overlooks(parcel, at)
   }
 
+  // Without this step, the proof that no room is overlooked takes a long search.
+  prove every parcel, each in outcomes {
+    every at, compartment in day.compartments {
+      if promises.is_open_to(each.parcel, compartment, outcomes) {
+        layout.contents.is_open_to(parcel, at)
+      }
+    }
+  }
+
   Plan { date: day.date, outcomes, max_moves: day.max_moves }
 }
 

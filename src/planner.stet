@@ -3,8 +3,8 @@ import ./fitting { best_stance, filling_length }
 import ./layout { Layout }
 import ./ousting { nobody_is_ousted, reinstate }
 import ./progress {
-  disorder, harms_nobody, helps, is_tidier, need, shortfall, shortfall_falls, shortfall_holds,
-  spares_betters, want,
+  disorder, helps, is_tidier, need, shortfall, shortfall_falls, shortfall_holds, spares_betters,
+  want,
 }
 import ./ranking { Ranking }
 import ./search { Search, is_same_day }

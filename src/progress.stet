@@ -177,7 +177,6 @@ pub proof fn one_merge(after: Layout, before: Layout, emptied: Size) {
   require every parcel: Size { untidiness(after, parcel) <= untidiness(before, parcel) }
   claim disorder(after) < disorder(before)
 
-  clutter_holds(after, before, before.contents.spots.size)
   one_emptied(after, before, emptied, before.contents.inventory.day.compartments.size)
 }
 
@@ -190,13 +189,6 @@ proof fn clutter_changes(after: Layout, before: Layout, parcel: Size, count: Siz
     == if parcel < count { untidiness(after, parcel) - untidiness(before, parcel) } else { 0 }
 
   if count > 0 { clutter_changes(after, before, parcel, count - 1) }
-}
-
-proof fn clutter_holds(after: Layout, before: Layout, count: Size) {
-  require every parcel: Size { untidiness(after, parcel) <= untidiness(before, parcel) }
-  claim clutter(after, count) <= clutter(before, count)
-
-  if count > 0 { clutter_holds(after, before, count - 1) }
 }
 
 proof fn one_opened(after: Layout, before: Layout, opened: Size, count: Size) {

@@ -199,7 +199,7 @@ pub spec fn room_left(outcomes: [Outcome], compartment: Compartment) -> Int {
 }
 
 // Whether the compartment isn't a locker that holds anything for a household but this parcel's.
-spec fn is_open_to(parcel: Parcel, compartment: Compartment, outcomes: [Outcome]) -> Bool {
+pub spec fn is_open_to(parcel: Parcel, compartment: Compartment, outcomes: [Outcome]) -> Bool {
   compartment.kind is not :locker or every other in outcomes {
     if is_in(other, compartment) { other.parcel.household == parcel.household }
   }

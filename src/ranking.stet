@@ -1,7 +1,7 @@
 // Which parcels get first choice, and which compartments are given out first.
 import ./day { Compartment, Day }
 import ./inventory { Inventory }
-import ./promises { comes_before, needs_low_door }
+import ./promises { comes_before }
 
 pub type Ranking {
   pub readonly parcels: List<Size>,       // the most deserving first
@@ -36,10 +36,6 @@ pub fn Ranking.new(inventory: Inventory) -> Ranking {
   // Low doors and large compartments are kept for last, for the parcels that can use no other.
   scarcity = day.compartments.map(each => (dependents(day, each), volume(each)))
   compartments = indexes(day.compartments.size).sorted_by(at => scarcity[at])
-
-  prove every parcel, record in day.parcels {
-    inventory.needs_low_door(parcel) == needs_low_door(record, day)
-  }
 
   prove every parcel in parcels { parcel < parcels.size }
   prove every parcel in 0..parcels.size { parcels.has(parcel) }

@@ -117,7 +117,6 @@ pub fn merge_stacks(edit layout: Layout, ranking: Ranking) -> Bool {
 
   var has_changed = false
   for from in reverse ranking.compartments {
-    invariant identical(layout.contents.inventory, old layout.contents.inventory)
     invariant if has_changed {
       is_tidier(layout, old layout)
     } else {

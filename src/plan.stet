@@ -5,10 +5,11 @@ import ./day { Count, Day, Dimensions, Name, Parcel }
 import ./fitting { best_stance }
 import ./inventory { Inventory, Place, back_room_name }
 import ./layout { Layout }
+import ./ousting { was_ousted }
 import ./planner
 import ./promises { is_in, is_suitable, is_waiting, move_count, room_left, same_moves, same_room }
 import ./ranking { Ranking }
-import ./soundness { extent, is_sound }
+import ./soundness { extent, is_recorded_in, is_sound }
 
 pub data Plan {
   date: time.Date,
@@ -98,6 +99,23 @@ pub fn make_plan(day: Day) -> Plan {
         layout.contents.is_open_to(parcel, at)
       }
     }
+  }
+
+  // Each parcel that has gone from its locker to a shelf has lost it to a better one.
+  prove every parcel, each in outcomes {
+    every locker in day.compartments {
+      if locker.kind is :locker
+          and is_recorded_in(each.parcel, locker)
+          and is_suitable(each.parcel, locker, day)
+          and layout.contents.spots[parcel].place is :inside(now)
+          and day.compartments[now].kind is :shelf {
+        any other in outcomes {
+          is_in(other, locker) and promises.is_sent(other) and other.rank < each.rank
+        }
+      }
+    }
+  } by {
+    prove not was_ousted(layout, ranking, parcel)
   }
 
   Plan { date: day.date, outcomes, max_moves: day.max_moves }

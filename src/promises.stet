@@ -188,7 +188,7 @@ spec fn is_in_back_room(outcome: Outcome) -> Bool {
 }
 
 // Whether the plan gives the parcel another location than it had.
-spec fn is_sent(outcome: Outcome) -> Bool { outcome.location != outcome.parcel.location }
+pub spec fn is_sent(outcome: Outcome) -> Bool { outcome.location != outcome.parcel.location }
 
 pub spec fn room_left(outcomes: [Outcome], compartment: Compartment) -> Int {
   extent(compartment.size, compartment) - outcomes.sum(each => if is_in(each, compartment) {

@@ -9,6 +9,9 @@
   stays at the desk, flagged for immediate pickup.
 - **How far does the protection of a low door go?** Those residents' parcels rank ahead of others'
   whatever their value, but low doors aren't kept empty while another parcel has nowhere to go.
+- **Does a locker's owner or a waiting parcel come first?** Sometimes a parcel could be let in only
+  by a chain of moves that sends another to a shelf and gives its locker to a lesser one. That isn't
+  done, even if the parcel that waits is chilled or needs a low door.
 - **Can the back room fill up?** The spec gives it no size, so it has none. It takes only
   long-uncollected boxes, and is not an overflow for new ones.
 
@@ -22,6 +25,8 @@
 6. I'm never asked for more moves than I allowed, and only long-uncollected boxes go to the back
    room.
 7. No parcel is left at the desk while a compartment could take it.
+8. I get a plan for any day whose records are sound.
+9. A parcel is flagged as warm or out of reach when it is, and only then.
 
 ## Other rules that a user would notice
 - Parcels rank by chilling, then need of a low door, then value, then age, then the order listed.
@@ -31,8 +36,8 @@
 - A parcel is offered its household's locker, an empty one, one that can be cleared, and then a
   shelf. Failing those, other parcels are moved to make room, up to two steps deep.
 - Doors that fewer low-reach households can use are given out first, and then smaller compartments.
-- A parcel loses its locker for a shelf only to one that outranks it, even if a chain of moves would
-  otherwise let a third parcel in. The newcomer's household may add lesser parcels to that locker.
+- A parcel loses its locker for a shelf only to one that outranks it, whose household may add lesser
+  parcels to that locker.
 - Only chilled goods are put in a fridge. Dry goods found there stay until the room is needed.
 - A stored parcel that's warm or out of reach is moved at its rank, if room and moves allow.
   Otherwise it's flagged where it is. If room opens up after its turn, the moves of lesser parcels

@@ -69,18 +69,40 @@ The planner is greedy, so a cleverer packing may sometimes exist. A day of 240 p
 compartments takes under 0.1 s, one of 1,000 and 250 about 3 s, and one of 2,000 and 500 up to 40 s.
 
 ## What's proved, and what's tested
-These are proved of every plan that `make_plan` returns, and stated in src/promises.stet:
+`make_plan` is proved to come to an end, and to refuse a day just when it's unsound, which
+src/soundness.stet defines: a repeated, reserved or unknown name, an arrival after the day's date,
+or recorded contents that mix households in a locker or can't fit.
+
+These are proved of every plan that it returns, and stated in src/promises.stet:
 - A locker holds one household's parcels.
 - Each parcel fits its compartment as it's turned. A locker's stack is no taller than the locker,
   and the row on a shelf or in a fridge is no wider than that is.
-- Chilled goods are in a fridge, or flagged for immediate pickup. None is sent anywhere but a fridge.
+- Chilled goods are in a fridge, or flagged for immediate pickup, and nothing else is flagged for
+  that. None is sent anywhere but a fridge.
 - Every parcel has exactly one location or is unplaced, and a stored one is never left unplaced.
-- No parcel is sent to a door above its household's reach.
-- The moves are within the limit, and only long-uncollected boxes are sent to the back room.
+- No parcel is sent to a door above its household's reach. Those that are left behind one are
+  flagged, and no others.
+- The moves are within the limit. Only long-uncollected boxes are flagged as such, or sent to the
+  back room. All of them are flagged, and all go unless the moves have run out.
 - No unplaced parcel could be added, however it were turned, to a compartment of the right kind and
-  within reach, as the plan leaves that compartment.
+  within reach, as the plan leaves that compartment. Nor could one that's warm or out of reach,
+  unless the moves have run out.
+- The ranks go by chilling, need of a low door, value, age and the order listed.
+- A stored parcel goes from a locker that suited it to a shelf only if one that outranks it is put
+  in that locker.
 
-The rest is only tested, by examples and by judging plans for generated days by brute force: that a
-sound day gets a plan at all, the ranking, which compartment is chosen, combining stacks, making
-room by moves, that stale boxes do leave, reading the JSON, and the printed list and notices.
-Indexes and sums are checked at run time.
+These are proved of `pickup_notices`, and stated in src/notices.stet:
+- Each parcel that's new, moved, unplaced or flagged is in a notice, and a notice has only its own
+  household's parcels, as the plan leaves them.
+- A notice's text opens with COLLECT NOW just when one of its parcels is flagged for that.
+
+The rest is only tested, by examples and by judging the plans for generated days by brute force:
+- **That planning never panics.** Indexes and sums are checked at run time, and the proofs don't
+  cover a call that fails such a check. The tests include the largest numbers that a day can have.
+- **Who gets scarce room and moves.** The judges check that no arrival loses its place to a lesser
+  one, that moves go to boxes in the way and then to the oldest, that no parcel stays warm or out
+  of reach for a lesser one's move, and that one parcel steps aside for another if it can. Longer
+  chains of moves, and which of several compartments is chosen, have only examples.
+- **The printed text.** The tests read back each row's heading, place, WxDxH and notes, and each
+  notice's directions. The reason that's given for an unplaced parcel is checked there too.
+- Combining stacks, reading the JSON, the command's exit codes, and a 1,000-parcel day.

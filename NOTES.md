@@ -41,7 +41,7 @@
 - Only chilled goods are put in a fridge. Dry goods found there stay until the room is needed.
 - A stored parcel that's warm or out of reach is moved at its rank, if room and moves allow.
   Otherwise it's flagged where it is. If room opens up after its turn, the moves of lesser parcels
-  are called off for it.
+  are called off for it, unless that would put them back in a compartment that suits it.
 - A box is long-uncollected from `back_room_after_days` after it arrived, wherever it has been and
   whoever it's for. Chilled goods never are. Moves go first to boxes that are in the way, the
   largest of those first, and then to the oldest. One at the desk goes to the back room without

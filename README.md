@@ -100,9 +100,10 @@ The rest is only tested, by examples and by judging the plans for generated days
 - **That planning never panics.** Indexes and sums are checked at run time, and the proofs don't
   cover a call that fails such a check. The tests include the largest numbers that a day can have.
 - **Who gets scarce room and moves.** The judges check that no arrival loses its place to a lesser
-  one, that moves go to boxes in the way and then to the oldest, that no parcel stays warm or out
-  of reach for a lesser one's move, and that one parcel steps aside for another if it can. Longer
-  chains of moves, and which of several compartments is chosen, have only examples.
+  arrival, that moves go to boxes in the way and then to the oldest, and that one parcel steps aside
+  for another if it can. They also check that no parcel stays warm or out of reach for a lesser
+  one's move, unless that was out of a compartment which suits it. Longer chains of moves, and which
+  of several compartments is chosen, have only examples.
 - **The printed text.** The tests read back each row's heading, place, WxDxH and notes, and each
   notice's directions. The reason that's given for an unplaced parcel is checked there too.
 - Combining stacks, reading the JSON, the command's exit codes, and a 1,000-parcel day.

@@ -324,3 +324,27 @@ test "a chain of moves doesn't give a parcel's locker to a lesser one" {
   ]
   expect places(copy room, copy parcels) == "shelf shelf desk locker"
 }
+
+test "a parcel that's out of reach trades lockers with a neighbor's" {
+  parcels = [parcel("P0", "W", box, at: "small"), parcel("P1", "A", box, at: "low")]
+  expect places([small(), low()], copy parcels, max_moves: 2) == "low small"
+  expect places([small(), low()], copy parcels, max_moves: 1) == "small low"
+}
+
+test "chilled goods on a shelf trade places with dry goods in the fridge" {
+  parcels = [
+    parcel("P0", "A", box, at: "shelf", chilled: true),
+    parcel("P1", "B", box, at: "fridge"),
+  ]
+  expect places([shelf(), fridge()], copy parcels) == "fridge shelf"
+}
+
+test "a whole stack that's out of reach trades lockers, and its stale box goes to the back room" {
+  parcels = [
+    parcel("P0", "W", "30x30x10", at: "large"),
+    parcel("P1", "W", "30x30x10", at: "large"),
+    parcel("P2", "W", box, at: "large", age: 7),
+    parcel("P3", "A", box, at: "low"),
+  ]
+  expect places([large(), low()], copy parcels, max_moves: 4) == "low low back large"
+}

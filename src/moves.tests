@@ -128,14 +128,68 @@ test "the moves that are left over go to the oldest boxes" (seed: u32) {
   }
 }
 
+// Whether a parcel has gone from a locker that suited it to a shelf, and none as good has come in.
+fn Planned.has_ousted(self) -> Bool {
+  for index, before in @day.parcels {
+    locker = compartment_of(@day, before) else continue
+    if locker.kind is not :locker or not is_suitable(locker, before) { continue }
+    if compartment_of(@day, @after[index])?.kind != :shelf { continue }
+    newcomers = held_in(locker, @after).filter(each => not @day.parcels.has(each))
+    if not newcomers.any(each => merit(each) >= merit(before)) { return true }
+  }
+
+  false
+}
+
 test "a parcel loses its locker for a shelf only to one that outranks it" (seed: u32) {
+  for plan in full_days(seed).map(planned) { expect not plan.has_ousted() }
+}
+
+// Whether `going` could go to `to`, and `coming` to `from`, for the sake of `parcel` and within
+// every rule. The stale boxes among them would go to the back room.
+fn Planned.could_trade(
+  self,
+  parcel: Parcel,
+  going: [Parcel],
+  from: Compartment,
+  coming: [Parcel],
+  to: Compartment,
+) -> Bool {
+  if (going + coming).sum(each => @move_cost(each)) > @moves_left() { return false }
+
+  var after = copy @after
+  for edit each in after {
+    if not going.has(each) and not coming.has(each) { continue }
+    (source, target) = if going.has(each) { (from, to) } else { (to, from) }
+    if is_overdue(each) {
+      each.location = "back room"
+      continue
+    }
+
+    is_demoted = source.kind is :locker and target.kind is :shelf and each != parcel
+    if not is_suitable(target, each) or (is_demoted and merit(each) >= merit(parcel)) {
+      return false
+    }
+
+    each.location = target.id
+  }
+
+  [from, to].all(each => can_hold(each, held_in(each, after)))
+    and not Planned { day: @day, after }.has_ousted()
+}
+
+test "no parcel is left in need while it could trade places, alone or with its stack" (seed: u32) {
   for plan in full_days(seed).map(planned) {
-    for index, before in plan.day.parcels {
-      locker = compartment_of(plan.day, before) else continue
-      if locker.kind is not :locker or not is_suitable(locker, before) { continue }
-      if compartment_of(plan.day, plan.after[index])?.kind != :shelf { continue }
-      newcomers = held_in(locker, plan.after).filter(each => not plan.day.parcels.has(each))
-      expect newcomers.any(each => merit(each) >= merit(before))
+    for parcel in plan.after.filter(each => plan.is_in_need(each)) {
+      from = compartment_of(plan.day, parcel) else continue
+      var parties: List<List<Parcel>> = [[parcel]]
+      if from.kind is :locker { parties.push(held_in(from, plan.after)) }
+      for to in plan.wishes(parcel) {
+        held = held_in(to, plan.after)
+        for coming in held.map(each => List.filled(1, each)) + [held] {
+          expect not parties.any(going => plan.could_trade(parcel, going, from, coming, to))
+        }
+      }
     }
   }
 }

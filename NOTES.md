@@ -34,7 +34,9 @@
   Weight isn't considered.
 - The plan may count on a parcel that stays being turned, so the list gives a stance for those too.
 - A parcel is offered its household's locker, an empty one, one that can be cleared, and then a
-  shelf. Failing those, other parcels are moved to make room, up to two steps deep.
+  shelf. Failing those, the parcels in its way are moved to compartments that have room, or would
+  once stale boxes and lesser arrivals left. Failing that, a stored parcel, or its locker's whole
+  stack, trades places with one parcel or with all that are in one compartment.
 - Doors that fewer low-reach households can use are given out first, and then smaller compartments.
 - A parcel loses its locker for a shelf only to one that outranks it, whose household may add lesser
   parcels to that locker.

@@ -122,8 +122,9 @@ pub fn Contents.stance_for(self, parcel: Size, at: Size) -> Dimensions? {
   if filling_length(stance, compartment.kind) <= @free[at] { stance } else { none }
 }
 
-// Whether the compartment could take the parcel if those of `leaving` that are in it came out.
-pub fn Contents.would_take(self, parcel: Size, at: Size, leaving: [Size]) -> Bool {
+// Whether the compartment could take each of these parcels, and has the length for them all, if
+// those of `leaving` that are in it came out.
+pub fn Contents.would_take(self, parcels: [Size], at: Size, leaving: [Size]) -> Bool {
   compartment = @inventory.day.compartments[at]
   var room = @free[at]
   for other in leaving {
@@ -132,9 +133,14 @@ pub fn Contents.would_take(self, parcel: Size, at: Size, leaving: [Size]) -> Boo
   }
 
   would_be_empty = room == filling_length(compartment.size, compartment.kind)
-  if @is_taken(parcel, at) and not would_be_empty { return false }
-  stance = best_stance(@inventory.day.parcels[parcel], compartment) else return false
-  filling_length(stance, compartment.kind) <= room
+  for parcel in parcels {
+    if @is_taken(parcel, at) and not would_be_empty { return false }
+    stance = best_stance(@inventory.day.parcels[parcel], compartment) else return false
+    room -= filling_length(stance, compartment.kind)
+    if room < 0 { return false }
+  }
+
+  true
 }
 
 // Returns false, and changes nothing, if the place is a compartment that can't take the parcel.

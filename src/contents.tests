@@ -42,7 +42,12 @@ test "would_take says what would happen, for every set of parcels that might lea
   (at, parcel) = (each(0..2), each(2..4))
   expect contents.put(0, :inside(at)) and contents.put(1, :inside(at))
   leaving: List<Size> = each(List<Size>(), [0], [1], [0, 1])
-  predicted = contents.would_take(parcel, at, leaving)
+  predicted = contents.would_take([parcel], at, leaving)
   for other in leaving { expect contents.put(other, :desk) }
   expect contents.put(parcel, :inside(at)) == predicted
+}
+
+test "would_take adds up the lengths of several parcels" {
+  contents = room()
+  expect contents.would_take([0, 1], 0, []) and not contents.would_take([0, 1, 2], 0, [])
 }

@@ -1,5 +1,5 @@
 // A plan in the making. This module keeps the rules about where a parcel may be sent, and how many
-// may be moved. The planner changes a layout only by `Layout.put`, so it can't break them.
+// may be moved. The planner changes a layout only by its methods, so it can't break them.
 import ./contents { Contents, Spot, filled }
 import ./day { Count, Dimensions, Kind, Name }
 import ./fitting { filling_length }
@@ -211,4 +211,66 @@ pub fn Layout.with_all(self, parcels: [Size], at: Size) -> Layout? {
   }
 
   trial
+}
+
+// Returns a copy that has `going` in the compartment `to`, and `coming` in `from`, or none if any
+// can't go there. They're all taken out first, so each can have the room that the others leave.
+pub fn Layout.with_trade(self, going: [Size], to: Size, coming: [Size], from: Size) -> Layout? {
+  claim if result is some(trial) { identical(trial.contents.inventory, @contents.inventory) }
+  claim if result is some(trial) {
+    every parcel, spot in trial.contents.spots {
+      if going.has(parcel) or coming.has(parcel) {
+        spot.place == :inside(if going.has(parcel) { to } else { from })
+          and is_fair(@contents.inventory.value, parcel, spot.place)
+      } else {
+        spot.place == @contents.spots[parcel].place
+      }
+    }
+  }
+
+  inventory = @inventory()
+  traded = going + coming
+  var contents = copy @contents
+  for parcel in traded {
+    invariant identical(contents.inventory, @contents.inventory)
+    invariant every each, spot in contents.spots {
+      traded.has(each) or spot.place == @contents.spots[each].place
+    }
+
+    _ = contents.put(parcel, :desk)
+  }
+
+  for done, parcel in traded {
+    invariant identical(contents.inventory, @contents.inventory)
+    invariant every each, spot in contents.spots {
+      traded.has(each) or spot.place == @contents.spots[each].place
+    }
+
+    invariant every each, spot in contents.spots {
+      if traded[..done].has(each) {
+        spot.place == :inside(if going.has(each) { to } else { from })
+          and is_fair(inventory, each, spot.place)
+      }
+    }
+
+    place = Place.inside(if going.has(parcel) { to } else { from })
+    if not inventory.suits(parcel, place) or not contents.put(parcel, place) { return none }
+  }
+
+  moves = count_moves(contents)
+  if moves <= inventory.day.max_moves { Layout { contents, moves } } else { none }
+}
+
+fn count_moves(contents: Contents) -> Count {
+  claim result == moved_count(contents.inventory.origins, contents.spots)
+
+  var moves = 0
+  for parcel, spot in contents.spots {
+    invariant moves == moved_count(contents.inventory.origins, contents.spots[..parcel])
+
+    origin = contents.inventory.origins[parcel]
+    if origin is not :desk and spot.place != origin { moves += 1 }
+  }
+
+  moves
 }

@@ -9,6 +9,7 @@ import ./progress {
 import ./ranking { Ranking }
 import ./search { Search, is_same_day }
 import ./tidying
+import ./trading { trade }
 
 pub fn arrange(edit layout: Layout, ranking: Ranking) {
   proved require ranking.lists_all(layout.contents.inventory.day)
@@ -191,7 +192,8 @@ fn improved(layout: Layout, ranking: Ranking, parcel: Size) -> Layout? {
 
   search = Search(layout, ranking, parcel)
   if admitted(layout, ranking, search) is some(trial) { return trial }
-  if wanted is :any_place { search.shuffle(layout) } else { none }
+  if wanted is not :any_place { return none }
+  search.shuffle(layout) else trade(layout, search)
 }
 
 // Finds the claimant a place without having to find one for any other parcel.

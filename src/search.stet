@@ -45,7 +45,7 @@ pub fn Search.new(layout: Layout, ranking: Ranking, claimant: Size) -> Search {
   Search { ranking, claimant, yielding }
 }
 
-fn gives_way(inventory: Inventory, ranking: Ranking, parcel: Size, claimant: Size) -> Bool {
+pub fn gives_way(inventory: Inventory, ranking: Ranking, parcel: Size, claimant: Size) -> Bool {
   inventory.is_stale(parcel)
     or (not inventory.was_stored(parcel) and ranking.outranks(claimant, parcel))
 }
@@ -254,7 +254,7 @@ fn Search.make_room(
 
   // Most attempts are hopeless, and on a crowded day copying the layout for each would take
   // minutes.
-  if not layout.contents.would_take(parcel, at, occupants) { return none }
+  if not layout.contents.would_take([parcel], at, occupants) { return none }
 
   // The parcel's own move is set aside first, since room is no use to it without one.
   needed = reserved + layout.cost_of_moving(parcel)
@@ -276,7 +276,7 @@ fn Search.make_room(
     is_affordable = trial.cost_of_moving(occupant) <= trial.moves_left() - needed
     if is_affordable and evict(self, edit trial, occupant, at, needed) {
       evicted.push(occupant)
-    } else if not trial.contents.would_take(parcel, at, occupants[index + 1..]) {
+    } else if not trial.contents.would_take([parcel], at, occupants[index + 1..]) {
       return none
     }
   }
@@ -300,6 +300,6 @@ fn Search.make_room(
 }
 
 // The attempt that leaves the fewest parcels at the desk, and then takes the fewest moves.
-fn cheapest(choices: [Size], attempt: fn(Size) -> Layout?) -> Layout? {
+pub fn cheapest<T>(choices: [T], attempt: fn(T) -> Layout?) -> Layout? {
   choices.filter_map(attempt).min_by(layout => (layout.unplaced_count(), layout.moves))
 }

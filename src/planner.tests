@@ -348,3 +348,20 @@ test "a whole stack that's out of reach trades lockers, and its stale box goes t
   ]
   expect places([large(), low()], copy parcels, max_moves: 4) == "low low back large"
 }
+
+test "a stack trades lockers with a neighbor's parcel, to have room for one more" {
+  arrivals = [
+    parcel("P0", "A", box, value: 3),
+    parcel("P1", "B", box, value: 2),
+    parcel("P2", "A", box, value: 1),
+  ]
+  expect places([small(), large()], copy arrivals, max_moves: 0) == "large small large"
+
+  parcels = [
+    parcel("P0", "A", box, at: "small"),
+    parcel("P1", "B", box, at: "large"),
+    parcel("P2", "A", box),
+  ]
+  expect places([small(), large()], copy parcels, max_moves: 2) == "large small large"
+  expect places([small(), large()], copy parcels, max_moves: 1) == "small large desk"
+}

@@ -178,16 +178,30 @@ fn Planned.could_trade(
     and not Planned { day: @day, after }.has_ousted()
 }
 
+// What the parcel has to trade: its own place, or a locker of its household's, whose stack would
+// go along with it.
+fn Planned.offers(self, parcel: Parcel) -> List<(Compartment, List<Parcel>)> {
+  var found = List<(Compartment, List<Parcel>)>()
+  for from in @day.compartments {
+    held = held_in(from, @after)
+    if held.has(parcel) { found.push((from, [parcel])) }
+    if from.kind is :locker and held.any(each => each.household == parcel.household) {
+      found.push((from, held.filter(each => each != parcel) + [parcel]))
+    }
+  }
+
+  found
+}
+
 test "no parcel is left in need while it could trade places, alone or with its stack" (seed: u32) {
   for plan in full_days(seed).map(planned) {
     for parcel in plan.after.filter(each => plan.is_in_need(each)) {
-      from = compartment_of(plan.day, parcel) else continue
-      var parties: List<List<Parcel>> = [[parcel]]
-      if from.kind is :locker { parties.push(held_in(from, plan.after)) }
-      for to in plan.wishes(parcel) {
-        held = held_in(to, plan.after)
-        for coming in held.map(each => List.filled(1, each)) + [held] {
-          expect not parties.any(going => plan.could_trade(parcel, going, from, coming, to))
+      for (from, going) in plan.offers(parcel) {
+        for to in plan.wishes(parcel).filter(each => each != from) {
+          held = held_in(to, plan.after)
+          for coming in held.map(each => List.filled(1, each)) + [held] {
+            expect not plan.could_trade(parcel, going, from, coming, to)
+          }
         }
       }
     }

@@ -35,8 +35,9 @@
 - The plan may count on a parcel that stays being turned, so the list gives a stance for those too.
 - A parcel is offered its household's locker, an empty one, one that can be cleared, and then a
   shelf. Failing those, the parcels in its way are moved to compartments that have room, or would
-  once stale boxes and lesser arrivals left. Failing that, a stored parcel, or its locker's whole
-  stack, trades places with one parcel or with all that are in one compartment.
+  once stale boxes and lesser arrivals left. Failing that, it trades its own place, or a locker of
+  its household's, for that of one parcel or of all that are in one compartment. The stack in that
+  locker goes along with it.
 - Doors that fewer low-reach households can use are given out first, and then smaller compartments.
 - A parcel loses its locker for a shelf only to one that outranks it, whose household may add lesser
   parcels to that locker.

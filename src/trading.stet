@@ -5,10 +5,24 @@ import ./ousting { nobody_is_ousted, reinstate }
 import ./progress { helps, need, need_at, spares_betters }
 import ./search { Search, cheapest, gives_way, is_same_day }
 
-// Some parcels that are in one compartment, and would leave it together.
-data Party { at: Size, parcels: List<Size> }
+// Some parcels that would move together.
+data Party {
+  at: Size,  // the compartment that they'd leave room in
+  parcels: List<Size>,
+  swapped: List<Size>,  // all but those that give way, and so go to the back room or the desk
+}
 
-// Trades the claimant, or its locker's stack, for one parcel or for all that are in a compartment.
+fn party(layout: Layout, search: Search, at: Size, take parcels: List<Size>) -> Party {
+  swapped = parcels.filter(parcel => {
+    parcel == search.claimant
+      or not gives_way(layout.inventory(), search.ranking, parcel, search.claimant)
+  })
+
+  Party { at, parcels, swapped }
+}
+
+// Trades the claimant, alone or with a stack of its household's, for one parcel or for all that are
+// in a compartment.
 pub fn trade(layout: Layout, search: Search) -> Layout? {
   claim is_same_day(result, layout)
   claim if result is some(changed) and need(layout, search.claimant) == 2 {
@@ -17,64 +31,78 @@ pub fn trade(layout: Layout, search: Search) -> Layout? {
 
   claim if result is some(changed) { nobody_is_ousted(changed, search.ranking) }
 
-  :inside(from) = layout.place_of(search.claimant) else return none
   var held = List.filled(search.ranking.compartments.size, List<Size>())
   for parcel in reverse search.ranking.parcels {
     if layout.place_of(parcel) is :inside(at) { held[at].push(parcel) }
   }
 
-  var offers: List<Party> = [Party { at: from, parcels: [search.claimant] }]
-  if layout.kind_of(from) is :locker and held[from].size > 1 {
-    offers.push(Party { at: from, parcels: held[from] })
-  }
-
-  partners = search.ranking.compartments
-    .filter(at => layout.inventory().suits(search.claimant, :inside(at)))
-    .flat_map(at => parties(at, held[at]))
-
-  cheapest(offers, ours => cheapest(partners, theirs => traded(layout, search, ours, theirs)))
+  choices = offers(layout, search, held)
+  if choices.is_empty() { return none }
+  others = partners(layout, search, held)
+  cheapest(choices, ours => cheapest(others, theirs => traded(layout, search, ours, theirs)))
 }
 
-// Each of a compartment's parcels by itself, and then all of them.
-fn parties(at: Size, held: [Size]) -> List<Party> {
-  var found = held.map(parcel => Party { at, parcels: [parcel] })
-  if held.size > 1 { found.push(Party { at, parcels: held }) }
+// What the claimant has to trade: its own place, or any of its household's lockers. It's in every
+// party, wherever it is now.
+fn offers(layout: Layout, search: Search, held: [List<Size>]) -> List<Party> {
+  claim every ours in result { ours.swapped.has(search.claimant) }
+
+  claimant = search.claimant
+  owners = layout.inventory().owners
+  var found = List<Party>()
+  for at, parcels in held {
+    if parcels.has(claimant) { found.push(party(layout, search, at, [claimant])) }
+    if layout.kind_of(at) is not :locker { continue }
+    stack = parcels.filter(parcel => parcel != claimant and owners[parcel] == owners[claimant])
+    if not stack.is_empty() { found.push(party(layout, search, at, stack + [claimant])) }
+  }
+
   found
 }
 
-// Those that have to give way to the claimant go to the back room or the desk, and the rest swap.
+// The parcels whose room would do for the claimant: one in a compartment, or all that are in it.
+fn partners(layout: Layout, search: Search, held: [List<Size>]) -> List<Party> {
+  var found = List<Party>()
+  for at in search.ranking.compartments {
+    if not layout.inventory().suits(search.claimant, :inside(at)) { continue }
+    for parcel in held[at] { found.push(party(layout, search, at, [parcel])) }
+    if held[at].size > 1 { found.push(party(layout, search, at, held[at])) }
+  }
+
+  found.filter(theirs => layout.contents.would_take([search.claimant], theirs.at, theirs.parcels))
+}
+
 fn traded(layout: Layout, search: Search, ours: Party, theirs: Party) -> Layout? {
   claim is_same_day(result, layout)
-  claim if result is some(changed) and need(layout, search.claimant) == 2 {
+  claim if result is some(changed)
+      and need(layout, search.claimant) == 2
+      and ours.swapped.has(search.claimant) {
     helps(changed, layout, search.ranking, search.claimant)
   }
 
   claim if result is some(changed) { nobody_is_ousted(changed, search.ranking) }
 
-  everyone = ours.parcels + theirs.parcels
-  if everyone.sum(parcel => layout.cost_of_moving(parcel)) > layout.moves_left() { return none }
-
-  dismissed = everyone.filter(
-    parcel => gives_way(layout.inventory(), search.ranking, parcel, search.claimant)
-  )
-  going = [search.claimant]
-    + ours.parcels.filter(parcel => parcel != search.claimant and not dismissed.has(parcel))
-  coming = theirs.parcels.filter(parcel => not dismissed.has(parcel))
-  if not is_welcome(layout, search, going, theirs) or not is_welcome(layout, search, coming, ours) {
+  if ours.at == theirs.at
+      or not is_welcome(layout, search, ours.swapped, theirs)
+      or not is_welcome(layout, search, theirs.swapped, ours) {
     return none
   }
 
+  everyone = ours.parcels + theirs.parcels
+  if everyone.sum(parcel => layout.cost_of_moving(parcel)) > layout.moves_left() { return none }
+
   var trial = copy layout
-  for parcel in dismissed {
+  for parcel in everyone {
     invariant identical(trial.contents.inventory, layout.contents.inventory)
     invariant spares_betters(trial, layout, search.ranking, search.claimant)
 
+    if not gives_way(layout.inventory(), search.ranking, parcel, search.claimant) { continue }
     if not trial.put(parcel, :back_room) and not trial.put(parcel, :desk) { return none }
   }
 
-  swapped = try trial.with_trade(going, theirs.at, coming, ours.at)
-  prove spares_betters(swapped, layout, search.ranking, search.claimant)
-  reinstate(swapped, search.ranking)
+  changed = try trial.with_trade(ours.swapped, theirs.at, theirs.swapped, ours.at)
+  prove spares_betters(changed, layout, search.ranking, search.claimant)
+  reinstate(changed, search.ranking)
 }
 
 // Whether the parcels could have the room that a party leaves. None is put on an open shelf for a

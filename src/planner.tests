@@ -365,3 +365,22 @@ test "a stack trades lockers with a neighbor's parcel, to have room for one more
   expect places([small(), large()], copy parcels, max_moves: 2) == "large small large"
   expect places([small(), large()], copy parcels, max_moves: 1) == "small large desk"
 }
+
+test "chilled goods get the last move, though a chain that freed the fridge can't be called off" {
+  room = [
+    compartment("small", :locker, "9x9x9"),
+    Compartment { ..low(), door_height: 90 },
+    fridge(),
+    compartment("shelf", :shelf, "60x30x30", door: 120),
+  ]
+  half = "30x30x10"
+  parcels = [
+    parcel("milk", "A", box, at: "shelf", chilled: true),
+    parcel("P1", "X", half, at: "shelf", value: 3),
+    parcel("P2", "W", box, at: "low", value: 2),
+    parcel("P3", "X", half, at: "fridge", value: 1),
+    parcel("stale", "B", "9x9x9", at: "small", age: 7),
+    parcel("new", "C", "9x9x9"),
+  ]
+  expect places(copy room, copy parcels, max_moves: 4) == "fridge low shelf low small shelf"
+}

@@ -92,6 +92,30 @@ pub fn full_days(seed: u32) -> List<Day> {
   days
 }
 
+// Full rooms, each with a chain of moves added that can empty a fridge after its claimant's turn.
+// One of X's parcels takes W's low locker, and another then leaves the fridge to join it.
+pub fn chained_days(seed: u32) -> List<Day> {
+  var rng = random.new(seed), days = List<Day>()
+  for _ in 0..30 {
+    var sample = full_day(edit rng)
+    sample.max_moves = 3 + rng.below(4)
+    sample.compartments.extend([
+      samples.compartment("low", :locker, "30x30x20", door: 90),
+      samples.compartment("cold", :fridge, "20x30x30"),
+      samples.compartment("wide", :shelf, "60x30x30", door: 120),
+    ])
+    sample.parcels.extend([
+      samples.parcel("milk", "A", "30x30x20", at: "wide", chilled: true),
+      samples.parcel("first", "X", "30x30x10", at: "wide", value: rng.below(4)),
+      samples.parcel("owner", "W", "30x30x20", at: "low", value: rng.below(3)),
+      samples.parcel("second", "X", "30x30x10", at: "cold", value: rng.below(2)),
+    ])
+    days.push(sample)
+  }
+
+  days
+}
+
 // A test that calls this runs twice, with one day of each kind.
 pub fn each_day(seed: u32) -> Day {
   var rng = random.new(seed)

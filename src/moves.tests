@@ -2,8 +2,8 @@
 // one of these rules is rare, so each seed gives many days.
 import ./day { Compartment, Day, Parcel }
 import ./judging {
-  can_hold, carried_out, compartment_of, full_days, held_in, is_overdue, is_suitable, merit,
-  is_too_high, is_warm,
+  can_hold, carried_out, chained_days, compartment_of, full_days, held_in, is_overdue, is_suitable,
+  merit, is_too_high, is_warm,
 }
 
 // A day, and its parcels as the plan leaves them.
@@ -79,13 +79,23 @@ test "no parcel waits for a move that went to a box which was in nobody's way" (
   }
 }
 
+// Whether this parcel's move is what lets others that were moved have a locker, which its owner
+// left for a shelf.
+fn Planned.upholds_chain(self, index: Size, claimant: Parcel) -> Bool {
+  locker = compartment_of(@day, @after[index]) else return false
+  var after = copy @after
+  after[index] = @day.parcels[index]
+  recalled = Planned { day: @day, after }
+  recalled.has_ousted() and not recalled.rivals(claimant, locker).is_empty()
+}
+
 test "no parcel stays warm or out of reach for a move that went to a lesser one" (seed: u32) {
-  for plan in full_days(seed).map(planned) {
+  for plan in (full_days(seed) + chained_days(seed)).map(planned) {
     for parcel in plan.after.filter(each => plan.is_in_need(each) and not plan.is_arrival(each)) {
       for index, other in plan.day.parcels {
         origin = compartment_of(plan.day, other) else continue
         if plan.after[index] == other or merit(other) >= merit(parcel) { continue }
-        if is_suitable(origin, parcel) { continue }
+        if is_suitable(origin, parcel) or plan.upholds_chain(index, parcel) { continue }
         if not can_hold(origin, plan.rivals(parcel, origin) + [other]) { continue }
         for compartment in plan.wishes(parcel) {
           expect not plan.could_admit(parcel, compartment, plan.moves_left() + 1)

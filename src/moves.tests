@@ -138,14 +138,20 @@ test "the moves that are left over go to the oldest boxes" (seed: u32) {
   }
 }
 
-// Whether a parcel has gone from a locker that suited it to a shelf, and none as good has come in.
+// Of two parcels with the same merit, the one that's listed first stands higher.
+fn Planned.standing(self, parcel: Parcel) -> ((Bool, Bool, Int, Int), Int) {
+  index = @day.parcels.find_where(each => each.id == parcel.id) else panic("it's one of the day's")
+  (merit(parcel), -index)
+}
+
+// Whether a parcel has gone from a locker that suited it to a shelf, and no better one has come in.
 fn Planned.has_ousted(self) -> Bool {
   for index, before in @day.parcels {
     locker = compartment_of(@day, before) else continue
     if locker.kind is not :locker or not is_suitable(locker, before) { continue }
     if compartment_of(@day, @after[index])?.kind != :shelf { continue }
     newcomers = held_in(locker, @after).filter(each => not @day.parcels.has(each))
-    if not newcomers.any(each => merit(each) >= merit(before)) { return true }
+    if not newcomers.any(each => @standing(each) > @standing(before)) { return true }
   }
 
   false

@@ -55,6 +55,22 @@ pub fn reinstate(take layout: Layout, ranking: Ranking) -> Layout? {
   layout
 }
 
+// For each ousted parcel that can't have its locker back, the best parcel that had been put in that
+// locker in the layout `before`.
+pub fn missed_successors(layout: Layout, before: Layout, ranking: Ranking) -> List<Size> {
+  origins = layout.inventory().origins
+  var found = List<Size>()
+  for parcel, origin in origins {
+    :inside(at) = origin else continue
+    if not is_ousted(layout, ranking, parcel) or layout.accepts(parcel, at) { continue }
+    newcomers =
+      ranking.parcels.filter(each => before.place_of(each) == origin and origins[each] != origin)
+    found.extend(newcomers.first_items(1))
+  }
+
+  found
+}
+
 fn is_ousted(layout: Layout, ranking: Ranking, parcel: Size) -> Bool {
   claim result == was_ousted(layout, ranking, parcel)
 

@@ -1,7 +1,7 @@
 // Decides where the parcels go. Each one in turn, by rank, is given the best place that's left.
 import ./fitting { best_stance, filling_length }
 import ./layout { Layout }
-import ./ousting { nobody_is_ousted, reinstate }
+import ./ousting { missed_successors, nobody_is_ousted, reinstate }
 import ./progress {
   disorder, helps, is_tidier, need, shortfall, shortfall_falls, shortfall_holds, spares_betters,
   want,
@@ -113,19 +113,39 @@ fn reclaim_moves(edit layout: Layout, ranking: Ranking) -> Bool {
   claim if nobody_is_ousted(old layout, ranking) { nobody_is_ousted(layout, ranking) }
 
   moved = smallest_moved(layout)
+  if moved.is_empty() { return false }
+  others = ranking.parcels.filter(parcel => not layout.inventory().was_stored(parcel)) + moved
   for parcel in ranking.parcels {
     if want(layout, parcel) is :nothing { continue }
 
     // An arrival that has a move to spare isn't being held up by the limit.
     if layout.moves_left() > 0 and not layout.inventory().was_stored(parcel) { continue }
-    trial = call_off(layout, ranking, moved, parcel) else continue
-    changed = admitted(trial, ranking, Search(trial, ranking, parcel)) else continue
-    layout = reinstate(changed, ranking) else continue
+    layout = reclaimed(layout, ranking, others, parcel) else continue
     proof shortfall_falls(layout, old layout, ranking.parcels, ranking.ranks[parcel])
     return true
   }
 
   false
+}
+
+fn reclaimed(layout: Layout, ranking: Ranking, others: [Size], claimant: Size) -> Layout? {
+  claim is_same_day(result, layout)
+  claim if result is some(changed) { nobody_is_ousted(changed, ranking) }
+  claim if result is some(changed) and need(layout, claimant) > 0 {
+    helps(changed, layout, ranking, claimant)
+  }
+
+  trial = try call_off(layout, ranking, others, claimant)
+  if admitted(trial, ranking, Search(trial, ranking, claimant)) is some(changed)
+      and reinstate(changed, ranking) is some(fair) {
+    return fair
+  }
+
+  // Only part of a chain of moves may have been called off, and then that part has to stand.
+  needed = missed_successors(trial, layout, ranking)
+  if needed.is_empty() { return none }
+  retry = try call_off(layout, ranking, others.filter(parcel => not needed.has(parcel)), claimant)
+  reinstate(try admitted(retry, ranking, Search(retry, ranking, claimant)), ranking)
 }
 
 // The parcels that have left a compartment, smallest first so that as many as possible can go back.
@@ -142,20 +162,18 @@ fn smallest_moved(layout: Layout) -> List<Size> {
   found.sorted().map(((_, parcel)) => parcel)
 }
 
-// Sends lesser arrivals back to the desk, and those of `moved` that are lesser or stale back to
-// where they started. Returns none if that saves no move.
-fn call_off(layout: Layout, ranking: Ranking, moved: [Size], claimant: Size) -> Layout? {
+// Sends those of `others` that are lesser or stale back to where they started. Returns none if that
+// saves no move.
+fn call_off(layout: Layout, ranking: Ranking, others: [Size], claimant: Size) -> Layout? {
   claim is_same_day(result, layout)
   claim if result is some(trial) {
     need(trial, claimant) == need(layout, claimant)
       and spares_betters(trial, layout, ranking, claimant)
   }
 
-  if moved.is_empty() { return none }
   inventory = layout.inventory()
-  arrivals = ranking.parcels.filter(parcel => not inventory.was_stored(parcel))
   var trial = copy layout
-  for parcel in arrivals + moved {
+  for parcel in others {
     invariant identical(trial.contents.inventory, layout.contents.inventory)
     invariant need(trial, claimant) == need(layout, claimant)
       and spares_betters(trial, layout, ranking, claimant)

@@ -384,3 +384,13 @@ test "chilled goods get the last move, though a chain that freed the fridge can'
   ]
   expect places(copy room, copy parcels, max_moves: 4) == "fridge low shelf low small shelf"
 }
+
+test "a low door isn't given to a neighbor when a stale box leaves a high one" {
+  parcels = [parcel("P0", "A", box, at: "small", age: 7), parcel("P1", "B", box)]
+  expect places([small(), low()], copy parcels) == "back small"
+  expect places([small(), low()], copy parcels, max_moves: 0) == "small low"
+
+  levels = [fridge(), Compartment { ..fridge(), id: "bottom", door_height: 40 }]
+  goods = [parcel("P0", "A", box, at: "fridge", age: 7), parcel("P1", "B", box, chilled: true)]
+  expect places(copy levels, copy goods) == "back fridge"
+}

@@ -2,7 +2,7 @@
 import ./day { Day }
 import ./judging {
   can_hold, carried_out, compartment_of, held_in, is_overdue, is_suitable, merit, each_day,
-  reach_of, stances_fit, turnings,
+  full_days, random_day, reach_of, stances_fit, turnings,
 }
 import ./notices { pickup_notices }
 import ./plan { make_plan }
@@ -105,6 +105,28 @@ test "a household's arrivals don't take a locker if they fit in its other one" (
     if not stack.all(parcel => arrivals.has(parcel.id)) { continue }
     for other in lockers.filter(each => each != locker and is_suitable(each, stack[0])) {
       expect not can_hold(other, held_in(other, after) + stack)
+    }
+  }
+}
+
+test "no parcel is sent to a low door if a higher one of the same kind is left for it" (seed: u32) {
+  for sample in full_days(seed) + [random_day(seed)] {
+    after = carried_out(sample)
+    for parcel in after {
+      low = compartment_of(sample, parcel) else continue
+
+      // A stack isn't split, and no move is spent on this.
+      stack = if low.kind is :locker { held_in(low, after) } else { [parcel] }
+      if stack.any(each => sample.parcels.has(each)) { continue }
+      for high in sample.compartments.filter(each => each.kind == low.kind) {
+        is_spare = sample.households.any(each => {
+          each.reach is some(reach) and low.door_height <= reach < high.door_height
+        })
+
+        if is_spare and is_suitable(high, parcel) {
+          expect not can_hold(high, held_in(high, after) + stack)
+        }
+      }
     }
   }
 }

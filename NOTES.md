@@ -8,7 +8,8 @@
 - **Cold or reach?** If the only cold space is above a resident's reach, reach wins: the parcel
   stays at the desk, flagged for immediate pickup.
 - **How far does the protection of a low door go?** Those residents' parcels rank ahead of others'
-  whatever their value, but low doors aren't kept empty while another parcel has nowhere to go.
+  whatever their value, but low doors aren't kept empty. Another's parcel gets a low locker if no
+  higher one takes it, even when a shelf has room, and it then costs a move to get that door back.
 - **Does a locker's owner or a waiting parcel come first?** Sometimes a parcel could be let in only
   by a chain of moves that sends another to a shelf and gives its locker to a lesser one. That isn't
   done, even if the parcel that waits is chilled or needs a low door.
@@ -39,6 +40,8 @@
   its household's, for that of one parcel or of all that are in one compartment. The stack in that
   locker goes along with it.
 - Doors that fewer low-reach households can use are given out first, and then smaller compartments.
+  If a higher one of the same kind comes free, a parcel or a whole stack that was being sent to a
+  low one goes there instead. One that's staying isn't moved for this.
 - A parcel loses its locker for a shelf only to one that outranks it, whose household may add lesser
   parcels to that locker.
 - Only chilled goods are put in a fridge. Dry goods found there stay until the room is needed.

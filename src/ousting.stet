@@ -2,7 +2,7 @@
 // each fair can still end with a lesser parcel in that locker, so the rule is kept on whole
 // layouts.
 import ./layout { Layout, is_fair }
-import ./progress { disorder, harms_nobody, one_put }
+import ./progress { harms_nobody, is_tidier, one_put }
 import ./ranking { Ranking }
 
 pub spec fn nobody_is_ousted(layout: Layout, ranking: Ranking) -> Bool {
@@ -36,15 +36,14 @@ pub fn reinstate(take layout: Layout, ranking: Ranking) -> Layout? {
   }
 
   claim if result is some(fair) { nobody_is_ousted(fair, ranking) }
-  claim if result is some(fair) {
-    harms_nobody(fair, old layout) and disorder(fair) <= disorder(old layout)
-  }
+  claim if result is some(fair) { harms_nobody(fair, old layout) }
+  claim if result is some(fair) { identical(fair, old layout) or is_tidier(fair, old layout) }
 
   inventory = layout.contents.inventory
   for parcel, origin in inventory.origins {
     invariant identical(layout.contents.inventory, inventory)
     invariant every done in 0..parcel { not was_ousted(layout, ranking, done) }
-    invariant harms_nobody(layout, old layout) and disorder(layout) <= disorder(old layout)
+    invariant identical(layout, old layout) or is_tidier(layout, old layout)
 
     if not is_ousted(layout, ranking, parcel) { continue }
     spec before = layout

@@ -3,8 +3,8 @@ import ./fitting { best_stance, filling_length }
 import ./layout { Layout }
 import ./ousting { missed_successors, nobody_is_ousted, reinstate }
 import ./progress {
-  disorder, helps, is_tidier, need, shortfall, shortfall_falls, shortfall_holds, spares_betters,
-  want,
+  disorder, harms_nobody, helps, is_thriftier, low_door_use, need, shortfall, shortfall_falls,
+  shortfall_holds, spares_betters, want,
 }
 import ./ranking { Ranking }
 import ./search { Search, is_same_day }
@@ -24,11 +24,11 @@ pub fn arrange(edit layout: Layout, ranking: Ranking) {
   // A change can leave room for a parcel that was passed over, so this goes round until nothing
   // changes.
   loop {
-    decreases (shortfall(layout, ranking.parcels), disorder(layout))
+    decreases (shortfall(layout, ranking.parcels), disorder(layout), low_door_use(layout, ranking))
 
     spec before = layout
     if not advance(edit layout, ranking) { return }
-    prove if is_tidier(layout, before) {
+    prove if harms_nobody(layout, before) {
       shortfall(layout, ranking.parcels) <= shortfall(before, ranking.parcels)
     } by {
       shortfall_holds(layout, before, ranking.parcels)
@@ -48,7 +48,7 @@ fn advance(edit layout: Layout, ranking: Ranking) -> Bool {
   claim if nobody_is_ousted(old layout, ranking) { nobody_is_ousted(layout, ranking) }
   claim if result {
     shortfall(layout, ranking.parcels) < shortfall(old layout, ranking.parcels)
-      or is_tidier(layout, old layout)
+      or is_thriftier(layout, old layout, ranking)
   }
 
   improve_all(edit layout, ranking)
@@ -58,6 +58,7 @@ fn advance(edit layout: Layout, ranking: Ranking) -> Bool {
     or tidying.lock_up_moved(edit layout, ranking)
     or reclaim_moves(edit layout, ranking)
     or tidying.retire_older_instead(edit layout, ranking)
+    or tidying.spare_low_doors(edit layout, ranking)
 }
 
 pub spec fn is_served(layout: Layout, parcel: Size) -> Bool {

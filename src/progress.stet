@@ -1,6 +1,6 @@
 // What each parcel still wants, and why the planner's rounds end. Each change either helps a parcel
 // at the cost of none but those that it outranks, which lowers the `shortfall`, or costs nobody
-// anything and lowers the `disorder`.
+// anything and lowers the `disorder`, or else just the `low_door_use`.
 import ./inventory { Inventory, Place }
 import ./layout { Layout, is_fair }
 import ./ranking { Ranking }
@@ -121,8 +121,8 @@ spec fn clutter(layout: Layout, count: Size) -> Int {
 }
 
 // A stale box counts for its age until it's in the back room. A parcel that's sent to a compartment
-// counts too, and for more on a shelf. Each step in these is more than the 1 that a compartment
-// adds by coming into use.
+// counts too, and for more on a shelf. Each step in these is more than the 1 that a locker adds
+// by coming into use.
 pub spec fn untidiness(layout: Layout, parcel: Size) -> Int {
   claim result >= 0
 
@@ -138,7 +138,7 @@ pub spec fn untidiness(layout: Layout, parcel: Size) -> Int {
   }
 }
 
-// How many of the first `count` compartments hold anything.
+// How many of the first `count` compartments are lockers that hold anything.
 spec fn in_use(layout: Layout, count: Size) -> Int {
   claim result >= 0
 
@@ -147,7 +147,43 @@ spec fn in_use(layout: Layout, count: Size) -> Int {
 }
 
 pub spec fn is_in_use(layout: Layout, at: Size) -> Bool {
-  any spot in layout.contents.spots { spot.place == :inside(at) }
+  layout.contents.inventory.day.compartments.get(at)?.kind == :locker
+    and any spot in layout.contents.spots { spot.place == :inside(at) }
+}
+
+// Whether a change harms nobody, and either is tidier or just spares a low door.
+pub spec fn is_thriftier(after: Layout, before: Layout, ranking: Ranking) -> Bool {
+  harms_nobody(after, before)
+    and (disorder(after) < disorder(before)
+      or (disorder(after) == disorder(before)
+        and low_door_use(after, ranking) < low_door_use(before, ranking)))
+}
+
+// Each parcel counts for the households that depend on its door.
+pub spec fn low_door_use(layout: Layout, ranking: Ranking) -> Int {
+  opaque
+
+  claim result >= 0
+
+  doors_used(layout, ranking, layout.contents.spots.size)
+}
+
+spec fn doors_used(layout: Layout, ranking: Ranking, count: Size) -> Int {
+  claim result >= 0
+
+  if count == 0 {
+    0
+  } else {
+    doors_used(layout, ranking, count - 1) + door_used(layout, ranking, count - 1)
+  }
+}
+
+pub spec fn door_used(layout: Layout, ranking: Ranking, parcel: Size) -> Int {
+  claim result >= 0
+
+  spot = layout.contents.spots.get(parcel) else return 0
+  :inside(at) = spot.place else return 0
+  ranking.dependents.get(at) else 0
 }
 
 // What one `Layout.put` does to the disorder.
@@ -178,6 +214,72 @@ pub proof fn one_merge(after: Layout, before: Layout, emptied: Size) {
   claim disorder(after) < disorder(before)
 
   one_emptied(after, before, emptied, before.contents.inventory.day.compartments.size)
+}
+
+// Sending parcels to a less needed door, `to`, is thriftier if it takes no more lockers.
+pub proof fn one_raise(
+  after: Layout,
+  before: Layout,
+  ranking: Ranking,
+  raised: Size,
+  from: Size,
+  to: Size,
+) {
+  require identical(after.contents.inventory, before.contents.inventory)
+  require raised < before.contents.spots.size
+  require door_used(after, ranking, raised) < door_used(before, ranking, raised)
+  require every parcel: Size {
+    door_used(after, ranking, parcel) <= door_used(before, ranking, parcel)
+  }
+
+  require every parcel: Size { untidiness(after, parcel) <= untidiness(before, parcel) }
+  require every at: Size {
+    if at != to and is_in_use(after, at) { is_in_use(before, at) }
+  }
+
+  require if is_in_use(after, to) { is_in_use(before, from) and not is_in_use(after, from) }
+  claim disorder(after) <= disorder(before)
+  claim low_door_use(after, ranking) < low_door_use(before, ranking)
+
+  clutter_holds(after, before, before.contents.spots.size)
+  one_exchanged(after, before, from, to, before.contents.inventory.day.compartments.size)
+  doors_spared(after, before, ranking, raised, before.contents.spots.size)
+}
+
+proof fn clutter_holds(after: Layout, before: Layout, count: Size) {
+  require every parcel: Size { untidiness(after, parcel) <= untidiness(before, parcel) }
+  claim clutter(after, count) <= clutter(before, count)
+
+  if count > 0 { clutter_holds(after, before, count - 1) }
+}
+
+proof fn doors_spared(after: Layout, before: Layout, ranking: Ranking, raised: Size, count: Size) {
+  require door_used(after, ranking, raised) < door_used(before, ranking, raised)
+  require every parcel: Size {
+    door_used(after, ranking, parcel) <= door_used(before, ranking, parcel)
+  }
+
+  claim doors_used(after, ranking, count)
+    <= doors_used(before, ranking, count) - if raised < count { 1 } else { 0 }
+
+  if count > 0 { doors_spared(after, before, ranking, raised, count - 1) }
+}
+
+proof fn one_exchanged(after: Layout, before: Layout, from: Size, to: Size, count: Size) {
+  require every at: Size {
+    if at != to and is_in_use(after, at) { is_in_use(before, at) }
+  }
+
+  require if is_in_use(after, to) { is_in_use(before, from) and not is_in_use(after, from) }
+  claim in_use(after, count)
+    <= in_use(before, count)
+      + if is_in_use(after, to) {
+        (if to < count { 1 } else { 0 }) - if from < count { 1 } else { 0 }
+      } else {
+        0
+      }
+
+  if count > 0 { one_exchanged(after, before, from, to, count - 1) }
 }
 
 proof fn clutter_changes(after: Layout, before: Layout, parcel: Size, count: Size) {

@@ -7,6 +7,7 @@ pub type Ranking {
   pub readonly parcels: List<Size>,       // the most deserving first
   pub readonly compartments: List<Size>,  // the one to give out first comes first
   pub readonly ranks: List<Size>,         // each parcel's position in `parcels`
+  pub readonly dependents: List<Size>,    // for each compartment, the low-door households in reach
 }
   claim @ranks.size == @parcels.size
   claim every rank, parcel in @parcels { parcel < @ranks.size and @ranks[parcel] == rank }
@@ -34,8 +35,9 @@ pub fn Ranking.new(inventory: Inventory) -> Ranking {
   )
 
   // Low doors and large compartments are kept for last, for the parcels that can use no other.
-  scarcity = day.compartments.map(each => (dependents(day, each), volume(each)))
-  compartments = indexes(day.compartments.size).sorted_by(at => scarcity[at])
+  dependents = day.compartments.map(each => dependent_count(day, each))
+  compartments =
+    indexes(day.compartments.size).sorted_by(at => (dependents[at], volume(day.compartments[at])))
 
   prove every parcel in parcels { parcel < parcels.size }
   prove every parcel in 0..parcels.size { parcels.has(parcel) }
@@ -57,7 +59,7 @@ pub fn Ranking.new(inventory: Inventory) -> Ranking {
     ranks[parcel] = rank
   }
 
-  Ranking { parcels, compartments, ranks }
+  Ranking { parcels, compartments, ranks, dependents }
 }
 
 pub spec fn Ranking.lists_all(self, day: Day) -> Bool {
@@ -74,7 +76,7 @@ pub spec fn Ranking.is_above(self, parcel: Int, other: Int) -> Bool {
 pub fn Ranking.outranks(self, parcel: Size, other: Size) -> Bool { @ranks[parcel] < @ranks[other] }
 
 // How many of the households that need a low door can use this one.
-pub fn dependents(day: Day, compartment: Compartment) -> Int {
+fn dependent_count(day: Day, compartment: Compartment) -> Size {
   day.households.count(each => each.reach is some(reach) and compartment.door_height <= reach)
 }
 

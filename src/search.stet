@@ -4,7 +4,7 @@ import ./inventory { Inventory }
 import ./layout { Layout, is_fair }
 import ./ousting { nobody_is_ousted, reinstate }
 import ./progress { helps, need, need_at, need_left, spares_betters }
-import ./ranking { Ranking, dependents }
+import ./ranking { Ranking }
 
 pub type Search {
   pub readonly ranking: read Ranking,
@@ -92,13 +92,10 @@ fn Search.restack(self, layout: Layout, choices: [Size], spare: Size) -> Layout?
 
   claim if result is some(changed) { nobody_is_ousted(changed, @ranking) }
 
-  inventory = layout.inventory()
-  day = inventory.day
-  allowance = dependents(day, day.compartments[spare])
   for stack in @own_stacks(layout) {
     for at in choices {
       if not layout.is_empty_locker(at) { continue }
-      if dependents(day, day.compartments[at]) > allowance { continue }
+      if @ranking.dependents[at] > @ranking.dependents[spare] { continue }
       combined = layout.with_all(stack + [@claimant], at) else continue
       if reinstate(combined, @ranking) is some(fair) { return fair }
     }
@@ -138,13 +135,18 @@ pub fn Search.clear(self, layout: Layout, choices: [Size]) -> Layout? {
 
   claim if result is some(changed) { nobody_is_ousted(changed, @ranking) }
 
-  cheapest(
-    choices,
-    at => reinstate(
-      try @make_room(layout, @claimant, at, @yielding[at], 0, Search.dismiss),
-      @ranking,
-    ),
-  )
+  cheapest(choices, at => @clear_one(layout, at))
+}
+
+fn Search.clear_one(self, layout: Layout, at: Size) -> Layout? {
+  claim is_same_day(result, layout)
+  claim if result is some(changed) and need_left(layout, at) < need(layout, @claimant) {
+    helps(changed, layout, @ranking, @claimant)
+  }
+
+  claim if result is some(changed) { nobody_is_ousted(changed, @ranking) }
+
+  reinstate(try @make_room(layout, @claimant, at, @yielding[at], 0, Search.dismiss), @ranking)
 }
 
 // Makes room as `clear` does, and also by finding other compartments for the parcels in the way.

@@ -2,7 +2,7 @@
 // Each returns whether it changed anything, since that may have left room for another parcel.
 import ./layout { Layout }
 import ./ousting { nobody_is_ousted, reinstate }
-import ./progress { is_tidier, harms_nobody, one_merge, one_put }
+import ./progress { harms_nobody, is_thriftier, is_tidier, one_merge, one_put, one_raise }
 import ./ranking { Ranking }
 import ./search { is_same_day, vacancy }
 
@@ -184,4 +184,64 @@ pub fn lock_up_moved(edit layout: Layout, ranking: Ranking) -> Bool {
   }
 
   has_changed
+}
+
+// A parcel may have been sent to a low door before a higher one came free. Then it goes to that
+// instead, which leaves the low one for a resident who needs it.
+pub fn spare_low_doors(edit layout: Layout, ranking: Ranking) -> Bool {
+  proved require ranking.lists_all(layout.contents.inventory.day)
+  claim if result {
+    is_thriftier(layout, old layout, ranking)
+  } else {
+    identical(layout, old layout)
+  }
+
+  claim identical(layout.contents.inventory, old layout.contents.inventory)
+  claim if nobody_is_ousted(old layout, ranking) { nobody_is_ousted(layout, ranking) }
+
+  var has_changed = false
+  for parcel in ranking.parcels {
+    invariant identical(layout.contents.inventory, old layout.contents.inventory)
+    invariant if has_changed {
+      is_thriftier(layout, old layout, ranking)
+    } else {
+      identical(layout, old layout)
+    }
+
+    layout = raised(layout, ranking, parcel) else continue
+    has_changed = true
+  }
+
+  has_changed
+}
+
+// A locker's stack goes whole or not at all, and a parcel that's staying isn't worth a move.
+fn raised(layout: Layout, ranking: Ranking, parcel: Size) -> Layout? {
+  proved require ranking.lists_all(layout.contents.inventory.day)
+  claim is_same_day(result, layout)
+  claim if result is some(changed) {
+    nobody_is_ousted(changed, ranking) and is_thriftier(changed, layout, ranking)
+  }
+
+  :inside(from) = layout.place_of(parcel) else return none
+  kind = layout.kind_of(from)
+  stack = ranking.parcels.filter(
+    each => layout.place_of(each) == :inside(from) and (kind is :locker or each == parcel)
+  )
+  if stack.any(each => layout.inventory().origins[each] == :inside(from)) { return none }
+
+  prove every each, spot in layout.contents.spots {
+    stack.has(each) == (spot.place == :inside(from) and (kind is :locker or each == parcel))
+  }
+
+  for to in ranking.compartments {
+    if ranking.dependents[to] >= ranking.dependents[from] { continue }
+    if layout.kind_of(to) != kind or not layout.accepts(parcel, to) { continue }
+    trial = layout.with_all(stack, to) else continue
+    prove harms_nobody(trial, layout)
+    proof one_raise(trial, layout, ranking, parcel, from, to)
+    if reinstate(trial, ranking) is some(fair) { return fair }
+  }
+
+  none
 }

@@ -86,6 +86,12 @@ test "a day that's wrong gets no plan" with scenarios {
   })
 }
 
+test "a locker that's listed again with a stray space isn't taken for another" with scenarios {
+  with_tool(() => {
+    expect run_command("", input: small_day.replace(`"id": "L2"`, `"id": "L1 "`)).exit_code == 1
+  })
+}
+
 test "damaged input is planned or refused, and never panics" (position: u16, new_byte: u8?) {
   var input = copy small_day.bytes
   index = Int(position) % input.size

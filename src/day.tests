@@ -36,3 +36,12 @@ test "a misspelled field and a negative value are refused" {
   expect refusal(`"id": "P1", "size": "1x1x1", "chiled": true`).contains("chiled")
   expect refusal(`"id": "P1", "size": "1x1x1", "value": -0.01`).contains("can't be negative")
 }
+
+test "no name has a blank at either end, where a printed list would hide it" {
+  for code in 0..0x10000 {
+    char = Char.of(u32(code)) else continue
+    if not "{char}".is_blank() { continue }
+    expect Name.of("{char}L1") is none and Name.of("L1{char}") is none
+    expect (Name.of("L{char}1") is none) == char.is_unsafe_to_print()
+  }
+}

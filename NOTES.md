@@ -57,4 +57,5 @@
   reach or long-uncollected. Urgent notices come first.
 - The whole day is refused for an unknown field, household or location, an id that's repeated in its
   list, an arrival after the day's date, a locker recorded with two households' parcels, or contents
-  that couldn't fit. Ids have to match exactly, including their case.
+  that couldn't fit. Ids have to match exactly, including their case, and can't begin or end with a
+  space.

@@ -3,8 +3,10 @@
 import json { Json }
 import time
 
-// Names are printed in lists and notices, where a line break could forge a line.
-pub type Name = Text where is_printable(it), "can't be blank or have control characters"
+// Names are printed in lists and notices, where a line break could forge a line, and a space at
+// either end would make two names look like one.
+pub type Name = Text
+  where is_printable(it), "can't be blank, begin or end with a space, or have control characters"
 
 pub type Length = Int where it >= 1
 pub type Height = Int where it >= 0
@@ -63,7 +65,11 @@ pub Parcel is Json {
 pub fn Day.from_json(source: [u8]) -> Day { json.decode_strict<Day>(source) }
 
 fn is_printable(name: Str) -> Bool {
-  not name.is_blank() and not name.char_list().any(char => char.is_unsafe_to_print())
+  chars = name.char_list()
+  (some(first), some(last)) = (chars.first(), chars.last()) else return false
+  not "{first}".is_blank()
+    and not "{last}".is_blank()
+    and not chars.any(char => char.is_unsafe_to_print())
 }
 
 pub Dimensions is Shown {

@@ -52,6 +52,23 @@ pub spec fn moved_count(origins: [Place], spots: [Spot]) -> Int {
     .count(parcel => origins[parcel] is not :desk and spots[parcel].place != origins[parcel])
 }
 
+// What a change to one parcel's place does to the count of moves.
+proof fn one_move(origins: [Place], after: [Spot], before: [Spot], parcel: Size) {
+  require after.size == before.size and before.size <= origins.size
+  require every other, spot in before { other == parcel or after[other] == spot }
+  claim moved_count(origins, after) - moved_count(origins, before)
+    == if parcel < before.size and origins[parcel] is not :desk {
+      (if after[parcel].place == origins[parcel] { 0 } else { 1 })
+        - if before[parcel].place == origins[parcel] { 0 } else { 1 }
+    } else {
+      0
+    }
+
+  if before.size > 0 {
+    one_move(origins, after[..after.size - 1], before[..before.size - 1], parcel)
+  }
+}
+
 // Starts with every parcel where the day's records have it.
 pub fn Layout.new(take inventory: Inventory) -> Layout fails Conflict {
   claim succeeds == has_possible_contents((old inventory).day)
@@ -186,7 +203,9 @@ pub fn Layout.put(edit self, parcel: Size, place: Place) -> Bool {
   if not is_allowed or not @can_afford(parcel, place) { return false }
 
   moves = @moves_with(parcel, place)
+  spec before = @contents.spots
   if not @contents.put(parcel, place) { return false }
+  proof one_move(@contents.inventory.origins, @contents.spots, before, parcel)
   @moves = moves
   true
 }

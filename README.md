@@ -76,7 +76,8 @@ or recorded contents that mix households in a locker or can't fit.
 These are proved of every plan that it returns, and stated in src/promises.stet:
 - A locker holds one household's parcels.
 - Each parcel fits its compartment as it's turned. A locker's stack is no taller than the locker,
-  and the row on a shelf or in a fridge is no wider than that is.
+  and the row on a shelf or in a fridge is no wider than that is. No other way of turning a parcel
+  would take up less of the stack or the row.
 - Chilled goods are in a fridge, or flagged for immediate pickup, and nothing else is flagged for
   that. None is sent anywhere but a fridge.
 - Every parcel has exactly one location or is unplaced, and a stored one is never left unplaced.

@@ -25,6 +25,13 @@ pub type Contents {
         and is_within(spot.stance, @inventory.day.compartments[at].size)
     }
   }
+  // No parcel takes up more of a stack or a row than it has to.
+  claim every parcel, spot in @spots {
+    if spot.place is :inside(at) {
+      compartment = @inventory.day.compartments[at]
+      extent(spot.stance, compartment) == least_extent(@inventory.day.parcels[parcel], compartment)
+    }
+  }
   claim @free.size == @inventory.day.compartments.size and @holders.size == @free.size
   claim every at, compartment in @inventory.day.compartments {
     @free[at] >= 0

@@ -46,6 +46,7 @@ pub fn make_plan(day: Day) -> Plan {
   claim if succeeds { promises.no_parcel_is_lost(day, result.outcomes) }
   claim if succeeds { promises.no_locker_is_shared(day, result.outcomes) }
   claim if succeeds { promises.everything_fits(day, result.outcomes) }
+  claim if succeeds { promises.no_room_is_wasted(day, result.outcomes) }
   claim if succeeds { promises.chilled_is_cold_or_flagged(day, result.outcomes) }
   claim if succeeds { promises.only_warm_goods_are_urgent(day, result.outcomes) }
   claim if succeeds { promises.out_of_reach_is_flagged(day, result.outcomes) }

@@ -6,7 +6,7 @@ import ./fitting { is_stance_of, is_within }
 import ./inventory { Place }
 import ./layout { moved_count }
 import ./plan { Outcome }
-import ./soundness { extent, is_recorded_in }
+import ./soundness { extent, is_recorded_in, least_extent }
 
 // Each parcel has one outcome, whose location is real or none. One that had a location has one.
 pub spec fn no_parcel_is_lost(day: Day, outcomes: [Outcome]) -> Bool {
@@ -33,6 +33,17 @@ pub spec fn everything_fits(day: Day, outcomes: [Outcome]) -> Bool {
     room_left(outcomes, compartment) >= 0 and every each in outcomes {
       if is_in(each, compartment) {
         is_stance_of(each.stance, each.parcel) and is_within(each.stance, compartment.size)
+      }
+    }
+  }
+}
+
+// A parcel that's turned badly could keep another out, and `no_room_is_overlooked` wouldn't object.
+pub spec fn no_room_is_wasted(day: Day, outcomes: [Outcome]) -> Bool {
+  every compartment in day.compartments {
+    every each in outcomes {
+      if is_in(each, compartment) {
+        extent(each.stance, compartment) == least_extent(each.parcel, compartment)
       }
     }
   }

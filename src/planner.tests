@@ -394,3 +394,20 @@ test "a low door isn't given to a neighbor when a stale box leaves a high one" {
   goods = [parcel("P0", "A", box, at: "fridge", age: 7), parcel("P1", "B", box, chilled: true)]
   expect places(copy levels, copy goods) == "back fridge"
 }
+
+test "an arrival gets the fridge that lesser goods were moved into after its turn" {
+  room = [
+    compartment("fridge", :fridge, "3x3x6", door: 90),
+    compartment("locker", :locker, "6x6x6"),
+    compartment("shelf", :shelf, "4x4x4", door: 120),
+  ]
+  parcels = [
+    parcel("P0", "X", "3x3x3", value: 2, chilled: true),
+    parcel("P1", "X", "1x3x3", at: "shelf", value: 1, chilled: true),
+    parcel("P2", "B", "3x3x2", at: "shelf", chilled: true),
+    parcel("P3", "B", "4x3x3", at: "fridge", value: 2),
+    parcel("P4", "B", "2x3x3", value: 1),
+    parcel("P5", "A", "3x1x3", at: "locker"),
+  ]
+  expect places(copy room, copy parcels) == "fridge shelf shelf locker locker shelf"
+}

@@ -223,3 +223,20 @@ test "no parcel is left in need while it could trade places, alone or with its s
     }
   }
 }
+
+test "no parcel waits for room that a lesser one was moved into, and could give back" (seed: u32) {
+  for plan in full_days(seed).map(planned) {
+    for parcel in plan.after.filter(each => plan.is_in_need(each)) {
+      for index, other in plan.day.parcels {
+        origin = compartment_of(plan.day, other) else continue
+        taken = compartment_of(plan.day, plan.after[index]) else continue
+        if taken == origin or merit(other) >= merit(parcel) { continue }
+        if is_suitable(origin, parcel) or not is_suitable(taken, parcel) { continue }
+        if plan.upholds_chain(index, parcel) { continue }
+        if not can_hold(origin, plan.rivals(parcel, origin) + [other]) { continue }
+        staying = plan.rivals(parcel, taken).filter(each => each.id != other.id)
+        expect not can_hold(taken, staying + [parcel])
+      }
+    }
+  }
+}

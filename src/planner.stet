@@ -117,10 +117,11 @@ fn reclaim_moves(edit layout: Layout, ranking: Ranking) -> Bool {
   if moved.is_empty() { return false }
   others = ranking.parcels.filter(parcel => not layout.inventory().was_stored(parcel)) + moved
   for parcel in ranking.parcels {
-    if want(layout, parcel) is :nothing { continue }
+    wanted = want(layout, parcel)
+    if wanted is :nothing { continue }
 
-    // An arrival that has a move to spare isn't being held up by the limit.
-    if layout.moves_left() > 0 and not layout.inventory().was_stored(parcel) { continue }
+    // A parcel on a shelf may claim the moves that have run out, but not another's new locker.
+    if wanted is :locker and layout.moves_left() > 0 { continue }
     layout = reclaimed(layout, ranking, others, parcel) else continue
     proof shortfall_falls(layout, old layout, ranking.parcels, ranking.ranks[parcel])
     return true

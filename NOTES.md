@@ -12,7 +12,17 @@
   higher one takes it, even when a shelf has room, and it then costs a move to get that door back.
 - **Does a locker's owner or a waiting parcel come first?** Sometimes a parcel could be let in only
   by a chain of moves that sends another to a shelf and gives its locker to a lesser one. That isn't
-  done, even if the parcel that waits is chilled or needs a low door.
+  done, even if the parcel that waits is chilled or needs a low door. So milk can be left warm, and
+  flagged, beside a fridge that the plan empties. The alternative is to let those two needs win.
+- **Is a good plan enough, or must it be the best?** A good one. A parcel can be left waiting when a
+  longer chain of moves, or a trade among three compartments, would have let it in. A household's
+  arrivals can also stay in two lockers when a large one comes free and nobody is waiting for it.
+- **Is turning a parcel a move?** No. The plan may count on a parcel that stays being turned, and
+  says so only by the WxDxH in its row.
+- **Does it matter what's on top?** The spec gives no weights, so a stack has no order, and a
+  printer may be listed after the laptop that it shares a locker with.
+- **Do chilled goods ever overstay?** No. They keep their place in the fridge however old they are,
+  and their household gets no reminder for them.
 - **Can the back room fill up?** The spec gives it no size, so it has none. It takes only
   long-uncollected boxes, and is not an overflow for new ones.
 
@@ -32,8 +42,6 @@
 ## Other rules that a user would notice
 - Parcels rank by chilling, then need of a low door, then value, then age, then the order listed.
 - Parcels in a locker are never side by side, and those on a shelf or in a fridge are never piled.
-  Weight isn't considered.
-- The plan may count on a parcel that stays being turned, so the list gives a stance for those too.
 - A parcel is offered its household's locker, an empty one, one that can be cleared, and then a
   shelf. Failing those, the parcels in its way are moved to compartments that have room, or would
   once stale boxes and lesser arrivals left. Failing that, it trades its own place, or a locker of
@@ -46,8 +54,10 @@
   parcels to that locker.
 - Only chilled goods are put in a fridge. Dry goods found there stay until the room is needed.
 - A stored parcel that's warm or out of reach is moved at its rank, if room and moves allow.
-  Otherwise it's flagged where it is. If room opens up after its turn, the moves of lesser parcels
-  are called off for it, unless that would put them back in a compartment that suits it.
+  Otherwise it's flagged where it is.
+- If room opens up after a waiting parcel's turn, the moves of lesser parcels are called off for it,
+  unless that would put them back in a compartment that suits it, or leave a lesser parcel in a
+  locker whose owner went to a shelf.
 - A box is long-uncollected from `back_room_after_days` after it arrived, wherever it has been and
   whoever it's for. Chilled goods never are. Moves go first to boxes that are in the way, the
   largest of those first, and then to the oldest. One at the desk goes to the back room without

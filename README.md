@@ -34,6 +34,7 @@ The first of those plans begins like this, and goes on to the parcels that stay 
 
 WxDxH is how to turn the parcel. The exit code is 0 for a plan, even one with unplaced parcels, 1
 for a day that's refused, 2 for a wrong option or an unreadable file, and 3 if output was lost.
+If the reader of a pipe goes away, it's 141.
 
 ## A day
 A day is one JSON object, as in [examples/thursday.json](examples/thursday.json). Lengths are whole
@@ -67,6 +68,7 @@ fn households_to_call(source: [u8]) -> List<Text> {
 
 The planner is greedy, so a cleverer packing may sometimes exist. A day of 240 parcels and 60
 compartments takes under 0.1 s, one of 1,000 and 250 about 3 s, and one of 2,000 and 500 up to 40 s.
+The same number of parcels for just a few households takes about three times as long.
 
 ## What's proved, and what's tested
 `make_plan` is proved to come to an end, and to refuse a day just when it's unsound, which
@@ -100,11 +102,15 @@ These are proved of `pickup_notices`, and stated in src/notices.stet:
 The rest is only tested, by examples and by judging the plans for generated days by brute force:
 - **That planning never panics.** Indexes and sums are checked at run time, and the proofs don't
   cover a call that fails such a check. The tests include the largest numbers that a day can have.
-- **Who gets scarce room and moves.** The judges check that no arrival loses its place to a lesser
-  arrival, that moves go to boxes in the way and then to the oldest, and that one parcel steps aside
-  for another if it can. They also check that no parcel stays warm or out of reach for a lesser
-  one's move, unless that was out of a compartment which suits it. Longer chains of moves, and which
-  of several compartments is chosen, have only examples.
+- **Who gets scarce room and moves.** The ranks are proved, but not that the planner follows them.
+  The judges check that no arrival loses its place to a lesser arrival, that moves go to boxes in
+  the way and then to the oldest, and that a parcel steps aside or trades places for another if it
+  can. They also check that no parcel waits for a lesser one's move or new place, unless that was
+  out of a compartment which suits it, or is what took a locker from its owner. Longer chains of
+  moves have only examples.
+- **Which compartment is chosen.** A judge checks that no parcel is sent to a low door while the
+  plan leaves room for it, or its stack, behind a higher one of the same kind. The other
+  preferences have only examples.
 - **The printed text.** The tests read back each row's heading, place, WxDxH and notes, and each
   notice's directions. The reason that's given for an unplaced parcel is checked there too.
 - Combining stacks, reading the JSON, the command's exit codes, and a 1,000-parcel day.

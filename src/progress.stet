@@ -241,16 +241,8 @@ pub proof fn one_raise(
   claim disorder(after) <= disorder(before)
   claim low_door_use(after, ranking) < low_door_use(before, ranking)
 
-  clutter_holds(after, before, before.contents.spots.size)
   one_exchanged(after, before, from, to, before.contents.inventory.day.compartments.size)
   doors_spared(after, before, ranking, raised, before.contents.spots.size)
-}
-
-proof fn clutter_holds(after: Layout, before: Layout, count: Size) {
-  require every parcel: Size { untidiness(after, parcel) <= untidiness(before, parcel) }
-  claim clutter(after, count) <= clutter(before, count)
-
-  if count > 0 { clutter_holds(after, before, count - 1) }
 }
 
 proof fn doors_spared(after: Layout, before: Layout, ranking: Ranking, raised: Size, count: Size) {

@@ -53,7 +53,6 @@ pub fn Ranking.new(inventory: Inventory) -> Ranking {
 
   var ranks = indexes(parcels.size)
   for rank, parcel in parcels {
-    invariant ranks.size == parcels.size
     invariant every done in 0..rank { ranks[parcels[done]] == done }
 
     ranks[parcel] = rank

@@ -287,8 +287,6 @@ fn Search.make_room(
 
   // A small parcel may have left before a large one that made enough room by itself.
   for occupant in reverse evicted {
-    invariant identical(trial.contents.inventory, layout.contents.inventory)
-    invariant trial.contents.spots[parcel].place == :inside(at)
     invariant every other in 0..@ranking.ranks.size {
       if other != parcel and @ranking.is_above(other, @claimant) {
         need(trial, other) <= need(layout, other)

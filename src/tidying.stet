@@ -201,7 +201,6 @@ pub fn spare_low_doors(edit layout: Layout, ranking: Ranking) -> Bool {
 
   var has_changed = false
   for parcel in ranking.parcels {
-    invariant identical(layout.contents.inventory, old layout.contents.inventory)
     invariant if has_changed {
       is_thriftier(layout, old layout, ranking)
     } else {

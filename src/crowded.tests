@@ -1,5 +1,5 @@
 // Plans many small, crowded days, and judges each plan by rules that are written from the spec.
-import ./day { Day }
+import ./day { Day, MovesMade }
 import ./judging {
   can_hold, carried_out, compartment_of, held_in, is_overdue, is_suitable, merit, each_day,
   full_days, random_day, reach_of, stances_fit, turnings,
@@ -129,4 +129,17 @@ test "no parcel is sent to a low door if a higher one of the same kind is left f
       }
     }
   }
+}
+
+// So all that's judged of a plan's moves also holds of what's left of the date's.
+test "moves that were made earlier that date are the same as a lower limit" (seed: u32) {
+  sample = each_day(seed)
+  for count in 0..5 {
+    later = Day { ..sample, moves_made: MovesMade { on: days_ago(0), count } }
+    lowered = Day { ..sample, max_moves: max(sample.max_moves - count, 0) }
+    expect make_plan(later).outcomes == make_plan(lowered).outcomes
+  }
+
+  next = Day { ..sample, moves_made: MovesMade { on: days_ago(1), count: 20 } }
+  expect make_plan(next) == make_plan(sample)
 }

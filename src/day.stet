@@ -45,13 +45,17 @@ pub data Parcel {
   location: Name? = none,  // a compartment's id or "back room", or none if it's waiting at the desk
 }
 
+// How many moves the plans for one date have taken so far.
+pub data MovesMade { on: time.Date, count: Count }
+
 pub data Day {
   date: time.Date,
   compartments: List<Compartment>,
   households: List<Household>,
   parcels: List<Parcel>,
-  max_moves: Count = 10,
+  max_moves: Count = 10,  // for the whole date, however many plans it has
   back_room_after_days: Days = 7,
+  moves_made: MovesMade? = none,
 }
 
 pub Day is Json
@@ -63,6 +67,11 @@ pub Parcel is Json {
 
 // An unknown field is refused, since a misspelled "chilled" or "reach" would harm a resident.
 pub fn Day.from_json(source: [u8]) -> Day { json.decode_strict<Day>(source) }
+
+// The moves of another date count for nothing.
+pub fn Day.earlier_moves(self) -> Count {
+  if @moves_made is some(made) and made.on == @date { made.count } else { 0 }
+}
 
 fn is_printable(name: Str) -> Bool {
   chars = name.char_list()

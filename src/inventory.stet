@@ -1,7 +1,8 @@
 // A day whose names have been checked and looked up. From here on, a parcel, a household or a
 // compartment is known by its position in the day's list.
 import time
-import ./day { Day, Name }
+import ./day { Count, Day, Name }
+import ./promises { moves_allowed }
 import ./soundness { are_distinct, has_sound_names }
 
 pub const back_room_name = "back room"
@@ -16,6 +17,7 @@ pub type Problem =
   | unknown_household(parcel: Name, household: Name)
   | unknown_location(parcel: Name, location: Name)
   | arrives_later(parcel: Name)
+  | moves_made_later(on: time.Date)
 
 pub Problem is Shown {
   fn text(self) -> Text {
@@ -27,6 +29,7 @@ pub Problem is Shown {
       :unknown_location(parcel, location) =>
         "parcel {parcel} is in {location}, which isn't a listed compartment"
       :arrives_later(parcel) => "parcel {parcel} arrived after the day's date"
+      :moves_made_later(on) => "moves_made is on {on}, which is after the day's date"
     }
   }
 }
@@ -35,7 +38,9 @@ pub type Inventory {
   pub readonly day: Day,
   pub readonly owners: List<Size>,    // each parcel's household
   pub readonly origins: List<Place>,  // where each parcel is before the plan
+  pub readonly allowance: Count,      // the most moves that this plan may take
 }
+  claim @allowance == moves_allowed(@day)
   claim @owners.size == @day.parcels.size and @origins.size == @day.parcels.size
   claim every index, parcel in @day.parcels {
     @owners[index] < @day.households.size and @day.households[@owners[index]].id == parcel.household
@@ -63,6 +68,7 @@ pub fn Inventory.new(take day: Day) -> Inventory fails Problem {
   households = positions(day.households.map(household => household.id))
   compartments = positions(day.compartments.map(compartment => compartment.id))
   if compartments.has(back_room_name) { fail :reserved_id }
+  if day.moves_made is some(made) and made.on > day.date { fail :moves_made_later(made.on) }
 
   var owners = List<Size>(), origins = List<Place>()
   for parcel in day.parcels {
@@ -75,7 +81,8 @@ pub fn Inventory.new(take day: Day) -> Inventory fails Problem {
     origins.push(find_origin(parcel.id, parcel.location, compartments))
   }
 
-  Inventory { day, owners, origins }
+  allowance = max(day.max_moves - day.earlier_moves(), 0)
+  Inventory { day, owners, origins, allowance }
 }
 
 fn find_origin(parcel: Name, location: Name?, compartments: Map<Text, Size>) -> Place

@@ -1,5 +1,5 @@
-import ./day { Compartment, Household, Parcel }
-import ./samples { compartment, day_of, parcel }
+import ./day { Compartment, Household, MovesMade, Parcel }
+import ./samples { compartment, day_of, days_ago, parcel }
 
 fn locker(id: Str, door: Int = 150) -> Compartment { compartment(id, :locker, "9x9x9", door) }
 
@@ -43,4 +43,16 @@ test "a box is stale from its seventh day, unless it's chilled" {
     parcel("P3", "A", "1x1x1", age: 400, chilled: true),
   ])
   expect not inventory.is_stale(0) and inventory.is_stale(1) and not inventory.is_stale(2)
+}
+
+fn after_moves(count: Int, age: Int) -> Inventory {
+  made = MovesMade { on: days_ago(age), count }
+  Inventory(Day { ..day_of([], [], max_moves: 3), moves_made: made })
+}
+
+test "only the moves of the day's own date come off the limit" {
+  expect [0, 2, 3, 4, Int.max_value()].map(count => after_moves(count, age: 0).allowance)
+    == [3, 1, 0, 0, 0]
+  expect after_moves(2, age: 1).allowance == 3
+  expect after_moves(0, age: -1) fails :moves_made_later(_)
 }

@@ -28,7 +28,7 @@ pub type Layout { pub readonly contents: Contents, pub readonly moves: Count }
       or is_fair(@contents.inventory.value, parcel, spot.place)
   }
   claim @moves == moved_count(@contents.inventory.origins, @contents.spots)
-  claim @moves <= @contents.inventory.day.max_moves
+  claim @moves <= @contents.inventory.allowance
 
 // Where a parcel may be sent, in terms of the day's own records.
 pub spec fn is_fair(inventory: Inventory, parcel: Size, place: Place) -> Bool {
@@ -133,7 +133,7 @@ pub fn Layout.length_used(self, parcel: Size) -> Int {
   if spot.place is :inside(at) { filling_length(spot.stance, @kind_of(at)) } else { 0 }
 }
 
-pub fn Layout.moves_left(self) -> Int { @inventory().day.max_moves - @moves }
+pub fn Layout.moves_left(self) -> Int { @inventory().allowance - @moves }
 
 // An arrival takes no move, and nor does a parcel that's being moved already.
 pub fn Layout.cost_of_moving(self, parcel: Size) -> Int {
@@ -153,7 +153,7 @@ fn Layout.moves_with(self, parcel: Size, place: Place) -> Int {
 }
 
 pub fn Layout.can_afford(self, parcel: Size, place: Place) -> Bool {
-  @moves_with(parcel, place) <= @inventory().day.max_moves
+  @moves_with(parcel, place) <= @inventory().allowance
 }
 
 // Whether the parcel is left at the desk, or warm or out of reach with a move to spare, though it
@@ -161,7 +161,7 @@ pub fn Layout.can_afford(self, parcel: Size, place: Place) -> Bool {
 pub spec fn Layout.overlooks(self, parcel: Size, at: Size) -> Bool {
   inventory = @contents.inventory.value
   place = @contents.spots[parcel].place
-  (place is :desk or (inventory.is_unfit(parcel, place) and @moves < inventory.day.max_moves))
+  (place is :desk or (inventory.is_unfit(parcel, place) and @moves < inventory.allowance))
     and is_fair(@contents.inventory.value, parcel, :inside(at))
     and any stance: Dimensions { @contents.has_room(parcel, at, stance) }
 }
@@ -171,7 +171,7 @@ pub spec fn Layout.is_kept_too_long(self, parcel: Size) -> Bool {
   inventory = @contents.inventory.value
   is_fair(inventory, parcel, :back_room)
     and @contents.spots[parcel].place is not :back_room
-    and (inventory.origins[parcel] is :desk or @moves < inventory.day.max_moves)
+    and (inventory.origins[parcel] is :desk or @moves < inventory.allowance)
 }
 
 // Whether the compartment suits the parcel, and it could be put there now.
@@ -276,7 +276,7 @@ pub fn Layout.with_trade(self, going: [Size], to: Size, coming: [Size], from: Si
   }
 
   moves = count_moves(contents)
-  if moves <= inventory.day.max_moves { Layout { contents, moves } } else { none }
+  if moves <= inventory.allowance { Layout { contents, moves } } else { none }
 }
 
 fn count_moves(contents: Contents) -> Count {

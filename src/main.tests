@@ -86,6 +86,28 @@ test "a day that's wrong gets no plan" with scenarios {
   })
 }
 
+fn after_moves(on: Str, count: Int) -> Text {
+  small_day.replace(
+    `"parcels"`,
+    "\"moves_made\": \{\"on\": \"{on}\", \"count\": {count}}, \"parcels\"",
+  )
+}
+
+test "the heading shows the moves that were made earlier that date" with scenarios {
+  with_tool(() => {
+    expect run_command("", input: after_moves("2027-01-07", 9)).stdout
+      == small_plan.replace("(limit 10)", "(limit 10, 9 made earlier)")
+    expect run_command("--max-moves 1", input: after_moves("2027-01-07", 2)).stdout
+      .starts_with("Plan for 2027-01-07: 0 to move (limit 1, 2 made earlier),")
+    expect run_command("", input: after_moves("2027-01-07", 0)).stdout == small_plan
+    expect run_command("", input: after_moves("2027-01-06", 10)).stdout == small_plan
+    expect run_command("", input: after_moves("2027-01-08", 0))
+      == refused("moves_made is on 2027-01-08, which is after the day's date")
+    expect run_command("", input: after_moves("2027-01-07", -1))
+      == refused(`"moves_made.count": must be at least 0`)
+  })
+}
+
 test "a locker that's listed again with a stray space isn't taken for another" with scenarios {
   with_tool(() => {
     expect run_command("", input: small_day.replace(`"id": "L2"`, `"id": "L1 "`)).exit_code == 1

@@ -14,7 +14,8 @@ import ./soundness { extent, is_recorded_in, is_sound }
 pub data Plan {
   date: time.Date,
   outcomes: List<Outcome>,  // one for each of the day's parcels, in the same order
-  max_moves: Count,
+  max_moves: Count,         // for the whole date
+  earlier_moves: Count,     // made on this date, before this plan
 }
 
 pub data Outcome {
@@ -119,7 +120,7 @@ pub fn make_plan(day: Day) -> Plan {
     prove not was_ousted(layout, ranking, parcel)
   }
 
-  Plan { date: day.date, outcomes, max_moves: day.max_moves }
+  Plan { date: day.date, outcomes, max_moves: day.max_moves, earlier_moves: day.earlier_moves() }
 }
 
 fn outcome(layout: Layout, ranking: Ranking, parcel: Size) -> Outcome {

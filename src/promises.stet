@@ -103,8 +103,9 @@ pub spec fn parcels_go_where_they_suit(day: Day, outcomes: [Outcome]) -> Bool {
   }
 }
 
+// The date's total may be past the limit already, if that has been lowered. Then nothing is moved.
 pub spec fn moves_are_limited(day: Day, outcomes: [Outcome]) -> Bool {
-  move_count(outcomes) <= day.max_moves
+  move_count(outcomes) == 0 or moves_so_far(day) + move_count(outcomes) <= day.max_moves
 }
 
 // A long-uncollected box goes to the back room, unless that would take a move and there's none
@@ -114,7 +115,7 @@ pub spec fn stale_boxes_leave(day: Day, outcomes: [Outcome]) -> Bool {
     if is_long_uncollected(each.parcel, day)
         and not each.parcel.is_chilled
         and not is_in_back_room(each) {
-      each.parcel.location is not none and move_count(outcomes) == day.max_moves
+      each.parcel.location is not none and move_count(outcomes) == moves_allowed(day)
     }
   }
 }
@@ -183,7 +184,17 @@ pub spec fn needs_low_door(parcel: Parcel, day: Day) -> Bool {
 pub spec fn is_waiting(outcome: Outcome, day: Day, outcomes: [Outcome]) -> Bool {
   outcome.location is none
     or ((outcome.must_collect_now or outcome.is_out_of_reach)
-      and move_count(outcomes) < day.max_moves)
+      and move_count(outcomes) < moves_allowed(day))
+}
+
+// The moves that were made on the day's date before this plan.
+pub spec fn moves_so_far(day: Day) -> Int {
+  made = day.moves_made else return 0
+  if made.on == day.date { made.count } else { 0 }
+}
+
+pub spec fn moves_allowed(day: Day) -> Int {
+  if moves_so_far(day) > day.max_moves { 0 } else { day.max_moves - moves_so_far(day) }
 }
 
 pub spec fn move_count(outcomes: [Outcome]) -> Int {

@@ -9,6 +9,7 @@ pub spec fn has_sound_names(day: Day) -> Bool {
     and are_distinct(day.households.map(household => household.id))
     and are_distinct(day.compartments.map(compartment => compartment.id))
     and (every compartment in day.compartments { compartment.id != "back room" })
+    and (if day.moves_made is some(made) { made.on <= day.date } else { true })
     and every parcel in day.parcels { is_sound_record(parcel, day) }
 }
 

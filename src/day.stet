@@ -43,6 +43,7 @@ pub data Parcel {
   is_chilled: Bool = false,
   is_upright: Bool = false,  // marked "this side up"
   location: Name? = none,  // a compartment's id or "back room", or none if it's waiting at the desk
+  told: time.Date? = none,  // when a notice last listed it
 }
 
 // How many moves the plans for one date have taken so far.
@@ -55,6 +56,7 @@ pub data Day {
   parcels: List<Parcel>,
   max_moves: Count = 10,  // for the whole date, however many plans it has
   back_room_after_days: Days = 7,
+  remind_after_days: Days = 3,
   moves_made: MovesMade? = none,
 }
 

@@ -13,10 +13,11 @@ fn refusal(fields: Str) -> Text {
 test "a day is read, with defaults for what's left out" {
   day = Day.from_json(with_parcel(`"id": "P1", "size": "40x30x20", "chilled": true`))
   expect day.max_moves == 10 and day.back_room_after_days == 7
+  expect day.remind_after_days == 3 and day.moves_made is none
   [parcel] = day.parcels else panic("there's one parcel")
   expect parcel.size == Dimensions { width: 40, depth: 30, height: 20 }
   expect parcel.is_chilled and not parcel.is_upright
-  expect parcel.value == 0 and parcel.location is none
+  expect parcel.value == 0 and parcel.location is none and parcel.told is none
 }
 
 test "dimensions read back" (size: Dimensions) { expect Dimensions.read("{size}") == size }
@@ -43,5 +44,14 @@ test "no name has a blank at either end, where a printed list would hide it" {
     if not "{char}".is_blank() { continue }
     expect Name.of("{char}L1") is none and Name.of("L1{char}") is none
     expect (Name.of("L{char}1") is none) == char.is_unsafe_to_print()
+  }
+}
+
+test "reminders are at least a day apart" {
+  source = `{"date": "2027-01-07", "compartments": [], "households": [], "parcels": [], `
+  expect Day.from_json(source + `"remind_after_days": 1}`).remind_after_days == 1
+  expect Day.from_json(source + `"remind_after_days": 0}`) fails json.Error {
+    path: "remind_after_days",
+    ..,
   }
 }

@@ -17,6 +17,7 @@ pub type Problem =
   | unknown_household(parcel: Name, household: Name)
   | unknown_location(parcel: Name, location: Name)
   | arrives_later(parcel: Name)
+  | told_later(parcel: Name)
   | moves_made_later(on: time.Date)
 
 pub Problem is Shown {
@@ -29,6 +30,7 @@ pub Problem is Shown {
       :unknown_location(parcel, location) =>
         "parcel {parcel} is in {location}, which isn't a listed compartment"
       :arrives_later(parcel) => "parcel {parcel} arrived after the day's date"
+      :told_later(parcel) => "parcel {parcel} has a told that's after the day's date"
       :moves_made_later(on) => "moves_made is on {on}, which is after the day's date"
     }
   }
@@ -73,6 +75,7 @@ pub fn Inventory.new(take day: Day) -> Inventory fails Problem {
   var owners = List<Size>(), origins = List<Place>()
   for parcel in day.parcels {
     if parcel.arrived > day.date { fail :arrives_later(parcel.id) }
+    if parcel.told is some(told) and told > day.date { fail :told_later(parcel.id) }
 
     // If households didn't have to be listed, a mistyped name would lose a resident their low door.
     owner =
@@ -149,6 +152,12 @@ pub fn Inventory.days_waited(self, parcel: Size) -> Int {
 // chilled goods never have.
 pub fn Inventory.is_stale(self, parcel: Size) -> Bool {
   not @day.parcels[parcel].is_chilled and @days_waited(parcel) >= @day.back_room_after_days
+}
+
+// Whether it's too soon to remind the parcel's household of it.
+pub fn Inventory.was_told_lately(self, parcel: Size) -> Bool {
+  told = @day.parcels[parcel].told else return false
+  time.days_between(told, @day.date) < @day.remind_after_days
 }
 
 // Whether the parcel may be sent to this place, if there's room.

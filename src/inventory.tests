@@ -23,6 +23,7 @@ test "a day that contradicts itself is refused" {
   expect with_parcels([parcel("P", "a", "1x1x1")]) fails :unknown_household("P", "a")
   expect with_parcels([parcel("P", "A", "1x1x1", at: "L3")]) fails :unknown_location("P", "L3")
   expect with_parcels([parcel("P", "A", "1x1x1", age: -1)]) fails :arrives_later("P")
+  expect with_parcels([Parcel { ..good, told: days_ago(-1) }]) fails :told_later("P")
   expect Inventory(day_of([locker("L"), locker("L")], [])) fails :repeated_id("L")
   expect Inventory(day_of([locker("back room")], [])) fails :reserved_id
 

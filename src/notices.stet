@@ -10,15 +10,16 @@ pub data Notice {
 
 // One notice for each household that has news, with the urgent ones first.
 pub fn pickup_notices(plan: Plan) -> List<Notice> {
-  // Nobody misses a parcel that's new, moved, unplaced or flagged.
+  // Nobody misses a parcel that they should hear of.
   claim every outcome in plan.outcomes {
-    if outcome.location is none
-        or outcome.location != outcome.parcel.location
-        or outcome.must_collect_now
-        or outcome.is_out_of_reach
-        or outcome.is_stale {
+    if calls_for_notice(outcome) {
       any notice in result { notice.parcels.has(outcome) }
     }
+  }
+
+  // Nobody gets a notice that says nothing new.
+  claim every notice in result {
+    any outcome in notice.parcels { calls_for_notice(outcome) }
   }
 
   // A notice has only what the plan says of that household's own parcels.
@@ -31,6 +32,13 @@ pub fn pickup_notices(plan: Plan) -> List<Notice> {
   by_household(plan.outcomes.sorted_by(outcome => outcome.rank))
     .filter(notice => notice.parcels.any(is_news))
     .sorted_by(notice => not notice.is_urgent())
+}
+
+spec fn calls_for_notice(outcome: Outcome) -> Bool {
+  outcome.location != outcome.parcel.location
+    or outcome.must_collect_now
+    or outcome.is_out_of_reach
+    or ((outcome.location is none or outcome.is_stale) and not outcome.was_told_lately)
 }
 
 fn by_household(outcomes: [Outcome]) -> List<Notice> {
@@ -49,10 +57,12 @@ fn by_household(outcomes: [Outcome]) -> List<Notice> {
 }
 
 fn is_news(outcome: Outcome) -> Bool {
-  outcome.action() is not :stay
-    or outcome.must_collect_now
-    or outcome.is_out_of_reach
-    or outcome.is_stale
+  if outcome.must_collect_now or outcome.is_out_of_reach { return true }
+  match outcome.action() {
+    :move | :put_away => true
+    :leave_unplaced => not outcome.was_told_lately
+    :stay => outcome.is_stale and not outcome.was_told_lately
+  }
 }
 
 pub fn Notice.is_urgent(self) -> Bool { @parcels.any(outcome => outcome.must_collect_now) }

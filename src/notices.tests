@@ -1,6 +1,6 @@
 import ./day { Parcel }
 import ./plan { make_plan }
-import ./samples { compartment, day_of, parcel }
+import ./samples { compartment, day_of, days_ago, parcel }
 
 fn notices_for(parcels: List<Parcel>) -> Text {
   room = [compartment("L1", :locker, "9x9x18"), compartment("S1", :shelf, "9x9x9", door: 100)]
@@ -40,4 +40,34 @@ test "a notice says where a parcel was moved from, and when to ask at the desk" 
     == "To X: You have 1 parcel.\n  P0: in L1. That's too high for you, so ask at the desk.\n"
   expect notices_for([parcel("P0", "A", "9x9x9", at: "back room", age: 9)])
     == "To A: You have 1 parcel.\n  P0: in the back room. It has waited 9 days. Ask at the desk.\n"
+}
+
+fn told(days: Int, record: Parcel) -> Parcel { Parcel { ..record, told: days_ago(days) } }
+
+test "a parcel that's still at the desk or uncollected is mentioned again after three days" {
+  waiting = each(parcel("P", "A", "99x9x9"), parcel("P", "A", "9x9x9", at: "back room", age: 9))
+  expect notices_for([told(0, waiting)]) == "" and notices_for([told(2, waiting)]) == ""
+  expect notices_for([told(3, waiting)]).starts_with("To A: You have 1 parcel.")
+}
+
+test "a parcel that's in a good place gets no reminder" {
+  expect notices_for([told(5, parcel("P", "A", "9x9x9", at: "L1", age: 5))]) == ""
+}
+
+test "a parcel that changes place, is warm or is out of reach is always news" {
+  record = each(
+    parcel("put away", "A", "9x9x9"),
+    parcel("moved", "W", "9x9x9", at: "L1"),
+    parcel("sent back", "A", "9x9x9", at: "L1", age: 7),
+    parcel("sent back from the desk", "A", "99x9x9", age: 7),
+    parcel("warm at the desk", "A", "9x9x9", chilled: true),
+    parcel("warm in a locker", "A", "9x9x9", at: "L1", chilled: true),
+    parcel("too high", "X", "9x9x9", at: "L1"),
+  )
+  expect notices_for([told(0, record)]).contains("  {record.id}: ")
+}
+
+test "a notice also lists the parcels that wouldn't have caused one" {
+  expect notices_for([told(0, parcel("P0", "A", "99x9x9")), parcel("P1", "A", "9x9x9")])
+    == "To A: You have 2 parcels.\n  P0: at the desk.\n  P1: in L1.\n"
 }

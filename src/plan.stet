@@ -27,6 +27,7 @@ pub data Outcome {
   must_collect_now: Bool,  // it's chilled, and not in a fridge
   is_out_of_reach: Bool,   // it was found behind a door that's too high, and is still there
   is_stale: Bool,          // it's due for the back room, or is there already
+  was_told_lately: Bool,   // it's too soon for a reminder
   shortage: Shortage?,     // why it's unplaced
 }
 
@@ -52,6 +53,7 @@ pub fn make_plan(day: Day) -> Plan {
   claim if succeeds { promises.only_warm_goods_are_urgent(day, result.outcomes) }
   claim if succeeds { promises.out_of_reach_is_flagged(day, result.outcomes) }
   claim if succeeds { promises.long_waits_are_flagged(day, result.outcomes) }
+  claim if succeeds { promises.reminders_wait(day, result.outcomes) }
   claim if succeeds { promises.parcels_go_where_they_suit(day, result.outcomes) }
   claim if succeeds { promises.moves_are_limited(day, result.outcomes) }
   claim if succeeds { promises.stale_boxes_leave(day, result.outcomes) }
@@ -135,6 +137,7 @@ fn outcome(layout: Layout, ranking: Ranking, parcel: Size) -> Outcome {
     must_collect_now: inventory.would_warm(parcel, spot.place),
     is_out_of_reach: inventory.is_too_high(parcel, spot.place),
     is_stale: inventory.is_stale(parcel),
+    was_told_lately: inventory.was_told_lately(parcel),
     shortage: if spot.place is :desk { shortage(inventory, parcel) } else { none },
   }
 }

@@ -87,6 +87,15 @@ pub spec fn long_waits_are_flagged(day: Day, outcomes: [Outcome]) -> Bool {
   }
 }
 
+// A reminder is held back for `remind_after_days` after a parcel's last notice, and no longer.
+pub spec fn reminders_wait(day: Day, outcomes: [Outcome]) -> Bool {
+  every each in outcomes {
+    each.was_told_lately
+      == (each.parcel.told is some(told)
+        and day.date.day_number() < told.day_number() + day.remind_after_days)
+  }
+}
+
 // Nothing is put out of reach, chilled goods are put only in a fridge, and only long-uncollected
 // boxes are sent to the back room.
 pub spec fn parcels_go_where_they_suit(day: Day, outcomes: [Outcome]) -> Bool {

@@ -21,6 +21,7 @@ pub spec fn are_distinct(ids: [Name]) -> Bool {
 
 pub spec fn is_sound_record(parcel: Parcel, day: Day) -> Bool {
   parcel.arrived <= day.date
+    and (if parcel.told is some(told) { told <= day.date } else { true })
     and (any household in day.households { household.id == parcel.household })
     and if parcel.location is some(name) {
       name == "back room" or any compartment in day.compartments { name == compartment.id }

@@ -1,5 +1,5 @@
 // These tests run the real main on a simulated machine.
-import server/scenarios { CommandResult, run_command, start_command }
+import server/scenarios { CommandResult, run_command, start_command, write_file }
 
 const small_day = """
   \{
@@ -118,7 +118,7 @@ test "damaged input is planned or refused, and never panics" (position: u16, new
   var input = copy small_day.bytes
   index = Int(position) % input.size
   if new_byte is some(byte) { input[index] = byte } else { input.truncate(index) }
-  _ = plan_text(input, none) catch _ {}
+  _ = plan_text(input, none, none) catch _ {}
 }
 
 test "a reader that goes away ends the tool with 141" with scenarios {
@@ -127,4 +127,55 @@ test "a reader that goes away ends the tool with 141" with scenarios {
     process.close_output()
     expect process.wait_for_exit(1m) == 141
   })
+}
+
+const small_changes = """
+  \{
+    "date": "2027-01-08",
+    "collected": ["P1", "P3", "P4"],
+    "arrivals": [\{"id": "P5", "household": "1A", "size": "9x9x9", "location": "L2"}]
+  }
+  """
+
+fn run_with(changes: Str) -> CommandResult {
+  write_file("changes.json", changes)
+  run_command("day.json --changes changes.json")
+}
+
+test "the changes are made before the day is planned" with scenarios {
+  with_tool(() => {
+    printed = run_with(small_changes).stdout
+    expect printed.starts_with("Plan for 2027-01-08: 0 to move (limit 10), 0 to put away, 0 unp")
+    expect printed.ends_with("PICKUP NOTICES\nTo 1A: You have 1 parcel.\n  P5: in L2.\n")
+    expect run_command("--changes changes.json", input: small_day).stdout == printed
+    expect run_with(`{"date": "2027-01-07"}`) == CommandResult { stdout: small_plan }
+  })
+}
+
+test "changes that are wrong get no plan" with scenarios {
+  with_tool(() => {
+    expect run_with(small_changes.replace("01-08", "01-06"))
+      == refused("the changes' date, 2027-01-06, is earlier than the day's, 2027-01-07")
+    expect run_with(small_changes.replace("P3", "P1")) == refused("parcel P1 is collected twice")
+    expect run_with(small_changes.replace("P3", "P9"))
+      == refused("parcel P9 is collected, but isn't among the day's parcels")
+    expect run_with(small_changes.replace(`"location": "L2"`, `"told": "2027-01-09"`))
+      == refused("parcel P5 has a told that's after the day's date")
+    expect run_with(small_changes.replace("collected", "colected")) == refused(
+      `in the changes: "colected": line 3: colected isn't allowed here. Did you mean collected?`
+    )
+    expect run_with(small_changes.replace("location", "place")) == refused(
+      `in the changes: "arrivals[0].place": line 4: the name at column 65 isn't allowed here`
+    )
+    expect run_with("\{}") == refused(`in the changes: "date": is needed`)
+    expect run_command("day.json --changes x")
+      == CommandResult { exit_code: 2, stderr: "package-room: \"x\": no such file or folder\n" }
+  })
+}
+
+test "damaged changes are made or refused, and never panic" (position: u16, new_byte: u8?) {
+  var input = copy small_changes.bytes
+  index = Int(position) % input.size
+  if new_byte is some(byte) { input[index] = byte } else { input.truncate(index) }
+  _ = plan_text(small_day, input, none) catch _ {}
 }

@@ -35,7 +35,8 @@ pub fn pickup_notices(plan: Plan) -> List<Notice> {
 }
 
 spec fn calls_for_notice(outcome: Outcome) -> Bool {
-  outcome.location != outcome.parcel.location
+  outcome.is_arrival
+    or outcome.location != outcome.parcel.location
     or outcome.must_collect_now
     or outcome.is_out_of_reach
     or ((outcome.location is none or outcome.is_stale) and not outcome.was_told_lately)
@@ -57,7 +58,7 @@ fn by_household(outcomes: [Outcome]) -> List<Notice> {
 }
 
 fn is_news(outcome: Outcome) -> Bool {
-  if outcome.must_collect_now or outcome.is_out_of_reach { return true }
+  if outcome.is_arrival or outcome.must_collect_now or outcome.is_out_of_reach { return true }
   match outcome.action() {
     :move | :put_away => true
     :leave_unplaced => not outcome.was_told_lately

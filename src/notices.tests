@@ -71,3 +71,12 @@ test "a notice also lists the parcels that wouldn't have caused one" {
   expect notices_for([told(0, parcel("P0", "A", "99x9x9")), parcel("P1", "A", "9x9x9")])
     == "To A: You have 2 parcels.\n  P0: at the desk.\n  P1: in L1.\n"
 }
+
+test "an arrival is news even if it stays where it is, whatever its record says" {
+  record = told(0, parcel("P", "A", "9x9x9", at: each("L1", "back room")))
+  sample =
+    day_of([compartment("L1", :locker, "9x9x9")], [record, told(0, parcel("Q", "B", "99x9x9"))])
+  expect pickup_notices(make_plan(sample)).is_empty()
+  expect pickup_notices(make_plan(sample, Set.of(["P"]))).map(each => "{each.household}") == ["A"]
+  expect pickup_notices(make_plan(sample, Set.of(["Q"]))).map(each => "{each.household}") == ["B"]
+}

@@ -24,6 +24,7 @@ pub data Outcome {
   stance: Dimensions,  // how it's turned there
   rank: Size,          // 0 had first choice
   days_waited: Int,
+  is_arrival: Bool,        // it came with this run's changes
   must_collect_now: Bool,  // it's chilled, and not in a fridge
   is_out_of_reach: Bool,   // it was found behind a door that's too high, and is still there
   is_stale: Bool,          // it's due for the back room, or is there already
@@ -42,7 +43,8 @@ pub fn Outcome.action(self) -> Action {
 }
 
 // Fails if the day's records contradict each other, or its current contents can't be as recorded.
-pub fn make_plan(day: Day) -> Plan {
+// `arrivals` are the ids of the parcels that have just come, whose households are always told.
+pub fn make_plan(day: Day, arrivals: Set<Name> = Set()) -> Plan {
   claim terminates
   claim succeeds == is_sound(day)
   claim if succeeds { promises.no_parcel_is_lost(day, result.outcomes) }
@@ -53,6 +55,7 @@ pub fn make_plan(day: Day) -> Plan {
   claim if succeeds { promises.only_warm_goods_are_urgent(day, result.outcomes) }
   claim if succeeds { promises.out_of_reach_is_flagged(day, result.outcomes) }
   claim if succeeds { promises.long_waits_are_flagged(day, result.outcomes) }
+  claim if succeeds { promises.arrivals_are_flagged(arrivals, result.outcomes) }
   claim if succeeds { promises.reminders_wait(day, result.outcomes) }
   claim if succeeds { promises.parcels_go_where_they_suit(day, result.outcomes) }
   claim if succeeds { promises.moves_are_limited(day, result.outcomes) }
@@ -66,7 +69,7 @@ pub fn make_plan(day: Day) -> Plan {
   var layout = Layout(inventory)
   planner.arrange(edit layout, ranking)
 
-  outcomes = List.filled_by(day.parcels.size, parcel => outcome(layout, ranking, parcel))
+  outcomes = List.filled_by(day.parcels.size, parcel => outcome(layout, ranking, arrivals, parcel))
 
   // A compartment's name stands for its position, since no two have the same one.
   prove every at, compartment in day.compartments {
@@ -125,7 +128,7 @@ pub fn make_plan(day: Day) -> Plan {
   Plan { date: day.date, outcomes, max_moves: day.max_moves, earlier_moves: day.earlier_moves() }
 }
 
-fn outcome(layout: Layout, ranking: Ranking, parcel: Size) -> Outcome {
+fn outcome(layout: Layout, ranking: Ranking, arrivals: Set<Name>, parcel: Size) -> Outcome {
   inventory = layout.inventory()
   spot = layout.contents.spots[parcel]
   Outcome {
@@ -134,6 +137,7 @@ fn outcome(layout: Layout, ranking: Ranking, parcel: Size) -> Outcome {
     stance: spot.stance,
     rank: ranking.ranks[parcel],
     days_waited: inventory.days_waited(parcel),
+    is_arrival: arrivals.has(inventory.day.parcels[parcel].id),
     must_collect_now: inventory.would_warm(parcel, spot.place),
     is_out_of_reach: inventory.is_too_high(parcel, spot.place),
     is_stale: inventory.is_stale(parcel),

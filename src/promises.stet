@@ -1,7 +1,7 @@
 // The rules that `make_plan` is proved to keep. They speak of names and sizes as the concierge sees
 // them, and use none of the planner's bookkeeping.
 import ./contents { Spot, filled }
-import ./day { Compartment, Day, Dimensions, Parcel }
+import ./day { Compartment, Day, Dimensions, Name, Parcel }
 import ./fitting { is_stance_of, is_within }
 import ./inventory { Place }
 import ./layout { moved_count }
@@ -85,6 +85,10 @@ pub spec fn long_waits_are_flagged(day: Day, outcomes: [Outcome]) -> Bool {
     each.is_stale == (is_long_uncollected(each.parcel, day) and not each.parcel.is_chilled)
       and each.days_waited == day.date.day_number() - each.parcel.arrived.day_number()
   }
+}
+
+pub spec fn arrivals_are_flagged(arrivals: Set<Name>, outcomes: [Outcome]) -> Bool {
+  every each in outcomes { each.is_arrival == arrivals.has(each.parcel.id) }
 }
 
 // A reminder is held back for `remind_after_days` after a parcel's last notice, and no longer.

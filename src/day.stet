@@ -60,7 +60,7 @@ pub data Day {
   moves_made: MovesMade? = none,
 }
 
-pub Day is Json
+pub Day is Json { is_saved = true }
 
 pub Parcel is Json {
   is_chilled as "chilled"
@@ -69,6 +69,8 @@ pub Parcel is Json {
 
 // An unknown field is refused, since a misspelled "chilled" or "reach" would harm a resident.
 pub fn Day.from_json(source: [u8]) -> Day { json.decode_strict<Day>(source) }
+
+pub fn Day.to_json(self) -> Text { json.pretty(json.encode(self)) + "\n" }
 
 // The moves of another date count for nothing.
 pub fn Day.earlier_moves(self) -> Count {

@@ -55,3 +55,7 @@ test "reminders are at least a day apart" {
     ..,
   }
 }
+
+test "any day reads back as it was written" (day: Day) {
+  expect Day.from_json(day.to_json()) == day
+}

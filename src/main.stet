@@ -1,31 +1,28 @@
-// Reads a day as JSON, and prints its placement list and pickup notices.
+// Reads a day as JSON, prints its placement list and pickup notices, and may save what it leaves.
 import cli
 import io
 import json
 import system
-import ./changes { Changes, apply_changes }
+import ./carrying { Run, run_day }
+import ./changes { Changes }
 import ./day { Count, Day }
-import ./plan { make_plan }
 import ./report
 
 // Decides which of a day's parcels get the lockers, the fridge and the shelves.
 data Options {
   file: cli.File?,     // the day, as JSON (default: standard input)
   changes: cli.File?,  // the date, and what came and went, as JSON
+  save: cli.File?,     // write the day here, as the plan leaves it
   max_moves: Count?,   // move at most N stored parcels on this date, whatever the file says
 }
 
 Options is cli.Cli {
-  file as "FILE", changes as "--changes FILE", max_moves as "--max-moves N"
+  file as "FILE", changes as "--changes FILE", save as "--save FILE", max_moves as "--max-moves N"
 }
 
-fn plan_text(source: [u8], changes_source: [u8]?, max_moves: Count?) -> Text {
-  given = Day.from_json(source)
-  changes = read_changes(changes_source) else Changes { date: given.date }
-  var day = apply_changes(given, changes)
-  if max_moves is some(limit) { day.max_moves = limit }
-  plan = make_plan(day, changes.arrival_ids())
-  report.placement_list(plan) + report.notice_list(plan)
+fn run_from_json(source: [u8], changes_source: [u8]?, max_moves: Count?) -> Run {
+  day = Day.from_json(source)
+  run_day(day, read_changes(changes_source) else Changes { date: day.date }, max_moves)
 }
 
 // A mistake in the JSON is only given by its path, which could be taken for one in the day.
@@ -55,9 +52,16 @@ fn main() -> u8 {
     changes = io.read(file.path()) catch e { return report_error(2, "{e}") }
   }
 
-  text = plan_text(source, changes, options.max_moves) catch e { return report_error(1, "{e}") }
+  run = run_from_json(source, changes, options.max_moves) catch e { return report_error(1, "{e}") }
+  text = report.placement_list(run.plan) + report.notice_list(run.plan)
   io.with_stdout(add => add(text)) catch e {
     return report_error(3, "the output is incomplete: {e}")
+  }
+
+  if options.save is some(file) {
+    io.save(file.path(), run.to_save.to_json()) catch e {
+      return report_error(3, "saving failed: {e}")
+    }
   }
 
   0

@@ -1,5 +1,8 @@
 // These tests run the real main on a simulated machine.
-import server/scenarios { CommandResult, run_command, start_command, write_file }
+import server/scenarios {
+  CommandResult, check_all_or_nothing, read_file, run_command, set_disk_fault, start_command,
+  write_file,
+}
 
 const small_day = """
   \{
@@ -114,11 +117,17 @@ test "a locker that's listed again with a stray space isn't taken for another" w
   })
 }
 
+fn try_to_run(source: [u8], changes: [u8]?) {
+  run = run_from_json(source, changes, none) catch _ { return }
+  expect (report.placement_list(run.plan) + report.notice_list(run.plan)).starts_with("Plan for ")
+  expect Day.from_json(run.to_save.to_json()) == run.to_save
+}
+
 test "damaged input is planned or refused, and never panics" (position: u16, new_byte: u8?) {
   var input = copy small_day.bytes
   index = Int(position) % input.size
   if new_byte is some(byte) { input[index] = byte } else { input.truncate(index) }
-  _ = plan_text(input, none, none) catch _ {}
+  try_to_run(input, none)
 }
 
 test "a reader that goes away ends the tool with 141" with scenarios {
@@ -177,5 +186,47 @@ test "damaged changes are made or refused, and never panic" (position: u16, new_
   var input = copy small_changes.bytes
   index = Int(position) % input.size
   if new_byte is some(byte) { input[index] = byte } else { input.truncate(index) }
-  _ = plan_text(small_day, input, none) catch _ {}
+  try_to_run(small_day, input)
+}
+
+test "a saved day is planned from where the last plan left off" with scenarios {
+  with_tool(() => {
+    expect run_command("day.json --save next.json") == CommandResult { stdout: small_plan }
+    expect read_file("day.json") == small_day
+    expect run_command("next.json").stdout
+      .starts_with("Plan for 2027-01-07: 0 to move (limit 10, 1 made earlier), 0 to put away,")
+
+    expect run_command("--max-moves 1 --save day.json", input: small_day).exit_code == 0
+    expect read_file("day.json") == read_file("next.json")
+  })
+}
+
+test "nothing is saved unless the whole plan is printed" with scenarios {
+  with_tool(() => {
+    write_file("changes.json", small_changes.replace("P3", "P9"))
+    expect run_command("day.json --changes changes.json --save day.json").exit_code == 1
+
+    process = start_command("day.json --save day.json")
+    process.close_output()
+    expect process.wait_for_exit(1m) == 141
+    expect read_file("day.json") == small_day
+  })
+}
+
+test "a save that fails is reported after the plan" with scenarios {
+  with_tool(() => {
+    expect run_command("day.json --save x/day.json") == CommandResult {
+      exit_code: 3,
+      stdout: small_plan,
+      stderr: "package-room: saving failed: \"x/day.json\": no such file or folder\n",
+    }
+
+    set_disk_fault(:full)
+    expect run_command("day.json --save day.json").exit_code == 3
+    expect read_file("day.json") == small_day
+  })
+}
+
+test "a crash, a power cut or a bad disk leaves the old day or the new one" with scenarios {
+  with_tool(() => check_all_or_nothing("day.json --save day.json"))
 }

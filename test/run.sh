@@ -38,3 +38,16 @@ expect_text err 'no such file or folder'
 
 expect_exit 0 "$PROGRAM" --help
 expect_text out usage
+
+cp day.json before.json
+if [ -w /dev/full ]; then
+  expect_exit 3 sh -c '"$PROGRAM" day.json --save day.json > /dev/full'
+  cmp day.json before.json
+fi
+
+expect_exit 3 "$PROGRAM" day.json --save .
+expect_text out 'PICKUP NOTICES'
+expect_text err 'saving failed'
+
+expect_exit 0 "$PROGRAM" day.json --save day.json
+expect_text day.json '"location": "L1"'

@@ -1,5 +1,6 @@
 // Reads a day as JSON, prints its placement list and pickup notices, and may save what it leaves.
 import cli
+import file_changes { Snapshot }
 import io
 import json
 import system
@@ -37,12 +38,33 @@ fn read_changes(source: [u8]?) -> Changes? {
   Changes.from_json(try source) catch cause { fail BadChanges { cause } }
 }
 
+// What the file to be saved held as the run began. A failure to look waits until it's time to save.
+type Original = contents(Snapshot) | not_a_file | unreadable(io.Error)
+
+fn look_at(path: Path) -> Original {
+  found = io.stat(path) catch e { return :unreadable(e) }
+  if found is some(entry) and entry.kind is not :file { return :not_a_file }
+  :contents(file_changes.snapshot(path) catch e { return :unreadable(e) })
+}
+
+// If another run or an edit has changed the file, saving over it would lose parcels and moves.
+fn save(path: Path, original: Original, day: Day) {
+  match original {
+    :contents(seen) => seen.replace_if_unchanged(path, day.to_json())
+    :not_a_file => io.save(path, day.to_json())
+    :unreadable(cause) => fail cause
+  }
+}
+
 fn report_error(exit_code: u8, message: Str) -> u8 {
   io.report(exit_code, "package-room: {system.unquoted_line(message)}")
 }
 
 fn main() -> u8 {
   options = cli.read<Options>("package-room") catch e { return cli.report(e) }
+
+  // This comes before the day is read, so that no change to it can slip in between the two.
+  original = options.save.map(file => look_at(file.path()))
   source = io.reader_or_stdin(options.file?.path()).read_all() catch e {
     return report_error(2, "{e}")
   }
@@ -58,10 +80,8 @@ fn main() -> u8 {
     return report_error(3, "the output is incomplete: {e}")
   }
 
-  if options.save is some(file) {
-    io.save(file.path(), run.to_save.to_json()) catch e {
-      return report_error(3, "saving failed: {e}")
-    }
+  if options.save is some(file) and original is some(seen) {
+    save(file.path(), seen, run.to_save) catch e { return report_error(3, "saving failed: {e}") }
   }
 
   0

@@ -1,7 +1,7 @@
 // These tests run the real main on a simulated machine.
 import server/scenarios {
-  CommandResult, check_all_or_nothing, read_file, run_command, set_disk_fault, start_command,
-  write_file,
+  CommandResult, check_all_or_nothing, check_concurrent, read_file, run_command, set_disk_fault,
+  start_command, write_file,
 }
 
 const small_day = """
@@ -229,4 +229,16 @@ test "a save that fails is reported after the plan" with scenarios {
 
 test "a crash, a power cut or a bad disk leaves the old day or the new one" with scenarios {
   with_tool(() => check_all_or_nothing("day.json --save day.json"))
+}
+
+test "two runs at once never lose each other's changes" with scenarios {
+  with_tool(() => {
+    write_file("first.json", small_changes)
+    write_file("second.json", `{"date": "2027-01-08", "collected": ["P2"]}`)
+    check_concurrent(
+      "day.json --changes first.json --save day.json",
+      "day.json --changes second.json --save day.json",
+      busy: ["changed"],
+    )
+  })
 }

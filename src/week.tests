@@ -1,0 +1,285 @@
+// Whole runs of the command, as the owner wrote them out.
+import server/scenarios { CommandResult, read_file, run_command, write_file }
+import ./main
+
+const room = """
+  \{
+    "date": "2027-01-06",
+    "max_moves": 2,
+    "compartments": [
+      \{"id": "L1", "kind": "locker", "size": "40x45x30", "door_height": 170},
+      \{"id": "L2", "kind": "locker", "size": "40x45x30", "door_height": 140},
+      \{"id": "L3", "kind": "locker", "size": "40x45x30", "door_height": 90},
+      \{"id": "Fridge", "kind": "fridge", "size": "30x40x30", "door_height": 100}
+    ],
+    "households": [
+      \{"id": "1A", "reach": 120}, \{"id": "2B"}, \{"id": "3C"}, \{"id": "4D"}, \{"id": "5E"}
+    ],
+    "parcels": [
+      \{"id": "boots", "household": "4D", "size": "35x25x15", "arrived": "2026-12-31",
+       "location": "L1"},
+      \{"id": "books", "household": "2B", "size": "30x22x12", "arrived": "2027-01-05",
+       "location": "L2"},
+      \{"id": "lamp", "household": "3C", "size": "28x26x24", "arrived": "2027-01-06",
+       "location": "L3", "value": 19.99}
+    ]
+  }
+  """
+
+const noon = """
+  \{
+    "date": "2027-01-07",
+    "collected": ["books"],
+    "arrivals": [
+      \{"id": "skis", "household": "2B", "size": "180x20x12", "value": 400},
+      \{"id": "toaster", "household": "5E", "size": "30x20x18", "location": "L2", "value": 30}
+    ]
+  }
+  """
+
+const noon_plan = """
+  Plan for 2027-01-07: 1 to move (limit 2), 0 to put away, 1 unplaced
+
+  MOVE (take all of these out first)
+    parcel  for  place            WxDxH     note
+    boots   4D   L1 -> back room  35x25x15  uncollected for 7 days
+
+  UNPLACED (keep at the desk)
+    parcel  for  place  WxDxH      note
+    skis    2B   desk   180x20x12  no locker or shelf can hold it
+
+  STAYING
+    parcel   for  place  WxDxH     note
+    toaster  5E   L2     20x30x18
+    lamp     3C   L3     26x28x24
+
+  PICKUP NOTICES
+  To 2B: You have 1 parcel.
+    skis: at the desk.
+
+  To 5E: You have 1 parcel.
+    toaster: in L2.
+
+  To 4D: You have 1 parcel.
+    boots: now in the back room. It was in L1. It has waited 7 days. Ask at the desk.
+
+  """
+
+const three = """
+  \{
+    "date": "2027-01-07",
+    "arrivals": [
+      \{"id": "kettle", "household": "1A", "size": "28x26x24", "value": 35}
+    ]
+  }
+  """
+
+const three_plan = """
+  Plan for 2027-01-07: 1 to move (limit 2, 1 made earlier), 1 to put away, 1 unplaced
+
+  MOVE (take all of these out first)
+    parcel  for  place     WxDxH     note
+    lamp    3C   L3 -> L1  26x28x24
+
+  PUT AWAY
+    parcel  for  place  WxDxH     note
+    kettle  1A   L3     26x28x24
+
+  UNPLACED (keep at the desk)
+    parcel  for  place  WxDxH      note
+    skis    2B   desk   180x20x12  no locker or shelf can hold it
+
+  STAYING
+    parcel   for  place      WxDxH     note
+    toaster  5E   L2         20x30x18
+    boots    4D   back room  35x25x15  uncollected for 7 days
+
+  PICKUP NOTICES
+  To 1A: You have 1 parcel.
+    kettle: in L3.
+
+  To 3C: You have 1 parcel.
+    lamp: now in L1. It was in L3.
+
+  """
+
+const five = """
+  \{
+    "date": "2027-01-07",
+    "collected": ["toaster"],
+    "arrivals": [
+      \{"id": "milk", "household": "5E", "size": "20x10x25", "chilled": true, "upright": true,
+       "location": "L2"}
+    ]
+  }
+  """
+
+const five_plan = """
+  Plan for 2027-01-07: 0 to move (limit 2, 2 made earlier), 0 to put away, 1 unplaced
+
+  UNPLACED (keep at the desk)
+    parcel  for  place  WxDxH      note
+    skis    2B   desk   180x20x12  no locker or shelf can hold it
+
+  STAYING
+    parcel  for  place      WxDxH     note
+    milk    5E   L2         10x20x25  NOT COLD: COLLECT NOW; this side up
+    kettle  1A   L3         26x28x24
+    lamp    3C   L1         26x28x24
+    boots   4D   back room  35x25x15  uncollected for 7 days
+
+  PICKUP NOTICES
+  To 5E: COLLECT NOW, chilled goods aren't cold. You have 1 parcel.
+    milk: in L2. It's chilled and not in a fridge.
+
+  """
+
+const saturday = `{"date": "2027-01-09", "collected": ["kettle"]}`
+
+const saturday_plan = """
+  Plan for 2027-01-09: 1 to move (limit 2), 0 to put away, 1 unplaced
+
+  MOVE (take all of these out first)
+    parcel  for  place         WxDxH     note
+    milk    5E   L2 -> Fridge  10x20x25  this side up
+
+  UNPLACED (keep at the desk)
+    parcel  for  place  WxDxH      note
+    skis    2B   desk   180x20x12  no locker or shelf can hold it
+
+  STAYING
+    parcel  for  place      WxDxH     note
+    lamp    3C   L1         26x28x24
+    boots   4D   back room  35x25x15  uncollected for 9 days
+
+  PICKUP NOTICES
+  To 5E: You have 1 parcel.
+    milk: now in Fridge. It was in L2.
+
+  """
+
+const sunday = `{"date": "2027-01-10"}`
+
+const sunday_plan = """
+  Plan for 2027-01-10: 0 to move (limit 2), 0 to put away, 1 unplaced
+
+  UNPLACED (keep at the desk)
+    parcel  for  place  WxDxH      note
+    skis    2B   desk   180x20x12  no locker or shelf can hold it
+
+  STAYING
+    parcel  for  place      WxDxH     note
+    milk    5E   Fridge     10x20x25  this side up
+    lamp    3C   L1         26x28x24
+    boots   4D   back room  35x25x15  uncollected for 10 days
+
+  PICKUP NOTICES
+  To 2B: You have 1 parcel.
+    skis: at the desk.
+
+  To 4D: You have 1 parcel.
+    boots: in the back room. It has waited 10 days. Ask at the desk.
+
+  """
+
+fn with_room(scene: fn()) {
+  scenarios.run(main.main, autostart: false, files: [("room.json", room)], scene)
+}
+
+fn carry_on(changes: Str) -> CommandResult {
+  write_file("changes.json", changes)
+  run_command("room.json --changes changes.json --save room.json")
+}
+
+test "the room is carried from Thursday noon to Sunday" with scenarios {
+  with_room(() => {
+    expect carry_on(noon) == CommandResult { stdout: noon_plan }
+    expect carry_on(three) == CommandResult { stdout: three_plan }
+    expect carry_on(five) == CommandResult { stdout: five_plan }
+
+    saved = read_file("room.json")
+    expect carry_on(three)
+      == CommandResult { exit_code: 1, stderr: "package-room: the id kettle is used twice\n" }
+    expect read_file("room.json") == saved
+
+    expect carry_on(saturday) == CommandResult { stdout: saturday_plan }
+    expect carry_on(sunday) == CommandResult { stdout: sunday_plan }
+  })
+}
+
+test "a mistyped id among those collected is named" with scenarios {
+  with_room(() => {
+    write_file("noon.json", `{"date": "2027-01-07", "collected": ["books", "lamb"]}`)
+    expect run_command("room.json --changes noon.json") == CommandResult {
+      exit_code: 1,
+      stderr: "package-room: parcel lamb is collected, but isn't among the day's parcels\n",
+    }
+  })
+}
+
+const told_day = """
+  \{
+    "date": "2027-01-07",
+    "remind_after_days": 2,
+    "moves_made": \{"on": "2027-01-07", "count": 3},
+    "compartments": [
+      \{"id": "L1", "kind": "locker", "size": "40x45x30", "door_height": 170},
+      \{"id": "L2", "kind": "locker", "size": "40x45x30", "door_height": 140},
+      \{"id": "L3", "kind": "locker", "size": "40x45x30", "door_height": 90},
+      \{"id": "Fridge", "kind": "fridge", "size": "30x40x30", "door_height": 100}
+    ],
+    "households": [
+      \{"id": "1A", "reach": 120}, \{"id": "2B"}, \{"id": "3C"}, \{"id": "4D"}, \{"id": "5E"}
+    ],
+    "parcels": [
+      \{"id": "kettle", "household": "1A", "size": "28x26x24", "arrived": "2027-01-06",
+       "location": "L1", "told": "2027-01-07"},
+      \{"id": "cake", "household": "2B", "size": "45x45x20", "arrived": "2027-01-07",
+       "chilled": true, "told": "2027-01-07"},
+      \{"id": "boots", "household": "3C", "size": "35x25x15", "arrived": "2026-12-22",
+       "location": "L2", "told": "2027-01-06"},
+      \{"id": "skis", "household": "4D", "size": "180x20x12", "arrived": "2027-01-05",
+       "told": "2027-01-05"},
+      \{"id": "books", "household": "5E", "size": "30x22x12", "arrived": "2027-01-06",
+       "told": "2027-01-07"}
+    ]
+  }
+  """
+
+const told_plan = """
+  Plan for 2027-01-07: 0 to move (limit 1, 3 made earlier), 1 to put away, 2 unplaced
+
+  PUT AWAY
+    parcel  for  place  WxDxH     note
+    books   5E   L3     22x30x12
+
+  UNPLACED (keep at the desk)
+    parcel  for  place  WxDxH      note
+    cake    2B   desk   45x45x20   NOT COLD: COLLECT NOW; no fridge can hold it
+    skis    4D   desk   180x20x12  no locker or shelf can hold it
+
+  STAYING
+    parcel  for  place  WxDxH     note
+    kettle  1A   L1     26x28x24  OUT OF REACH
+    boots   3C   L2     25x35x15  uncollected for 16 days
+
+  PICKUP NOTICES
+  To 2B: COLLECT NOW, chilled goods aren't cold. You have 1 parcel.
+    cake: at the desk. It's chilled and not in a fridge.
+
+  To 1A: You have 1 parcel.
+    kettle: in L1. That's too high for you, so ask at the desk.
+
+  To 4D: You have 1 parcel.
+    skis: at the desk.
+
+  To 5E: You have 1 parcel.
+    books: in L3.
+
+  """
+
+test "a day that's over its limit, and whose households have all been told" with scenarios {
+  with_room(() => {
+    expect run_command("--max-moves 1", input: told_day) == CommandResult { stdout: told_plan }
+  })
+}

@@ -59,11 +59,9 @@ fn by_household(outcomes: [Outcome]) -> List<Notice> {
 
 fn is_news(outcome: Outcome) -> Bool {
   if outcome.is_arrival or outcome.must_collect_now or outcome.is_out_of_reach { return true }
-  match outcome.action() {
-    :move | :put_away => true
-    :leave_unplaced => not outcome.was_told_lately
-    :stay => outcome.is_stale and not outcome.was_told_lately
-  }
+  if outcome.location != outcome.parcel.location { return true }
+  if outcome.was_told_lately { return false }
+  outcome.action() is :leave_unplaced or outcome.is_stale
 }
 
 pub fn Notice.is_urgent(self) -> Bool { @parcels.any(outcome => outcome.must_collect_now) }

@@ -22,6 +22,13 @@ pub fn pickup_notices(plan: Plan) -> List<Notice> {
     any outcome in notice.parcels { calls_for_notice(outcome) }
   }
 
+  // A notice leaves out none of its household's parcels.
+  claim every notice in result {
+    every outcome in plan.outcomes {
+      if outcome.parcel.household == notice.household { notice.parcels.has(outcome) }
+    }
+  }
+
   // A notice has only what the plan says of that household's own parcels.
   claim every notice in result {
     every outcome in notice.parcels {
@@ -34,7 +41,7 @@ pub fn pickup_notices(plan: Plan) -> List<Notice> {
     .sorted_by(notice => not notice.is_urgent())
 }
 
-spec fn calls_for_notice(outcome: Outcome) -> Bool {
+pub spec fn calls_for_notice(outcome: Outcome) -> Bool {
   outcome.is_arrival
     or outcome.location != outcome.parcel.location
     or outcome.must_collect_now
@@ -43,6 +50,12 @@ spec fn calls_for_notice(outcome: Outcome) -> Bool {
 }
 
 fn by_household(outcomes: [Outcome]) -> List<Notice> {
+  claim every notice in result {
+    every outcome in outcomes {
+      if outcome.parcel.household == notice.household { notice.parcels.has(outcome) }
+    }
+  }
+
   claim every outcome in outcomes {
     any notice in result { notice.parcels.has(outcome) }
   }

@@ -70,7 +70,11 @@ pub Parcel is Json {
 // An unknown field is refused, since a misspelled "chilled" or "reach" would harm a resident.
 pub fn Day.from_json(source: [u8]) -> Day { json.decode_strict<Day>(source) }
 
-pub fn Day.to_json(self) -> Text { json.pretty(json.encode(self)) + "\n" }
+pub fn Day.to_json(self) -> Text {
+  claim json.means(result, self)
+
+  json.pretty(json.encode(self)) + "\n"
+}
 
 // The moves of another date count for nothing.
 pub fn Day.earlier_moves(self) -> Count {
@@ -93,6 +97,18 @@ pub Dimensions is FromText {
   misfit = "must be WIDTHxDEPTHxHEIGHT in whole centimeters, such as 40x30x20"
 
   fn read(text: Str) -> Dimensions? {
+    claim every size: Dimensions {
+      if text == "{size}" { result == size }
+    } by {
+      text_has_lengths(size)
+      number_reads_back(size.width, 0)
+      number_reads_back(size.depth, 0)
+      number_reads_back(size.height, 0)
+      int_reads_back(size.width, 0)
+      int_reads_back(size.depth, 0)
+      int_reads_back(size.height, 0)
+    }
+
     [width, depth, height] = text.split('x').list() else return none
     Dimensions {
       width: try read_length(width),
@@ -103,3 +119,20 @@ pub Dimensions is FromText {
 }
 
 fn read_length(text: Str) -> Length? { Length.of(try text.trim().to_int()) }
+
+// A size's text splits into its three lengths, and each of those reads back.
+proof fn text_has_lengths(size: Dimensions) {
+  claim "{size}".bytes.parts('x')
+    == [signed_decimal(size.width), signed_decimal(size.depth), signed_decimal(size.height)]
+
+  w = signed_decimal(size.width)
+  d = signed_decimal(size.depth)
+  h = signed_decimal(size.height)
+  number_reads_back(size.width, 0)
+  number_reads_back(size.depth, 0)
+  number_reads_back(size.height, 0)
+  prove not w.has('x') and not d.has('x') and not h.has('x')
+  parts_join(w, 'x', d)
+  parts_join(w + ['x'] + d, 'x', h)
+  prove "{size}".bytes == w + ['x'] + d + ['x'] + h
+}

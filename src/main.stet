@@ -56,11 +56,17 @@ fn save(path: Path, original: Original, day: Day) {
   }
 }
 
+fn print(text: Str) { io.with_stdout(add => add(text)) }
+
 fn report_error(exit_code: u8, message: Str) -> u8 {
   io.report(exit_code, "package-room: {system.unquoted_line(message)}")
 }
 
 fn main() -> u8 {
+  // Nothing is written unless the whole plan has been printed.
+  claim before save(_, _, _) { print returned _ }
+  claim never uses files except [files.read, save]
+
   options = cli.read<Options>("package-room") catch e { return cli.report(e) }
 
   // This comes before the day is read, so that no change to it can slip in between the two.
@@ -76,9 +82,7 @@ fn main() -> u8 {
 
   run = run_from_json(source, changes, options.max_moves) catch e { return report_error(1, "{e}") }
   text = report.placement_list(run.plan) + report.notice_list(run.plan)
-  io.with_stdout(add => add(text)) catch e {
-    return report_error(3, "the output is incomplete: {e}")
-  }
+  print(text) catch e { return report_error(3, "the output is incomplete: {e}") }
 
   if options.save is some(file) and original is some(seen) {
     save(file.path(), seen, run.to_save) catch e { return report_error(3, "saving failed: {e}") }

@@ -34,7 +34,7 @@ awk -v scale="$scale" -v moves="$moves" '
     print "]}"
   }' > day.json
 
-"$PROGRAM" day.json > out
+"$PROGRAM" day.json --save room.json > out
 head -1 out
 
 # Every parcel is in the placement list exactly once, and the moves are within the limit.
@@ -43,3 +43,15 @@ sed '/^PICKUP NOTICES/,$d' out | awk '/^  P[0-9]/ { print $1 }' > listed
 [ "$(sort -u listed | wc -l)" -eq $((4 * scale)) ]
 [ "$(grep -c -- ' -> ' out)" -le "$moves" ]
 grep -q '^UNPLACED' out
+
+# The day is carried on to an afternoon run, which has only what's left of the date's moves.
+first_moves=$(grep -c -- ' -> ' out)
+cat > changes.json <<'END'
+{"date": "2027-01-20", "collected": ["P1", "P2"],
+ "arrivals": [{"id": "P9x", "household": "H1", "size": "9x9x9"}]}
+END
+"$PROGRAM" room.json --changes changes.json --save room.json > out
+head -1 out
+grep -qF "(limit $moves, $first_moves made earlier)" out
+[ $((first_moves + $(grep -c -- ' -> ' out || true))) -le "$moves" ]
+[ "$(grep -c '"id": "P' room.json)" -eq $((4 * scale - 1)) ]

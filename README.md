@@ -3,7 +3,8 @@
 A library, with a small command, that decides which of a day's parcels get an apartment building's
 lockers, fridge and shelves. It ranks the parcels, stacks those for one household, keeps low doors
 for the residents who need them, and sends long-uncollected boxes to the back room, all within a
-limit on moves. It prints a placement list and pickup notices.
+limit on moves. It prints a placement list and pickup notices, and carries the room from one run to
+the next.
 
 ## The command
     stet build
@@ -33,8 +34,59 @@ The first of those plans begins like this, and goes on to the parcels that stay 
       skis      4D   desk   180x20x12  no locker or shelf can hold it
 
 WxDxH is how to turn the parcel. The exit code is 0 for a plan, even one with unplaced parcels, 1
-for a day that's refused, 2 for a wrong option or an unreadable file, and 3 if output was lost.
-If the reader of a pipe goes away, it's 141.
+for a day or changes that are refused, 2 for a wrong option or an unreadable file, and 3 if output
+was lost or saving failed. If the reader of a pipe goes away, it's 141.
+
+## Two days in a row
+`--save FILE` writes the day as the plan leaves it, and `--changes FILE` says what has come and gone
+since. This saves Thursday's plan, and carries it on to Friday.
+
+    tmp/main examples/thursday.json --save tmp/room.json
+    tmp/main tmp/room.json --changes examples/friday-changes.json --save tmp/room.json
+
+Friday's changes are all that the concierge has to write.
+
+    {
+      "date": "2027-01-08",
+      "collected": ["medicine", "kettle", "laptop", "printer", "steaks", "meal-kit"],
+      "arrivals": [
+        {"id": "toaster", "household": "3C", "size": "30x20x18", "location": "L2"},
+        {"id": "cheese", "household": "1A", "size": "20x15x10", "chilled": true}
+      ]
+    }
+
+3C hears of the toaster that a courier left in L2. 4D was told of the skis and the boots on
+Thursday, and won't be reminded until Sunday.
+
+    Plan for 2027-01-08: 0 to move (limit 3), 1 to put away, 1 unplaced
+
+    PUT AWAY
+      parcel  for  place   WxDxH     note
+      cheese  1A   Fridge  10x20x15
+
+    UNPLACED (keep at the desk)
+      parcel  for  place  WxDxH      note
+      skis    4D   desk   180x20x12  no locker or shelf can hold it
+
+    STAYING
+      parcel   for  place      WxDxH     note
+      boots    4D   back room  35x25x15  uncollected for 17 days
+      books    2B   L1         22x30x12
+      lamp     5E   Shelf      38x40x38
+      toaster  3C   L2         20x30x18
+
+    PICKUP NOTICES
+    To 1A: You have 1 parcel.
+      cheese: in Fridge.
+
+    To 3C: You have 1 parcel.
+      toaster: in L2.
+
+The limit on moves is for the whole date, so a second run on Thursday would have had one move left,
+and said `(limit 3, 2 made earlier)`. `--max-moves` isn't saved.
+
+The day is saved only once the whole plan has been printed, and FILE is always left as it was or
+wholly new. Saving fails if anything else has changed FILE during the run.
 
 ## A day
 A day is one JSON object, as in [examples/thursday.json](examples/thursday.json). Lengths are whole
@@ -42,13 +94,16 @@ centimeters, and a size is `"WIDTHxDEPTHxHEIGHT"`. Fields in brackets may be lef
 
 | Of | Fields |
 |-|-|
-| the day | `date`, `compartments`, `households`, `parcels`, [`max_moves`: 10], [`back_room_after_days`: 7] |
+| the day | `date`, `compartments`, `households`, `parcels`, [`max_moves`: 10], [`back_room_after_days`: 7], [`remind_after_days`: 3], [`moves_made`] |
+| `moves_made` | the date that they were made `on`, and their `count` |
 | a compartment | `id`, `kind` (`locker`, `fridge` or `shelf`), inside `size`, `door_height` above the floor |
 | a household | `id`, [`reach`: the highest door or shelf that they can use] |
-| a parcel | `id`, `household`, `size`, `arrived`, [`value`], [`chilled`], [`upright`: don't tip it], [`location`] |
+| a parcel | `id`, `household`, `size`, `arrived`, [`value`], [`chilled`], [`upright`: don't tip it], [`location`], [`told`: when a notice last listed it] |
+| the changes | `date`, [`collected`: parcels' ids], [`arrivals`: parcels, whose `arrived` is that date if it's left out] |
 
-A stored parcel's `location` is a compartment's id or `"back room"`. A new arrival has none, and nor
-does one that was unplaced yesterday. List each level of a fridge or a rack as a compartment.
+A stored parcel's `location` is a compartment's id or `"back room"`. One at the desk has none, and an
+arrival has one only if a courier left it there. Saving keeps `moves_made` and `told` up to date.
+List each level of a fridge or a rack as a compartment.
 
 ## The library
 Everything in src/ but main.stet is the library, and it does no input or output. Build a `Day`
@@ -66,14 +121,28 @@ fn households_to_call(source: [u8]) -> List<Text> {
 }
 ```
 
+To carry a day on, call `run_day` (src/carrying.stet). Its steps can also be taken one at a time:
+`apply_changes(day, changes)`, `make_plan(changed, changes.arrival_ids())` and
+`day_after(changed, plan)`.
+
+```stet
+import ./carrying { run_day }
+import ./changes { Changes }
+
+fn carried_on(room: [u8], changes: [u8]) -> Text {
+  run = run_day(Day.from_json(room), Changes.from_json(changes))
+  run.to_save.to_json()  // Print run.plan before you save this.
+}
+```
+
 The planner is greedy, so a cleverer packing may sometimes exist. A day of 240 parcels and 60
 compartments takes under 0.1 s, one of 1,000 and 250 about 3 s, and one of 2,000 and 500 up to 40 s.
 The same number of parcels for just a few households takes about three times as long.
 
 ## What's proved, and what's tested
 `make_plan` is proved to come to an end, and to refuse a day just when it's unsound, which
-src/soundness.stet defines: a repeated, reserved or unknown name, an arrival after the day's date,
-or recorded contents that mix households in a locker or can't fit.
+src/soundness.stet defines: a repeated, reserved or unknown name, an `arrived`, `told` or `on` after
+the day's date, or recorded contents that mix households in a locker or can't fit.
 
 These are proved of every plan that it returns, and stated in src/promises.stet:
 - A locker holds one household's parcels.
@@ -85,8 +154,9 @@ These are proved of every plan that it returns, and stated in src/promises.stet:
 - Every parcel has exactly one location or is unplaced, and a stored one is never left unplaced.
 - No parcel is sent to a door above its household's reach. Those that are left behind one are
   flagged, and no others.
-- The moves are within the limit. Only long-uncollected boxes are flagged as such, or sent to the
-  back room. All of them are flagged, and all go unless the moves have run out.
+- The moves are within what's left of the date's limit. Only long-uncollected boxes are flagged as
+  such, or sent to the back room. All of them are flagged, and all go unless the moves have run out.
+- A parcel counts as lately told just while its `told` is fewer than `remind_after_days` days ago.
 - No unplaced parcel could be added, however it were turned, to a compartment of the right kind and
   within reach, as the plan leaves that compartment. Nor could one that's warm or out of reach,
   unless the moves have run out.
@@ -95,9 +165,22 @@ These are proved of every plan that it returns, and stated in src/promises.stet:
   in that locker.
 
 These are proved of `pickup_notices`, and stated in src/notices.stet:
-- Each parcel that's new, moved, unplaced or flagged is in a notice, and a notice has only its own
-  household's parcels, as the plan leaves them.
+- A parcel is in a notice if it's an arrival, changes place, is warm or is out of reach. So is one
+  that's unplaced or long-uncollected, and wasn't lately told. Every notice has such a parcel.
+- A notice has all of its household's parcels and no others, as the plan leaves them.
 - A notice's text opens with COLLECT NOW just when one of its parcels is flagged for that.
+
+These are proved of `run_day` and its steps, and stated in src/carrying.stet and src/changes.stet:
+- A run is refused just when the day is unsound before or after the changes, their date is earlier,
+  or a collected id is repeated or unknown.
+- The day to be saved is sound. It has each parcel that wasn't collected and then each arrival, once
+  and in order, where the plan puts it. Nothing else changes but the date, `moves_made` and `told`.
+- No run takes the date's total of moves past the limit, and that total is saved.
+- A household is told of each parcel that arrives, changes place, is warm or is out of reach.
+- `day_after` sets `told` for just the parcels that the notices list.
+
+`Day.to_json` is proved to write JSON that stands for that very day, and the command to write no
+file until its printing has succeeded.
 
 The rest is only tested, by examples and by judging the plans for generated days by brute force:
 - **That planning never panics.** Indexes and sums are checked at run time, and the proofs don't
@@ -113,4 +196,8 @@ The rest is only tested, by examples and by judging the plans for generated days
   preferences have only examples.
 - **The printed text.** The tests read back each row's heading, place, WxDxH and notes, and each
   notice's directions. The reason that's given for an unplaced parcel is checked there too.
+- **The saved file.** That the command's strict reader accepts it is tested on generated days. That
+  it's left old or wholly new is tested with simulated crashes, power cuts and a failing disk, and
+  with two runs at once.
+- That an arrival's fields are copied to its parcel, and that the command passes on its options.
 - Combining stacks, reading the JSON, the command's exit codes, and a 1,000-parcel day.

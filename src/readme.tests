@@ -1,15 +1,29 @@
 // The examples in README.md.
+import ./carrying { run_day }
+import ./changes { Changes }
 import ./day { Day }
 import ./notices { pickup_notices }
 import ./plan { make_plan }
 import ./report
 
 const thursday: [u8] = embed "../examples/thursday.json"
+const friday: [u8] = embed "../examples/friday-changes.json"
 const readme: [u8] = embed "../README.md"
 
 fn households_to_call(source: [u8]) -> List<Text> {
   plan = make_plan(Day.from_json(source))
   pickup_notices(plan).filter(notice => notice.is_urgent()).map(notice => "{notice.household}")
+}
+
+fn carried_on(room: [u8], changes: [u8]) -> Text {
+  run = run_day(Day.from_json(room), Changes.from_json(changes))
+  run.to_save.to_json()
+}
+
+fn is_shown(text: Str) -> Bool {
+  readme.contains(
+    text.lines().map(line => if line.is_empty() { "" } else { "    {line}" }).join("\n")
+  )
 }
 
 test "the library's example finds the household whose meal kit is warm" {
@@ -19,7 +33,12 @@ test "the library's example finds the household whose meal kit is warm" {
 test "the plan that's shown is the one that's printed" {
   printed = report.placement_list(make_plan(Day.from_json(thursday)))
   (shown, _) = printed.cut_text("\nSTAYING")
-  expect readme.contains(
-    shown.lines().map(line => if line.is_empty() { "" } else { "    {line}" }).join("\n")
-  )
+  expect is_shown(shown)
+}
+
+test "the second day that's shown follows from the first" {
+  room = carried_on(thursday, `{"date": "2027-01-07"}`)
+  plan = run_day(Day.from_json(room), Changes.from_json(friday)).plan
+  expect is_shown(friday.utf8_lossy())
+  expect is_shown(report.placement_list(plan) + report.notice_list(plan))
 }

@@ -1,7 +1,7 @@
 // Carries the room from one run to the next.
 import ./changes { Changes, apply_changes, can_apply, parcels_after }
 import ./day { Compartment, Count, Day, MovesMade, Parcel }
-import ./notices { pickup_notices }
+import ./notices { calls_for_notice, pickup_notices }
 import ./plan { Outcome, Plan, make_plan }
 import ./promises { is_in, move_count, moves_so_far, room_left }
 import ./soundness { extent, is_sound, least_extent, recorded_extent }
@@ -42,10 +42,7 @@ pub fn run_day(day: Day, changes: Changes, max_moves: Count? = none) -> Run {
   claim if succeeds {
     notices = pickup_notices(result.plan)
     every outcome in result.plan.outcomes {
-      if (any arrival in changes.arrivals { arrival.id == outcome.parcel.id })
-          or outcome.location != outcome.parcel.location
-          or outcome.must_collect_now
-          or outcome.is_out_of_reach {
+      if must_be_told(outcome, changes) {
         any notice in notices {
           notice.household == outcome.parcel.household and notice.parcels.has(outcome)
         }
@@ -57,11 +54,9 @@ pub fn run_day(day: Day, changes: Changes, max_moves: Count? = none) -> Run {
   limited = Day { ..changed, max_moves: max_moves else day.max_moves }
   plan = make_plan(limited, changes.arrival_ids())
 
-  // Without this step, the proof that arrivals are in a notice takes a long search.
+  // Without this step, the proof that everyone is told takes a long search.
   prove every outcome in plan.outcomes {
-    every arrival in changes.arrivals {
-      if arrival.id == outcome.parcel.id { outcome.is_arrival }
-    }
+    if must_be_told(outcome, changes) { calls_for_notice(outcome) }
   }
 
   to_save = day_after(changed, plan)
@@ -128,10 +123,12 @@ proof fn same_extent(outcomes: [Outcome], parcels: [Parcel], compartment: Compar
   if outcomes.size > 0 {
     last = outcomes.size - 1
     same_extent(outcomes[..last], parcels[..last], compartment)
-    prove least_extent(parcels[last], compartment)
-        == least_extent(outcomes[last].parcel, compartment) by {
-      unfold least_extent(parcels[last], compartment)
-      unfold least_extent(outcomes[last].parcel, compartment)
-    }
   }
+}
+
+spec fn must_be_told(outcome: Outcome, changes: Changes) -> Bool {
+  (any arrival in changes.arrivals { arrival.id == outcome.parcel.id })
+    or outcome.location != outcome.parcel.location
+    or outcome.must_collect_now
+    or outcome.is_out_of_reach
 }

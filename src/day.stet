@@ -100,7 +100,8 @@ pub Dimensions is FromText {
     claim every size: Dimensions {
       if text == "{size}" { result == size }
     } by {
-      text_has_lengths(size)
+      prove "{size}".bytes.parts('x')
+        == [signed_decimal(size.width), signed_decimal(size.depth), signed_decimal(size.height)]
       number_reads_back(size.width, 0)
       number_reads_back(size.depth, 0)
       number_reads_back(size.height, 0)
@@ -119,20 +120,3 @@ pub Dimensions is FromText {
 }
 
 fn read_length(text: Str) -> Length? { Length.of(try text.trim().to_int()) }
-
-// A size's text splits into its three lengths, and each of those reads back.
-proof fn text_has_lengths(size: Dimensions) {
-  claim "{size}".bytes.parts('x')
-    == [signed_decimal(size.width), signed_decimal(size.depth), signed_decimal(size.height)]
-
-  w = signed_decimal(size.width)
-  d = signed_decimal(size.depth)
-  h = signed_decimal(size.height)
-  number_reads_back(size.width, 0)
-  number_reads_back(size.depth, 0)
-  number_reads_back(size.height, 0)
-  prove not w.has('x') and not d.has('x') and not h.has('x')
-  parts_join(w, 'x', d)
-  parts_join(w + ['x'] + d, 'x', h)
-  prove "{size}".bytes == w + ['x'] + d + ['x'] + h
-}

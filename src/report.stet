@@ -48,8 +48,8 @@ fn summary(plan: Plan) -> Text {
   put_away = plan.outcomes.count(outcome => outcome.action() is :put_away)
   unplaced = plan.outcomes.count(outcome => outcome.action() is :leave_unplaced)
   earlier = if plan.earlier_moves > 0 { ", {plan.earlier_moves} made earlier" } else { "" }
-  "Plan for {plan.date}: {moves} to move (limit {plan.max_moves}{earlier}), {put_away} to put away, "
-    + "{unplaced} unplaced\n"
+  "Plan for {plan.date}: {moves} to move (limit {plan.max_moves}{earlier}), "
+    + "{put_away} to put away, {unplaced} unplaced\n"
 }
 
 fn row(outcome: Outcome) -> List<Text> {

@@ -1,10 +1,14 @@
 # Notes
 
 ## Open questions about the spec
-- **Does "everything else as given" cover how the file is written?** Taken to mean its values. A
-  saved day is laid out afresh, and spells out defaults that were left out, such as `max_moves`.
-- **What if the file to be saved changes during a run,** by an edit or another run? Saving over it
-  would lose parcels and moves, so the save fails with exit 3, though the plan has been printed.
+- **What if a compartment that's out of order can't be emptied,** for want of room or of moves?
+  Rules 4 and 6 come first, so the parcel stays there, with its note, and each later run tries
+  again. That alone doesn't cause a notice, though the resident may not be able to open the door.
+- **Is a fridge that's out of order still cold?** Taken to be warm, by rule 3, even if only its door
+  has failed. Chilled goods that can't go to another fridge stay in it, flagged, and the notice says
+  that they're "not in a fridge that works".
+- **Should a long-uncollected box in such a compartment get a scarce move before an older one?** "As
+  it does now" is taken to mean no, so that box can hold up the repair.
 
 ## Rules that must always hold
 1. Nobody opens a locker and finds another household's parcel.
@@ -15,7 +19,7 @@
 5. My parcel is never put behind a door that I can't reach.
 6. No run takes the date's total of moves past my limit, and only long-uncollected boxes go to the
    back room.
-7. No parcel is left at the desk while a compartment could take it.
+7. No parcel is left at the desk while a compartment that's in order could take it.
 8. I get a plan for any day whose records are sound.
 9. A parcel is flagged as warm or out of reach when it is, and only then.
 10. Every parcel that wasn't collected is saved exactly once, where the printed plan puts it, and a
@@ -23,6 +27,8 @@
 11. A household is always told of a parcel that arrives, changes place, is warm or is out of reach.
 12. A day is saved only once its whole plan has been printed. Whatever goes wrong, the file is left
     as it was or wholly new.
+13. No parcel is ever sent to a compartment that's out of order.
+14. The rooms that I've already saved still open.
 
 ## Other rules that a user would notice
 - A move is carrying a parcel that already has a location to another one. Putting away a parcel from
@@ -48,12 +54,14 @@
   when a shelf has room, and it then costs a move to get that door back.
 - A parcel loses its locker for a shelf only to one that outranks it, whose household may add lesser
   parcels to that locker. That holds even if a chilled or low-door parcel waits as a result, so milk
-  can be left warm, and flagged, beside a fridge that the plan empties.
+  can be left warm, and flagged, beside a fridge that the plan empties. A locker that's out of order
+  or out of reach isn't one to lose.
 - Only chilled goods are put in a fridge. Dry goods found there stay until the room is needed.
 - A chilled arrival waits at the desk, flagged and listed as unplaced, if the fridge is full or its
   only space is above the resident's reach. It's never put in a warm locker.
-- A stored parcel that's warm or out of reach is moved at its rank, if room and moves allow.
-  Otherwise it's flagged where it is.
+- A stored parcel that's warm, out of reach or in a compartment that's out of order is moved at its
+  rank, if room and moves allow. Otherwise it's flagged where it is. So an arrival that outranks it
+  can take the last place, and a stack can be left half moved.
 - If room opens up after a waiting parcel's turn, the moves of lesser parcels are called off for it,
   unless that would put them back in a compartment that suits it, or leave a lesser parcel in a
   locker whose owner went to a shelf.
@@ -69,6 +77,10 @@
   stays where it is, unless that one's `told` is fewer than `remind_after_days` days ago. Urgent
   notices come first.
 - Saving sets `told` for every parcel that a notice lists, and not just the one that caused it.
+- A saved day keeps its values, but is laid out afresh, and spells out defaults that were left out,
+  such as `max_moves`.
+- If the file to be saved changes during a run, by an edit or another run, the save fails with exit
+  3, though the plan has been printed. Saving over it would lose parcels and moves.
 - Changes set the date, take away the collected parcels and then add the arrivals. So an arrival may
   have the id or the place of a parcel that's collected in the same changes, but can't itself be
   collected in them. One that a courier left somewhere takes a move to put elsewhere.
@@ -77,4 +89,5 @@
 - The whole day is refused for an unknown field, household or location, an id that's repeated in its
   list, an `arrived`, `told` or `on` after the day's date, a locker recorded with two households'
   parcels, or contents that couldn't fit. Ids have to match exactly, including their case, and can't
-  begin or end with a space.
+  begin or end with a space. A compartment that's out of order may have parcels recorded in it, and
+  they're checked like any other's.

@@ -26,7 +26,8 @@ pub data Compartment {
   id: Name,
   kind: Kind,
   size: Dimensions,
-  door_height: Height,  // above the floor, of the handle or of an open shelf
+  door_height: Height,            // above the floor, of the handle or of an open shelf
+  is_out_of_order: Bool = false,  // it's given nothing, and is emptied for the repair
 }
 
 pub data Household {
@@ -61,6 +62,8 @@ pub data Day {
 }
 
 pub Day is Json { is_saved = true }
+
+pub Compartment is Json { is_out_of_order as "out_of_order" }
 
 pub Parcel is Json {
   is_chilled as "chilled"

@@ -59,3 +59,44 @@ test "reminders are at least a day apart" {
 test "any day reads back as it was written" (day: Day) {
   expect Day.from_json(day.to_json()) == day
 }
+
+fn with_compartment(more_fields: Str) -> Text {
+  `{"date": "2027-01-07", "households": [], "parcels": [], "compartments": [{`
+    + `"id": "L1", "kind": "locker", "size": "9x9x9", "door_height": 90`
+    + more_fields
+    + "}]}"
+}
+
+test "a compartment is in order unless it says otherwise" {
+  marks = ["", `, "out_of_order": false`, `, "out_of_order": true`]
+  expect marks.map(mark => Day.from_json(with_compartment(mark)).compartments[0].is_out_of_order)
+    == [false, false, true]
+}
+
+test "out_of_order has to be true or false" {
+  mark = `, "out_of_order": ` + each(`"yes"`, `"true"`, "1", "0", "null", "[]")
+  expect Day.from_json(with_compartment(mark)) fails json.Error {
+    path: "compartments[0].out_of_order",
+    ..,
+  }
+}
+
+// This is all that --save wrote, but for the line breaks.
+const saved_before_out_of_order = """
+  \{
+    "date": "2027-01-07",
+    "compartments": [\{"id": "L1", "kind": "locker", "size": "40x40x40", "door_height": 160}],
+    "households": [\{"id": "1A"}],
+    "parcels": [
+      \{"id": "P1", "household": "1A", "size": "30x20x10", "arrived": "2027-01-07", "value": 0.00,
+       "chilled": false, "upright": false, "location": "L1", "told": "2027-01-07"}
+    ],
+    "max_moves": 10, "back_room_after_days": 7, "remind_after_days": 3,
+    "moves_made": \{"on": "2027-01-07", "count": 0}
+  }
+  """
+
+test "a room that was saved before there was an out_of_order still opens" {
+  day = Day.from_json(saved_before_out_of_order)
+  expect not day.compartments[0].is_out_of_order and day.parcels[0].location == "L1"
+}

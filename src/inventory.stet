@@ -128,6 +128,10 @@ pub fn Inventory.can_reach(self, parcel: Size, compartment: Size) -> Bool {
   @day.compartments[compartment].door_height <= reach
 }
 
+pub fn Inventory.is_out_of_order(self, place: Place) -> Bool {
+  place is :inside(at) and @day.compartments[at].is_out_of_order
+}
+
 // Whether the parcel is chilled, and this place isn't a fridge.
 pub fn Inventory.would_warm(self, parcel: Size, place: Place) -> Bool {
   is_cold = place is :inside(at) and @day.compartments[at].kind is :fridge
@@ -167,5 +171,6 @@ pub fn Inventory.suits(self, parcel: Size, place: Place) -> Bool {
     :back_room => @is_stale(parcel)
     :inside(at) => (@day.compartments[at].kind is :fridge) == @day.parcels[parcel].is_chilled
       and @can_reach(parcel, at)
+      and not @is_out_of_order(place)
   }
 }

@@ -159,6 +159,7 @@ fn shortage(inventory: Inventory, parcel: Size) -> Shortage {
   record = inventory.day.parcels[parcel]
   var reason = if record.is_chilled { Shortage.no_fridge } else { :too_large }
   for at, compartment in inventory.day.compartments {
+    if compartment.is_out_of_order { continue }
     if (compartment.kind is :fridge) != record.is_chilled { continue }
     if best_stance(record, compartment) is none { continue }
     if inventory.can_reach(parcel, at) { return :no_room }

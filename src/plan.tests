@@ -1,4 +1,4 @@
-import ./samples { compartment, day_of, parcel, size }
+import ./samples { broken, compartment, day_of, parcel, size }
 
 test "each parcel has an outcome, in the order given" {
   plan = make_plan(
@@ -53,4 +53,22 @@ test "an unplaced parcel is given the reason" {
   )
   expect plan.outcomes.map(each => each.shortage)
     == [none, :no_room, :too_large, :no_low_door, :no_fridge]
+}
+
+test "the reason takes no account of a compartment that's out of order" {
+  plan = make_plan(
+    day_of(
+      [
+        compartment("high", :locker, "9x9x9"),
+        broken(compartment("low", :locker, "20x20x20", door: 90)),
+        broken(compartment("fridge", :fridge, "9x9x9")),
+      ],
+      [
+        parcel("P0", "A", "20x20x20"),
+        parcel("P1", "W", "9x9x9"),
+        parcel("P2", "B", "9x9x9", chilled: true),
+      ],
+    )
+  )
+  expect plan.outcomes.map(each => each.shortage) == [:too_large, :no_low_door, :no_fridge]
 }

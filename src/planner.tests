@@ -1,5 +1,5 @@
 import ./day { Compartment, Parcel }
-import ./samples { compartment, day_of, parcel }
+import ./samples { broken, compartment, day_of, parcel }
 import ./inventory { Inventory }
 
 // Returns where each parcel ends up, in the order given.
@@ -410,4 +410,15 @@ test "an arrival gets the fridge that lesser goods were moved into after its tur
     parcel("P5", "A", "3x1x3", at: "locker"),
   ]
   expect places(copy room, copy parcels) == "fridge shelf shelf locker locker shelf"
+}
+
+test "nothing is put in a compartment that's out of order, even if a parcel has to wait" {
+  parcels = [parcel("P0", "A", box), parcel("P1", "B", box), parcel("P2", "C", box, chilled: true)]
+  expect places([broken(small()), large(), broken(shelf()), broken(fridge())], copy parcels)
+    == "large desk desk"
+}
+
+test "a parcel can't make way by going to a compartment that's out of order" {
+  parcels = [parcel("P0", "A", box, at: "low"), parcel("P1", "W", box)]
+  expect places([broken(small()), low()], copy parcels) == "low desk"
 }

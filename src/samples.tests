@@ -14,6 +14,10 @@ pub fn compartment(id: Str, kind: Kind, inside: Str, door: Int = 150) -> Compart
   Compartment { id, kind, size: size(inside), door_height: door }
 }
 
+pub fn broken(working: Compartment) -> Compartment {
+  Compartment { ..working, is_out_of_order: true }
+}
+
 pub fn parcel(
   id: Str,
   household: Str,

@@ -145,7 +145,10 @@ pub fn Inventory.is_too_high(self, parcel: Size, place: Place) -> Bool {
 
 // Whether a parcel in this place needs another.
 pub fn Inventory.is_unfit(self, parcel: Size, place: Place) -> Bool {
-  place is :desk or @would_warm(parcel, place) or @is_too_high(parcel, place)
+  place is :desk
+    or @would_warm(parcel, place)
+    or @is_too_high(parcel, place)
+    or @is_out_of_order(place)
 }
 
 pub fn Inventory.days_waited(self, parcel: Size) -> Int {

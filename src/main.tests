@@ -242,3 +242,11 @@ test "two runs at once never lose each other's changes" with scenarios {
     )
   })
 }
+
+test "a parcel that's left in a compartment that's out of order has the note" with scenarios {
+  with_tool(() => {
+    marked = small_day.replace("160", `160, "out_of_order": true`)
+    expect run_command("--max-moves 0", input: marked).stdout
+      .contains("P1      1A   L1     20x30x10  OUT OF REACH; L1 is out of order\n")
+  })
+}

@@ -24,12 +24,13 @@ pub data Outcome {
   stance: Dimensions,  // how it's turned there
   rank: Size,          // 0 had first choice
   days_waited: Int,
-  is_arrival: Bool,        // it came with this run's changes
-  must_collect_now: Bool,  // it's chilled, and not in a fridge
-  is_out_of_reach: Bool,   // it was found behind a door that's too high, and is still there
-  is_stale: Bool,          // it's due for the back room, or is there already
-  was_told_lately: Bool,   // it's too soon for a reminder
-  shortage: Shortage?,     // why it's unplaced
+  is_arrival: Bool,           // it came with this run's changes
+  must_collect_now: Bool,     // it's chilled, and not in a fridge
+  is_out_of_reach: Bool,      // it was found behind a door that's too high, and is still there
+  is_stale: Bool,             // it's due for the back room, or is there already
+  was_told_lately: Bool,      // it's too soon for a reminder
+  was_in_out_of_order: Bool,  // it was found in a compartment that's out of order, and may still be
+  shortage: Shortage?,        // why it's unplaced
 }
 
 pub type Shortage = no_fridge | too_large | no_low_door | no_room
@@ -142,6 +143,7 @@ fn outcome(layout: Layout, ranking: Ranking, arrivals: Set<Name>, parcel: Size) 
     is_out_of_reach: inventory.is_too_high(parcel, spot.place),
     is_stale: inventory.is_stale(parcel),
     was_told_lately: inventory.was_told_lately(parcel),
+    was_in_out_of_order: inventory.is_out_of_order(inventory.origins[parcel]),
     shortage: if spot.place is :desk { shortage(inventory, parcel) } else { none },
   }
 }

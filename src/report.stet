@@ -71,5 +71,9 @@ fn remarks(outcome: Outcome) -> Text {
   }
 
   if outcome.parcel.is_upright { notes.push("this side up") }
+  if outcome.was_in_out_of_order and outcome.parcel.location is some(name) {
+    notes.push("{name} is out of order")
+  }
+
   notes.join("; ")
 }

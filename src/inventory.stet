@@ -132,10 +132,10 @@ pub fn Inventory.is_out_of_order(self, place: Place) -> Bool {
   place is :inside(at) and @day.compartments[at].is_out_of_order
 }
 
-// Whether the parcel is chilled, and this place isn't a fridge.
+// Whether the parcel is chilled, and this place isn't a fridge that works.
 pub fn Inventory.would_warm(self, parcel: Size, place: Place) -> Bool {
-  is_cold = place is :inside(at) and @day.compartments[at].kind is :fridge
-  @day.parcels[parcel].is_chilled and not is_cold
+  is_fridge = place is :inside(at) and @day.compartments[at].kind is :fridge
+  @day.parcels[parcel].is_chilled and (not is_fridge or @is_out_of_order(place))
 }
 
 // The desk and the back room are never too high, since the concierge hands those parcels over.

@@ -98,7 +98,11 @@ fn directions(outcome: Outcome) -> Text {
     text = "now {whereabouts(outcome.location)}. It was {whereabouts(outcome.parcel.location)}."
   }
 
-  if outcome.must_collect_now { text.add(" It's chilled and not in a fridge.") }
+  if outcome.must_collect_now {
+    fridge = if outcome.is_stranded() { "a fridge that works" } else { "a fridge" }
+    text.add(" It's chilled and not in {fridge}.")
+  }
+
   if outcome.is_stale {
     text.add(" It has waited {outcome.days_waited.with_noun("day", "days")}.")
   }

@@ -1,6 +1,6 @@
 import ./day { Parcel }
 import ./plan { make_plan }
-import ./samples { compartment, day_of, days_ago, parcel }
+import ./samples { broken, compartment, day_of, days_ago, parcel }
 
 fn notices_for(parcels: List<Parcel>) -> Text {
   room = [compartment("L1", :locker, "9x9x18"), compartment("S1", :shelf, "9x9x9", door: 100)]
@@ -79,4 +79,24 @@ test "an arrival is news even if it stays where it is, whatever its record says"
   expect pickup_notices(make_plan(sample)).is_empty()
   expect pickup_notices(make_plan(sample, Set.of(["P"]))).map(each => "{each.household}") == ["A"]
   expect pickup_notices(make_plan(sample, Set.of(["Q"]))).map(each => "{each.household}") == ["B"]
+}
+
+test "chilled goods that are left in a broken fridge are urgent, but not those that are moved" {
+  sample = day_of(
+    [
+      broken(compartment("F1", :fridge, "27x9x9", door: 100)),
+      compartment("F2", :fridge, "9x9x9"),
+      compartment("L1", :locker, "9x9x9", door: 130),
+    ],
+    [
+      told(0, parcel("P0", "A", "9x9x9", at: "F1", value: 1, chilled: true)),
+      told(0, parcel("P1", "B", "9x9x9", at: "F1", chilled: true)),
+      told(0, parcel("dry, and with no door in reach", "W", "9x9x9", at: "F1")),
+    ],
+  )
+  expect pickup_notices(make_plan(sample)).map(notice => "{notice}") == [
+    "To B: COLLECT NOW, chilled goods aren't cold. You have 1 parcel.\n"
+      + "  P1: in F1. It's chilled and not in a fridge that works.\n",
+    "To A: You have 1 parcel.\n  P0: now in F2. It was in F1.\n",
+  ]
 }

@@ -25,7 +25,7 @@ pub data Outcome {
   rank: Size,          // 0 had first choice
   days_waited: Int,
   is_arrival: Bool,           // it came with this run's changes
-  must_collect_now: Bool,     // it's chilled, and not in a fridge
+  must_collect_now: Bool,     // it's chilled, and not in a fridge that works
   is_out_of_reach: Bool,      // it was found behind a door that's too high, and is still there
   is_stale: Bool,             // it's due for the back room, or is there already
   was_told_lately: Bool,      // it's too soon for a reminder
@@ -42,6 +42,9 @@ pub fn Outcome.action(self) -> Action {
   if @parcel.location is none { return :put_away }
   if @location == @parcel.location { :stay } else { :move }
 }
+
+// Whether it's left in a compartment that's out of order, for want of a place or a move.
+pub fn Outcome.is_stranded(self) -> Bool { @was_in_out_of_order and @action() is :stay }
 
 // Fails if the day's records contradict each other, or its current contents can't be as recorded.
 // `arrivals` are the ids of the parcels that have just come, whose households are always told.

@@ -62,6 +62,8 @@
 - A stored parcel that's warm, out of reach or in a compartment that's out of order is moved at its
   rank, if room and moves allow. Otherwise it's flagged where it is. So an arrival that outranks it
   can take the last place, and a stack can be left half moved.
+- A parcel that leaves a compartment that's out of order competes for lockers as an arrival does, so
+  it isn't sent to a shelf while a lesser arrival gets a locker that it could have had.
 - If room opens up after a waiting parcel's turn, the moves of lesser parcels are called off for it,
   unless that would put them back in a compartment that suits it, or leave a lesser parcel in a
   locker whose owner went to a shelf.

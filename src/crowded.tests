@@ -2,7 +2,7 @@
 import ./day { Day, MovesMade }
 import ./judging {
   can_hold, carried_out, compartment_of, held_in, is_overdue, is_suitable, merit, each_day,
-  full_days, random_day, reach_of, stances_fit, turnings,
+  full_days, is_in_broken, is_warm, random_day, reach_of, stances_fit, turnings,
 }
 import ./notices { pickup_notices }
 import ./plan { make_plan }
@@ -64,15 +64,15 @@ test "each parcel is listed once, and its household hears what it needs to" (see
   notices = pickup_notices(plan)
   for index, parcel in carried_out(sample) {
     [line] = lines.filter(each => each.starts_with("  {parcel.id} ")) else panic("not listed once")
-    is_warm = parcel.is_chilled and compartment_of(sample, parcel)?.kind != :fridge
+    is_urgent = is_warm(sample, parcel)
     expect line.contains(" {parcel.location else "desk"}  ")
-    expect line.contains("COLLECT NOW") == is_warm
+    expect line.contains("COLLECT NOW") == is_urgent
 
     told = notices.filter(notice => notice.parcels.any(each => each.parcel.id == parcel.id))
     expect told.all(notice => notice.household == parcel.household)
     is_unchanged = parcel.location is not none and parcel.location == sample.parcels[index].location
-    if is_warm or not is_unchanged { expect told.size == 1 }
-    if is_warm { expect "{told[0]}".contains("COLLECT NOW") }
+    if is_urgent or not is_unchanged { expect told.size == 1 }
+    if is_urgent { expect "{told[0]}".contains("COLLECT NOW") }
   }
 }
 
@@ -88,8 +88,8 @@ test "a parcel isn't moved from a good place that it could have kept" (seed: u32
   for index, parcel in sample.parcels {
     origin = compartment_of(sample, parcel) else continue
     if after[index].location == parcel.location or is_overdue(parcel) { continue }
-    is_warm = parcel.is_chilled and origin.kind is not :fridge
-    if is_warm or origin.door_height > reach_of(parcel) { continue }
+    if is_warm(sample, parcel) or origin.door_height > reach_of(parcel) { continue }
+    if origin.is_out_of_order { continue }
     expect not can_hold(origin, held_in(origin, after) + [parcel])
   }
 }
@@ -142,4 +142,37 @@ test "moves that were made earlier that date are the same as a lower limit" (see
 
   next = Day { ..sample, moves_made: MovesMade { on: days_ago(1), count: 20 } }
   expect make_plan(next) == make_plan(sample)
+}
+
+test "an empty compartment that's out of order might as well not be listed" (seed: u32) {
+  for sample in full_days(seed) {
+    listed = sample.compartments.filter(each => {
+      not each.is_out_of_order or not held_in(each, sample.parcels).is_empty()
+    })
+
+    if listed == sample.compartments { continue }
+    expect make_plan(sample) == make_plan(Day { ..sample, compartments: listed })
+  }
+}
+
+test "no parcel that has to leave loses a place, or a locker, to a lesser arrival" (seed: u32) {
+  for sample in full_days(seed) {
+    after = carried_out(sample)
+    arrivals = sample.parcels.filter(parcel => parcel.location is none).map(parcel => parcel.id)
+    moves = after.count(parcel => not arrivals.has(parcel.id) and not sample.parcels.has(parcel))
+    for index, parcel in after {
+      if not is_in_broken(sample, sample.parcels[index]) or is_overdue(parcel) { continue }
+      is_left = is_in_broken(sample, parcel)
+      if is_left and moves == sample.max_moves { continue }
+
+      is_on_shelf = compartment_of(sample, parcel)?.kind == :shelf
+      for compartment in sample.compartments.filter(each => is_suitable(each, parcel)) {
+        if is_left or (is_on_shelf and compartment.kind is :locker) {
+          entitled = held_in(compartment, after)
+            .filter(other => not arrivals.has(other.id) or merit(other) >= merit(parcel))
+          expect not can_hold(compartment, entitled + [parcel])
+        }
+      }
+    }
+  }
 }

@@ -132,6 +132,11 @@ pub fn Inventory.is_out_of_order(self, place: Place) -> Bool {
   place is :inside(at) and @day.compartments[at].is_out_of_order
 }
 
+// Whether the parcel starts at the desk, or in a compartment that has to be emptied.
+pub fn Inventory.needs_new_place(self, parcel: Size) -> Bool {
+  not @was_stored(parcel) or @is_out_of_order(@origins[parcel])
+}
+
 // Whether the parcel is chilled, and this place isn't a fridge that works.
 pub fn Inventory.would_warm(self, parcel: Size, place: Place) -> Bool {
   is_fridge = place is :inside(at) and @day.compartments[at].kind is :fridge

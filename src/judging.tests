@@ -86,9 +86,16 @@ fn full_day(edit rng: random.Rng) -> Day {
   sample
 }
 
+// The same day, with about a third of its compartments out of order.
+fn with_breakdowns(edit rng: random.Rng, take sample: Day) -> Day {
+  for edit compartment in sample.compartments { compartment.is_out_of_order = rng.below(3) == 0 }
+  sample
+}
+
 pub fn full_days(seed: u32) -> List<Day> {
   var rng = random.new(seed), days = List<Day>()
   for _ in 0..100 { days.push(full_day(edit rng)) }
+  for index in 0..50 { days.push(with_breakdowns(edit rng, days[index])) }
   days
 }
 
@@ -116,10 +123,11 @@ pub fn chained_days(seed: u32) -> List<Day> {
   days
 }
 
-// A test that calls this runs twice, with one day of each kind.
+// A test that calls this runs four times: for each kind of day, with and without breakdowns.
 pub fn each_day(seed: u32) -> Day {
   var rng = random.new(seed)
-  each(random_day(seed), full_day(edit rng))
+  sample = each(random_day(seed), full_day(edit rng))
+  each(sample, with_breakdowns(edit rng, sample))
 }
 
 pub fn turnings(parcel: Parcel) -> List<Dimensions> {
@@ -173,7 +181,9 @@ pub fn reach_of(parcel: Parcel) -> Int {
 }
 
 pub fn is_suitable(compartment: Compartment, parcel: Parcel) -> Bool {
-  compartment.door_height <= reach_of(parcel) and (compartment.kind is :fridge) == parcel.is_chilled
+  not compartment.is_out_of_order
+    and compartment.door_height <= reach_of(parcel)
+    and (compartment.kind is :fridge) == parcel.is_chilled
 }
 
 pub fn is_overdue(parcel: Parcel) -> Bool {
@@ -193,8 +203,13 @@ pub fn compartment_of(sample: Day, parcel: Parcel) -> Compartment? {
   try sample.compartments.first_where(compartment => parcel.location == compartment.id)
 }
 
+pub fn is_in_broken(sample: Day, parcel: Parcel) -> Bool {
+  compartment_of(sample, parcel) is some(compartment) and compartment.is_out_of_order
+}
+
 pub fn is_warm(sample: Day, parcel: Parcel) -> Bool {
-  parcel.is_chilled and compartment_of(sample, parcel)?.kind != :fridge
+  parcel.is_chilled
+    and (compartment_of(sample, parcel)?.kind != :fridge or is_in_broken(sample, parcel))
 }
 
 pub fn is_too_high(sample: Day, parcel: Parcel) -> Bool {

@@ -3,7 +3,7 @@
 import ./day { Compartment, Day, Parcel }
 import ./judging {
   can_hold, carried_out, chained_days, compartment_of, full_days, held_in, is_overdue, is_suitable,
-  merit, is_too_high, is_warm,
+  merit, is_in_broken, is_too_high, is_warm,
 }
 
 // A day, and its parcels as the plan leaves them.
@@ -25,7 +25,10 @@ fn Planned.moves_left(self) -> Int {
 
 fn Planned.is_in_need(self, parcel: Parcel) -> Bool {
   not is_overdue(parcel)
-    and (parcel.location is none or is_warm(@day, parcel) or is_too_high(@day, parcel))
+    and (parcel.location is none
+      or is_warm(@day, parcel)
+      or is_too_high(@day, parcel)
+      or is_in_broken(@day, parcel))
 }
 
 // The compartments that would be better for the parcel than where the plan leaves it.
@@ -89,7 +92,7 @@ fn Planned.upholds_chain(self, index: Size, claimant: Parcel) -> Bool {
   recalled.has_ousted() and not recalled.rivals(claimant, locker).is_empty()
 }
 
-test "no parcel stays warm or out of reach for a move that went to a lesser one" (seed: u32) {
+test "no stored parcel stays in an unfit place for a move that went to a lesser one" (seed: u32) {
   for plan in (full_days(seed) + chained_days(seed)).map(planned) {
     for parcel in plan.after.filter(each => plan.is_in_need(each) and not plan.is_arrival(each)) {
       for index, other in plan.day.parcels {

@@ -463,3 +463,21 @@ test "a stale box gets a move no sooner for being in a compartment that's out of
   expect places(copy room, [stale, parcel("P1", "B", box, at: "small", age: 8)], max_moves: 1)
     == "large back"
 }
+
+test "a parcel that has to leave gets a locker that opens up before a lesser arrival does" {
+  room = [
+    compartment("shelf", :shelf, "4x3x6"),
+    broken(compartment("broken", :shelf, "4x3x6")),
+    compartment("low", :locker, "6x3x3", door: 90),
+    compartment("high", :locker, "6x6x4"),
+    compartment("narrow", :locker, "3x6x3", door: 90),
+  ]
+  parcels = [
+    parcel("P0", "B", "3x3x4", at: "narrow", value: 9),
+    parcel("P1", "A", "1x3x4", at: "broken", value: 18),
+    Parcel { ..parcel("P2", "B", "1x4x3", value: 11), is_upright: true },
+    parcel("P3", "X", "3x3x3", value: 10),
+    parcel("P4", "W", "3x4x1", value: 9),
+  ]
+  expect places(copy room, copy parcels) == "shelf high desk low narrow"
+}

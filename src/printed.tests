@@ -2,8 +2,8 @@
 // what they'd read against the day's records.
 import ./day { Day, Dimensions, Parcel }
 import ./judging {
-  can_hold, carried_out, is_too_high, is_warm, is_overdue, merit, each_day, reach_of, stances_fit,
-  turnings,
+  can_hold, carried_out, is_in_broken, is_too_high, is_warm, is_overdue, merit, each_day, reach_of,
+  stances_fit, turnings,
 }
 import ./plan { make_plan }
 import ./report
@@ -37,7 +37,9 @@ fn age(parcel: Parcel) -> Int { today().day_number() - parcel.arrived.day_number
 
 fn why_unplaced(sample: Day, parcel: Parcel) -> Text {
   large_enough = sample.compartments.filter(each => {
-    (each.kind is :fridge) == parcel.is_chilled and can_hold(each, [parcel])
+    not each.is_out_of_order
+      and (each.kind is :fridge) == parcel.is_chilled
+      and can_hold(each, [parcel])
   })
 
   if large_enough.any(each => each.door_height <= reach_of(parcel)) { return "no room" }
@@ -92,13 +94,18 @@ test "parcels that are turned as printed fit the places that are printed" (seed:
 test "a row has each warning that applies to its parcel, and no other" (seed: u32) {
   sample = each_day(seed)
   rows = printed_rows(sample)
-  for parcel in carried_out(sample) {
+  for index, parcel in carried_out(sample) {
     var notes = List<Text>()
     if is_warm(sample, parcel) { notes.push("NOT COLD: COLLECT NOW") }
     if is_too_high(sample, parcel) { notes.push("OUT OF REACH") }
     if parcel.location is none { notes.push(why_unplaced(sample, parcel)) }
     if is_overdue(parcel) { notes.push("uncollected for {age(parcel)} days") }
     if parcel.is_upright { notes.push("this side up") }
+    before = sample.parcels[index]
+    if is_in_broken(sample, before) and before.location is some(name) {
+      notes.push("{name} is out of order")
+    }
+
     expect rows.filter(row => row.id == parcel.id).map(row => row.notes) == [notes]
   }
 }
@@ -119,7 +126,11 @@ fn notice_line(sample: Day, before: Parcel, after: Parcel) -> Text {
     line = "  {after.id}: now {whereabouts(after)}. It was {whereabouts(before)}."
   }
 
-  if is_warm(sample, after) { line.add(" It's chilled and not in a fridge.") }
+  if is_warm(sample, after) {
+    line.add(" It's chilled and not in a fridge")
+    line.add(if is_in_broken(sample, after) { " that works." } else { "." })
+  }
+
   if is_overdue(after) { line.add(" It has waited {age(after)} days.") }
   if is_too_high(sample, after) { line.add(" That's too high for you, so ask at the desk.") }
   if after.location == "back room" { line.add(" Ask at the desk.") }

@@ -7,14 +7,15 @@ import ./ranking { Ranking }
 
 pub type Want = nothing | locker | any_place
 
-// An arrival's shelf is only pencilled in, but a stored parcel's isn't worth a move to change.
+// An arrival's shelf is only pencilled in, and so is that of a parcel from a compartment that's out
+// of order. Another stored parcel's isn't worth a move to change.
 pub fn want(layout: Layout, parcel: Size) -> Want {
   claim Int(result) == need(layout, parcel)
 
   inventory = layout.inventory()
   if inventory.is_stale(parcel) { return :nothing }
   if inventory.is_unfit(parcel, layout.place_of(parcel)) { return :any_place }
-  if layout.is_on_shelf(parcel) and not inventory.was_stored(parcel) { :locker } else { :nothing }
+  if layout.is_on_shelf(parcel) and inventory.needs_new_place(parcel) { :locker } else { :nothing }
 }
 
 // A parcel's want as a number, which is 0 for nothing, 1 for a locker and 2 for any place.
@@ -35,8 +36,13 @@ pub spec fn need_at(inventory: Inventory, parcel: Size, place: Place) -> Int {
       compartment = inventory.day.compartments.get(at) else return 0
       is_too_high = inventory.day.households[inventory.owners[parcel]].reach is some(reach)
         and compartment.door_height > reach
-      if is_too_high or (record.is_chilled and compartment.kind is not :fridge) { return 2 }
-      if compartment.kind is :shelf and record.location is none { 1 } else { 0 }
+      if compartment.is_out_of_order
+          or is_too_high
+          or (record.is_chilled and compartment.kind is not :fridge) {
+        return 2
+      }
+
+      if compartment.kind is :shelf and inventory.needs_new_place(parcel) { 1 } else { 0 }
     }
   }
 }

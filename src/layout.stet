@@ -39,6 +39,7 @@ pub spec fn is_fair(inventory: Inventory, parcel: Size, place: Place) -> Bool {
     :back_room => not record.is_chilled
       and day.date.day_number() - record.arrived.day_number() >= day.back_room_after_days
     :inside(at) => (day.compartments[at].kind is :fridge) == record.is_chilled
+      and not day.compartments[at].is_out_of_order
       and if day.households[inventory.owners[parcel]].reach is some(reach) {
         day.compartments[at].door_height <= reach
       } else {

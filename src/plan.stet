@@ -58,6 +58,8 @@ pub fn make_plan(day: Day, arrivals: Set<Name> = Set()) -> Plan {
   claim if succeeds { promises.chilled_is_cold_or_flagged(day, result.outcomes) }
   claim if succeeds { promises.only_warm_goods_are_urgent(day, result.outcomes) }
   claim if succeeds { promises.out_of_reach_is_flagged(day, result.outcomes) }
+  claim if succeeds { promises.out_of_order_is_flagged(day, result.outcomes) }
+  claim if succeeds { promises.out_of_order_gets_nothing(day, result.outcomes) }
   claim if succeeds { promises.long_waits_are_flagged(day, result.outcomes) }
   claim if succeeds { promises.arrivals_are_flagged(arrivals, result.outcomes) }
   claim if succeeds { promises.reminders_wait(day, result.outcomes) }

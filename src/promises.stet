@@ -52,9 +52,7 @@ pub spec fn no_room_is_wasted(day: Day, outcomes: [Outcome]) -> Bool {
 pub spec fn chilled_is_cold_or_flagged(day: Day, outcomes: [Outcome]) -> Bool {
   every each in outcomes {
     if each.parcel.is_chilled and not each.must_collect_now {
-      any compartment in day.compartments {
-        compartment.kind is :fridge and is_in(each, compartment)
-      }
+      any compartment in day.compartments { is_cold(compartment) and is_in(each, compartment) }
     }
   }
 }
@@ -64,7 +62,7 @@ pub spec fn only_warm_goods_are_urgent(day: Day, outcomes: [Outcome]) -> Bool {
   every each in outcomes {
     if each.must_collect_now {
       each.parcel.is_chilled and every compartment in day.compartments {
-        if is_in(each, compartment) { compartment.kind is not :fridge }
+        if is_in(each, compartment) { not is_cold(compartment) }
       }
     }
   }
@@ -75,6 +73,26 @@ pub spec fn out_of_reach_is_flagged(day: Day, outcomes: [Outcome]) -> Bool {
   every each in outcomes {
     each.is_out_of_reach == any compartment in day.compartments {
       is_in(each, compartment) and not is_in_reach(each.parcel, compartment, day)
+    }
+  }
+}
+
+// A parcel is flagged if it's recorded in a compartment that's out of order, and not otherwise.
+pub spec fn out_of_order_is_flagged(day: Day, outcomes: [Outcome]) -> Bool {
+  every each in outcomes {
+    each.was_in_out_of_order == any compartment in day.compartments {
+      compartment.is_out_of_order and is_recorded_in(each.parcel, compartment)
+    }
+  }
+}
+
+// Whatever is in a compartment that's out of order was there before the plan.
+pub spec fn out_of_order_gets_nothing(day: Day, outcomes: [Outcome]) -> Bool {
+  every compartment in day.compartments {
+    every each in outcomes {
+      if compartment.is_out_of_order and is_in(each, compartment) {
+        is_recorded_in(each.parcel, compartment)
+      }
     }
   }
 }
@@ -134,7 +152,7 @@ pub spec fn stale_boxes_leave(day: Day, outcomes: [Outcome]) -> Bool {
 }
 
 // No unplaced parcel could be added to a compartment that suits it, however it were turned. Nor
-// could one that's warm or out of reach, if there's a move left.
+// could one that's warm, out of reach or in a compartment that's out of order, if a move is left.
 pub spec fn no_room_is_overlooked(day: Day, outcomes: [Outcome]) -> Bool {
   every each in outcomes {
     every compartment in day.compartments {
@@ -195,8 +213,9 @@ pub spec fn needs_low_door(parcel: Parcel, day: Day) -> Bool {
 }
 
 pub spec fn is_waiting(outcome: Outcome, day: Day, outcomes: [Outcome]) -> Bool {
+  is_left_behind = outcome.was_in_out_of_order and not is_sent(outcome)
   outcome.location is none
-    or ((outcome.must_collect_now or outcome.is_out_of_reach)
+    or ((outcome.must_collect_now or outcome.is_out_of_reach or is_left_behind)
       and move_count(outcomes) < moves_allowed(day))
 }
 
@@ -241,7 +260,13 @@ pub spec fn is_open_to(parcel: Parcel, compartment: Compartment, outcomes: [Outc
 }
 
 pub spec fn is_suitable(parcel: Parcel, compartment: Compartment, day: Day) -> Bool {
-  (compartment.kind is :fridge) == parcel.is_chilled and is_in_reach(parcel, compartment, day)
+  not compartment.is_out_of_order
+    and (compartment.kind is :fridge) == parcel.is_chilled
+    and is_in_reach(parcel, compartment, day)
+}
+
+spec fn is_cold(compartment: Compartment) -> Bool {
+  compartment.kind is :fridge and not compartment.is_out_of_order
 }
 
 spec fn is_in_reach(parcel: Parcel, compartment: Compartment, day: Day) -> Bool {

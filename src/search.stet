@@ -94,7 +94,10 @@ fn Search.restack(self, layout: Layout, choices: [Size], spare: Size) -> Layout?
 
   for stack in @own_stacks(layout) {
     for at in choices {
-      if not layout.is_empty_locker(at) { continue }
+      if not layout.is_empty_locker(at) or layout.inventory().is_out_of_order(:inside(at)) {
+        continue
+      }
+
       if @ranking.dependents[at] > @ranking.dependents[spare] { continue }
       combined = layout.with_all(stack + [@claimant], at) else continue
       if reinstate(combined, @ranking) is some(fair) { return fair }

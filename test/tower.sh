@@ -55,3 +55,15 @@ head -1 out
 grep -qF "(limit $moves, $first_moves made earlier)" out
 [ $((first_moves + $(grep -c -- ' -> ' out || true))) -le "$moves" ]
 [ "$(grep -c '"id": "P' room.json)" -eq $((4 * scale - 1)) ]
+
+# The first day again, with every compartment whose number ends in 0 or 7 out of order. That takes
+# in all the fridges.
+sed 's/"id": "C[0-9]*[07]", "kind"/"out_of_order": true, &/' day.json > broken.json
+"$PROGRAM" broken.json > out
+head -1 out
+grep -q -- '7 -> C.* is out of order$' out
+[ "$(grep -c -- ' -> ' out)" -le "$moves" ]
+[ "$(grep -c -- '-> C[0-9]*[07] ' out)" -eq 0 ]
+[ "$(sed -n '/^PUT AWAY/,/^$/p' out | grep -c ' C[0-9]*[07] ')" -eq 0 ]
+[ "$(grep -c 'is out of order$' out)" -eq "$(grep -c '"location": "C[0-9]*[07]"' day.json)" ]
+[ "$(grep -c 'NOT COLD' out)" -eq "$(grep -c '"chilled": true' day.json)" ]

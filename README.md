@@ -88,6 +88,22 @@ and said `(limit 3, 2 made earlier)`. `--max-moves` isn't saved.
 The day is saved only once the whole plan has been printed, and FILE is always left as it was or
 wholly new. Saving fails if anything else has changed FILE during the run.
 
+## A compartment that's out of order
+Mark it in the day. Saving keeps the mark, so take it off after the repair.
+
+    {"id": "L1", "kind": "locker", "size": "40x45x30", "door_height": 170, "out_of_order": true}
+
+Nothing is put in it, and the plan empties it. With that mark in Thursday's saved room, Friday's
+plan would have had this.
+
+    MOVE (take all of these out first)
+      parcel  for  place     WxDxH     note
+      books   2B   L1 -> L3  22x30x12  L1 is out of order
+
+These moves count toward the limit. A parcel for which there's no move or no place is listed under
+STAYING, with the same note, so look there before the repair. Chilled goods that are left in such a
+fridge are flagged for immediate pickup.
+
 ## A day
 A day is one JSON object, as in [examples/thursday.json](examples/thursday.json). Lengths are whole
 centimeters, and a size is `"WIDTHxDEPTHxHEIGHT"`. Fields in brackets may be left out.
@@ -96,7 +112,7 @@ centimeters, and a size is `"WIDTHxDEPTHxHEIGHT"`. Fields in brackets may be lef
 |-|-|
 | the day | `date`, `compartments`, `households`, `parcels`, [`max_moves`: 10], [`back_room_after_days`: 7], [`remind_after_days`: 3], [`moves_made`] |
 | `moves_made` | the date that they were made `on`, and their `count` |
-| a compartment | `id`, `kind` (`locker`, `fridge` or `shelf`), inside `size`, `door_height` above the floor |
+| a compartment | `id`, `kind` (`locker`, `fridge` or `shelf`), inside `size`, `door_height` above the floor, [`out_of_order`: false] |
 | a household | `id`, [`reach`: the highest door or shelf that they can use] |
 | a parcel | `id`, `household`, `size`, `arrived`, [`value`], [`chilled`], [`upright`: don't tip it], [`location`], [`told`: when a notice last listed it] |
 | the changes | `date`, [`collected`: parcels' ids], [`arrivals`: parcels, whose `arrived` is that date if it's left out] |
@@ -108,7 +124,9 @@ List each level of a fridge or a rack as a compartment.
 ## The library
 Everything in src/ but main.stet is the library, and it does no input or output. Build a `Day`
 (src/day.stet) or read one, and pass it to `make_plan` (src/plan.stet), which gives an `Outcome` for
-each parcel. src/report.stet has the command's text.
+each parcel. src/report.stet has the command's text. A compartment's mark is `is_out_of_order`. An
+outcome's `was_in_out_of_order` says that the parcel was found in such a one, and `is_stranded()`
+that it's still there.
 
 ```stet
 import ./day { Day }
@@ -149,17 +167,19 @@ These are proved of every plan that it returns, and stated in src/promises.stet:
 - Each parcel fits its compartment as it's turned. A locker's stack is no taller than the locker,
   and the row on a shelf or in a fridge is no wider than that is. No other way of turning a parcel
   would take up less of the stack or the row.
-- Chilled goods are in a fridge, or flagged for immediate pickup, and nothing else is flagged for
-  that. None is sent anywhere but a fridge.
+- Chilled goods are in a fridge that's in order, or flagged for immediate pickup, and nothing else
+  is flagged for that. None is sent anywhere but such a fridge.
+- No parcel is sent to a compartment that's out of order. Those that were recorded in one are
+  flagged, and no others.
 - Every parcel has exactly one location or is unplaced, and a stored one is never left unplaced.
 - No parcel is sent to a door above its household's reach. Those that are left behind one are
   flagged, and no others.
 - The moves are within what's left of the date's limit. Only long-uncollected boxes are flagged as
   such, or sent to the back room. All of them are flagged, and all go unless the moves have run out.
 - A parcel counts as lately told just while its `told` is fewer than `remind_after_days` days ago.
-- No unplaced parcel could be added, however it were turned, to a compartment of the right kind and
-  within reach, as the plan leaves that compartment. Nor could one that's warm or out of reach,
-  unless the moves have run out.
+- No unplaced parcel could be added, however it were turned, to a compartment of the right kind, in
+  order and within reach, as the plan leaves that compartment. Nor could one that's warm, out of
+  reach or left in a compartment that's out of order, unless the moves have run out.
 - The ranks go by chilling, need of a low door, value, age and the order listed.
 - A stored parcel goes from a locker that suited it to a shelf only if one that outranks it is put
   in that locker.
@@ -189,15 +209,18 @@ The rest is only tested, by examples and by judging the plans for generated days
   The judges check that no arrival loses its place to a lesser arrival, that moves go to boxes in
   the way and then to the oldest, and that a parcel steps aside or trades places for another if it
   can. They also check that no parcel waits for a lesser one's move or new place, unless that was
-  out of a compartment which suits it, or is what took a locker from its owner. Longer chains of
-  moves have only examples.
+  out of a compartment which suits it, or is what took a locker from its owner. Another judge checks
+  that a parcel from a compartment that's out of order loses no place or locker to a lesser arrival,
+  unless it has no move. Longer chains of moves have only examples.
 - **Which compartment is chosen.** A judge checks that no parcel is sent to a low door while the
   plan leaves room for it, or its stack, behind a higher one of the same kind. The other
   preferences have only examples.
 - **The printed text.** The tests read back each row's heading, place, WxDxH and notes, and each
   notice's directions. The reason that's given for an unplaced parcel is checked there too.
+- That an empty compartment which is out of order gives the same plan as if it weren't listed.
 - **The saved file.** That the command's strict reader accepts it is tested on generated days. That
   it's left old or wholly new is tested with simulated crashes, power cuts and a failing disk, and
-  with two runs at once.
+  with two runs at once. That a room saved before there was an `out_of_order` still opens has an
+  example, and the compiler checks the day's type against those in saved/.
 - That an arrival's fields are copied to its parcel, and that the command passes on its options.
 - Combining stacks, reading the JSON, the command's exit codes, and a 1,000-parcel day.

@@ -1,7 +1,8 @@
 // The examples in README.md.
+import json
 import ./carrying { run_day }
 import ./changes { Changes }
-import ./day { Day }
+import ./day { Compartment, Day }
 import ./notices { pickup_notices }
 import ./plan { make_plan }
 import ./report
@@ -41,4 +42,14 @@ test "the second day that's shown follows from the first" {
   plan = run_day(Day.from_json(room), Changes.from_json(friday)).plan
   expect is_shown(friday.utf8_lossy())
   expect is_shown(report.placement_list(plan) + report.notice_list(plan))
+}
+
+test "the locker that's shown out of order is emptied as shown" {
+  marked =
+    `{"id": "L1", "kind": "locker", "size": "40x45x30", "door_height": 170, "out_of_order": true}`
+  var room = Day.from_json(carried_on(thursday, `{"date": "2027-01-07"}`))
+  room.compartments[0] = json.decode_strict<Compartment>(marked)
+  printed = report.placement_list(run_day(room, Changes.from_json(friday)).plan)
+  moves = printed.split_text("\n\n").list()[1]
+  expect is_shown(marked) and moves.starts_with("MOVE") and is_shown(moves)
 }

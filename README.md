@@ -158,6 +158,9 @@ compartments takes under 0.1 s, one of 1,000 and 250 about 3 s, and one of 2,000
 The same number of parcels for just a few households takes about three times as long.
 
 ## What's proved, and what's tested
+The proofs are about the plan and the notices as the library returns them, where a flag is a field
+of a parcel's outcome. The words that are printed for them are only tested.
+
 `make_plan` is proved to come to an end, and to refuse a day just when it's unsound, which
 src/soundness.stet defines: a repeated, reserved or unknown name, an `arrived`, `told` or `on` after
 the day's date, or recorded contents that mix households in a locker or can't fit.
@@ -167,26 +170,30 @@ These are proved of every plan that it returns, and stated in src/promises.stet:
 - Each parcel fits its compartment as it's turned. A locker's stack is no taller than the locker,
   and the row on a shelf or in a fridge is no wider than that is. No other way of turning a parcel
   would take up less of the stack or the row.
-- Chilled goods are in a fridge that's in order, or flagged for immediate pickup, and nothing else
-  is flagged for that. None is sent anywhere but such a fridge.
+- Chilled goods are in a fridge that works, or flagged for immediate pickup, and nothing else is
+  flagged for that. They're never sent anywhere but a fridge that works.
 - No parcel is sent to a compartment that's out of order. Those that were recorded in one are
   flagged, and no others.
 - Every parcel has exactly one location or is unplaced, and a stored one is never left unplaced.
 - No parcel is sent to a door above its household's reach. Those that are left behind one are
   flagged, and no others.
-- The moves are within what's left of the date's limit. Only long-uncollected boxes are flagged as
-  such, or sent to the back room. All of them are flagged, and all go unless the moves have run out.
-- A parcel counts as lately told just while its `told` is fewer than `remind_after_days` days ago.
-- No unplaced parcel could be added, however it were turned, to a compartment of the right kind, in
-  order and within reach, as the plan leaves that compartment. Nor could one that's warm, out of
-  reach or left in a compartment that's out of order, unless the moves have run out.
-- The ranks go by chilling, need of a low door, value, age and the order listed.
+- The moves are within what's left of the date's limit.
+- A box is flagged as long-uncollected just when it has waited `back_room_after_days` or more, and
+  isn't chilled. Only those are sent to the back room, and all go unless the moves have run out.
+- No parcel is left at the desk if the finished plan has room for it in a compartment that suits it:
+  one that works, is of the right kind and is within reach. Nor is one then left warm, out of reach
+  or in a compartment that's out of order, unless the moves have run out.
 - A stored parcel goes from a locker that suited it to a shelf only if one that outranks it is put
   in that locker.
+- The ranks go by chilling, need of a low door, value, age and the order listed. **It isn't proved
+  that scarce room and moves go by rank,** and REVIEWS.md has three days on which they don't.
 
 These are proved of `pickup_notices`, and stated in src/notices.stet:
-- A parcel is in a notice if it's an arrival, changes place, is warm or is out of reach. So is one
-  that's unplaced or long-uncollected, and wasn't lately told. Every notice has such a parcel.
+- A parcel is in a notice if it's among the changes' `arrivals`, changes place, is warm or is out of
+  reach. So is one that's unplaced or long-uncollected, unless its `told` is fewer than
+  `remind_after_days` days ago.
+- Nothing else causes a notice. So there's none just for being left in a compartment that's out of
+  order, or for a courier's delivery that's written into the day and not into the changes.
 - A notice has all of its household's parcels and no others, as the plan leaves them.
 - A notice's text opens with COLLECT NOW just when one of its parcels is flagged for that.
 
@@ -195,23 +202,27 @@ These are proved of `run_day` and its steps, and stated in src/carrying.stet and
   or a collected id is repeated or unknown.
 - The day to be saved is sound. It has each parcel that wasn't collected and then each arrival, once
   and in order, where the plan puts it. Nothing else changes but the date, `moves_made` and `told`.
-- No run takes the date's total of moves past the limit, and that total is saved.
-- A household is told of each parcel that arrives, changes place, is warm or is out of reach.
+- No run takes the date's total of moves past the limit, or past `--max-moves` if that's given. The
+  new total is in the day to be saved, so a run that isn't saved doesn't count toward the next.
+- A household gets a notice of each parcel that's among the `arrivals`, changes place, is warm or is
+  out of reach.
 - `day_after` sets `told` for just the parcels that the notices list.
 
-`Day.to_json` is proved to write JSON that stands for that very day, and the command to write no
-file until its printing has succeeded.
+`Day.to_json` is proved to write JSON that stands for that very day. The command is proved to write
+no file until its printing step has reported success. That this step prints the whole plan, or else
+fails, is only tested.
 
-The rest is only tested, by examples and by judging the plans for generated days by brute force:
+The rest is only tested, by examples and by judges that check generated days' plans by brute force:
 - **That planning never panics.** Indexes and sums are checked at run time, and the proofs don't
   cover a call that fails such a check. The tests include the largest numbers that a day can have.
-- **Who gets scarce room and moves.** The ranks are proved, but not that the planner follows them.
-  The judges check that no arrival loses its place to a lesser arrival, that moves go to boxes in
-  the way and then to the oldest, and that a parcel steps aside or trades places for another if it
-  can. They also check that no parcel waits for a lesser one's move or new place, unless that was
-  out of a compartment which suits it, or is what took a locker from its owner. Another judge checks
-  that a parcel from a compartment that's out of order loses no place or locker to a lesser arrival,
-  unless it has no move. Longer chains of moves have only examples.
+- **Who gets scarce room and moves.** Longer chains of moves have only examples. The judges check
+  these:
+  - No arrival loses its place to a lesser arrival. A parcel that has to leave a compartment that's
+    out of order loses no place or locker to one either, unless there's no move for it.
+  - Moves go to long-uncollected boxes that are in the way, and then to the oldest.
+  - A parcel steps aside or trades places for another if it can.
+  - No parcel waits because a lesser one was moved out of a compartment. NOTES.md gives the two
+    exceptions.
 - **Which compartment is chosen.** A judge checks that no parcel is sent to a low door while the
   plan leaves room for it, or its stack, behind a higher one of the same kind. The other
   preferences have only examples.
@@ -222,5 +233,7 @@ The rest is only tested, by examples and by judging the plans for generated days
   it's left old or wholly new is tested with simulated crashes, power cuts and a failing disk, and
   with two runs at once. That a room saved before there was an `out_of_order` still opens has an
   example, and the compiler checks the day's type against those in saved/.
-- That an arrival's fields are copied to its parcel, and that the command passes on its options.
+- **Handing things on.** That an arrival's fields are copied to its parcel, that `run_day` gives
+  `make_plan` the day's own compartments, households and settings, and that the command passes on
+  its options and saves the day that `run_day` returns.
 - Combining stacks, reading the JSON, the command's exit codes, and a 1,000-parcel day.

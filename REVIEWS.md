@@ -104,3 +104,83 @@ These were all seen. They look deliberate, or are known gaps, but could hurt som
   would have taken it. NOTES.md doesn't say whether it should compete by rank.
 - **A very large day can take twice README.md's "up to 40 s".** 2,000 parcels and 500 compartments,
   a fifth of them out of order, took 85 s with a limit of 1,000 moves, and 9 s with one of 100.
+
+## 2027-01-07, a second review, at 6568201
+Two more bugs were found. The code hasn't changed since the review above, so its three still stand.
+
+### What was tried
+- 430,000 small generated days, each compared with its twins: one arrival fewer, one move fewer, a
+  second run, or a broken compartment's parcels starting at the desk. That last gave bug 5. The
+  other differences that were read came from the greedy rules in NOTES.md, or from what's listed
+  here.
+- The library, from a test that isn't committed: days built in code, a known packing with every
+  parcel tied, and the steps one at a time against `run_day`. All were right.
+- Repeated options, replayed changes, a wrong year, saving to standard output or to the file that
+  the plan is printed to, a byte-order mark, nulls, and names in other scripts.
+- 1,500 days of 240 or 400 parcels, from thin envelopes to boxes, with 3 to 200 households and up to
+  half of the room out of order. None panicked, and the slowest took about 1 s.
+
+### Bug 4: with two files of changes, the first is dropped without a word
+tmp/late.json has a delivery from Thursday evening, which she enters along with Friday's changes.
+
+    {"date": "2027-01-07",
+     "arrivals": [{"id": "insulin", "household": "1A", "size": "10x10x5", "chilled": true}]}
+
+    tmp/main examples/thursday.json --save tmp/room.json
+    tmp/main tmp/room.json --changes tmp/late.json --changes examples/friday-changes.json \
+      --save tmp/room.json
+
+**Right:** either both are applied, or the run is refused with exit 2 and saves nothing, as it is
+for two days' files. SPEC.md says that every parcel has a location or is listed as unplaced, and
+that chilled goods are cold or flagged. Many commands let the last of a repeated option win, but
+here that loses parcels, and neither README.md nor `--help` warns of it.
+
+**Seen:** exit 0, and no warning. The insulin isn't in the plan, the notices or the saved room.
+Giving tmp/late.json afterward is refused for its earlier date. The first file needn't even exist.
+
+### Bug 5: a stack from a broken locker is split over two lockers, and a neighbor gets none
+    {"date": "2027-01-07",
+     "compartments": [
+      {"id": "L1", "kind": "locker", "size": "30x30x40", "door_height": 150, "out_of_order": true},
+      {"id": "L2", "kind": "locker", "size": "30x30x20", "door_height": 150},
+      {"id": "L3", "kind": "locker", "size": "30x30x20", "door_height": 150},
+      {"id": "L4", "kind": "locker", "size": "30x30x40", "door_height": 150}],
+     "households": [{"id": "A"}, {"id": "B"}, {"id": "C"}],
+     "parcels": [
+      {"id": "boots", "household": "A", "size": "30x30x20", "arrived": "2027-01-06",
+       "location": "L1"},
+      {"id": "books", "household": "A", "size": "30x30x20", "arrived": "2027-01-06",
+       "location": "L1"},
+      {"id": "lamp", "household": "B", "size": "30x30x20", "arrived": "2027-01-07"},
+      {"id": "toys", "household": "C", "size": "30x30x20", "arrived": "2027-01-07"}]}
+
+**Right:** the boots and the books go to L4, the lamp to L2 and the toys to L3, for the same two
+moves. SPEC.md "stacks those for one household where they fit", and the ticket places a leaving
+parcel "by the usual preferences". If A's parcels start at the desk, that's the very plan that's
+printed. NOTES.md excuses two lockers only when a large one "comes free and nobody is waiting for
+it".
+
+**Seen:** the boots go `L1 -> L2`, the books `L1 -> L3` and the lamp in L4. The toys are unplaced,
+with `no room`, and a second run leaves them so. The stack is split even with no arrivals and L4
+left empty. So is one that leaves a locker that's out of reach.
+
+### For the owner to decide
+These were all seen, and aren't in the list above.
+- **No other project can add the library.** `stet add` refuses the project's folder and src/ ("None
+  of the source's modules is marked `pub module`"), and an import by path from outside is refused
+  too. README.md's examples work only beside the source, and it doesn't say so.
+- **Goods that have been warm for days take the fridge from fresh ones.** At equal value, fish that
+  had spent four days on a shelf got the last cold place, and that day's milk stayed at the desk.
+  The fish's notice said only "now in F. It was in S.", with no warning.
+- **A wrong year in the changes locks the saved room.** With 2072 for 2027, every move went to the
+  back room, and that was saved over the real locations. The right date is then refused. So is the
+  room with its `date` mended, since `moves_made` and `told` have the wrong year too.
+- **A needless move can hold up a repair.** A's 10 cm parcel was moved from a 60 cm locker to a 20
+  cm one, to let in A's arrivals of 20 and 40 cm. That was the only move, so B's parcel stayed in a
+  broken locker beside an empty shelf. With `--max-moves 0`, all of A's got lockers anyway.
+- **A parcel waits at the desk beside an empty shelf,** if it only fits the locker and a small one
+  that's worth 1 more has that. NOTES.md's rule on losing a locker causes this.
+- **Any `reach` outranks any value,** even if it's above every door. Such a household's socks got
+  the last locker, and a neighbor's laptop stayed at the desk.
+- **Changes that are run again bring back a parcel** that has been collected since, on the same
+  date. It's given a place, and its household gets a notice.

@@ -250,3 +250,78 @@ test "a parcel that's left in a compartment that's out of order has the note" wi
       .contains("P1      1A   L1     20x30x10  OUT OF REACH; L1 is out of order\n")
   })
 }
+
+const empty_room = """
+  \{
+    "date": "2027-01-07",
+    "compartments": [
+      \{"id": "L1", "kind": "locker", "size": "30x30x30", "door_height": 150},
+      \{"id": "Fridge", "kind": "fridge", "size": "40x30x30", "door_height": 150}
+    ],
+    "households": [\{"id": "A"}, \{"id": "B"}, \{"id": "C"}],
+    "parcels": []
+  }
+  """
+
+const late_changes = """
+  \{
+    "date": "2027-01-07",
+    "arrivals": [
+      \{"id": "insulin", "household": "A", "size": "10x10x10", "chilled": true}
+    ]
+  }
+  """
+
+const friday_changes = """
+  \{
+    "date": "2027-01-08",
+    "arrivals": [
+      \{"id": "books", "household": "B", "size": "20x20x20"}
+    ]
+  }
+  """
+
+const late_plan = """
+  Plan for 2027-01-07: 0 to move (limit 10), 1 to put away, 0 unplaced
+
+  PUT AWAY
+    parcel   for  place   WxDxH     note
+    insulin  A    Fridge  10x10x10
+
+  PICKUP NOTICES
+  To A: You have 1 parcel.
+    insulin: in Fridge.
+
+  """
+
+fn with_two_deliveries(scene: fn()) {
+  with_tool(() => {
+    write_file("room.json", empty_room)
+    write_file("late.json", late_changes)
+    write_file("friday.json", friday_changes)
+    scene()
+  })
+}
+
+test "two files of changes are refused, and the first can then be given alone" with scenarios {
+  with_two_deliveries(() => {
+    result = run_command("room.json --changes late.json --changes friday.json --save room.json")
+    expect result.exit_code == 2 and result.stdout == "" and result.stderr.contains("--changes")
+    expect read_file("room.json") == empty_room
+
+    expect run_command("room.json --changes late.json --save room.json")
+      == CommandResult { stdout: late_plan }
+  })
+}
+
+test "no option may be given twice, however it's written and wherever it comes" with scenarios {
+  with_two_deliveries(() => {
+    (option, value) =
+      each(("--changes", "late.json"), ("--save", "next.json"), ("--max-moves", "1"))
+    again = "{option}{each(" ", "=")}{value}"
+    once = "room.json --changes friday.json --save room.json --max-moves 1"
+    result = run_command(each("{again} {once}", "{once} {again}"))
+    expect result.exit_code == 2 and result.stdout == "" and result.stderr.contains(option)
+    expect read_file("room.json") == empty_room and read_file("next.json") is none
+  })
+}

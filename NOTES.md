@@ -29,6 +29,7 @@
     as it was or wholly new.
 13. No parcel is ever sent to a compartment that's out of order.
 14. The rooms that I've already saved still open.
+15. A run that succeeds has used every file of changes that I gave it.
 
 ## Other rules that a user would notice
 - A move is carrying a parcel that already has a location to another one. Putting away a parcel from

@@ -35,7 +35,8 @@ The first of those plans begins like this, and goes on to the parcels that stay 
 
 WxDxH is how to turn the parcel. The exit code is 0 for a plan, even one with unplaced parcels, 1
 for a day or changes that are refused, 2 for a wrong option or an unreadable file, and 3 if output
-was lost or saving failed. If the reader of a pipe goes away, it's 141.
+was lost or saving failed. If the reader of a pipe goes away, it's 141. An option that's given twice
+is wrong, so give each file of changes a run of its own.
 
 ## Two days in a row
 `--save FILE` writes the day as the plan leaves it, and `--changes FILE` says what has come and gone
@@ -236,4 +237,5 @@ The rest is only tested, by examples and by judges that check generated days' pl
 - **Handing things on.** That an arrival's fields are copied to its parcel, that `run_day` gives
   `make_plan` the day's own compartments, households and settings, and that the command passes on
   its options and saves the day that `run_day` returns.
+- That a repeated option is refused, so that no file of changes is skipped.
 - Combining stacks, reading the JSON, the command's exit codes, and a 1,000-parcel day.

@@ -67,7 +67,8 @@ fn main() -> u8 {
   claim before save(_, _, _) { print returned _ }
   claim never uses files except [files.read, save]
 
-  options = cli.read<Options>("package-room") catch e { return cli.report(e) }
+  // If the last of two --changes won, the first one's parcels would be lost without a word.
+  options = cli.read<Options>("package-room", reject_repeats: true) catch e { return cli.report(e) }
 
   // This comes before the day is read, so that no change to it can slip in between the two.
   original = options.save.map(file => look_at(file.path()))

@@ -251,3 +251,84 @@ test "chilled goods leave a broken fridge, which doesn't count for an arrival" w
     expect run_command("", input: fridges) == CommandResult { stdout: fridges_plan }
   })
 }
+
+const stuck = """
+  \{
+    "date": "2027-01-07",
+    "compartments": [
+      \{"id": "L1", "kind": "locker", "size": "30x30x30", "door_height": 150,
+       "out_of_order": true},
+      \{"id": "L2", "kind": "locker", "size": "30x30x30", "door_height": 150}
+    ],
+    "households": [\{"id": "A"}, \{"id": "B"}, \{"id": "C"}],
+    "parcels": [
+      \{"id": "books", "household": "A", "size": "20x20x20", "arrived": "2027-01-06", "value": 30,
+       "location": "L1", "told": "2027-01-06"},
+      \{"id": "lamp", "household": "B", "size": "20x20x20", "arrived": "2027-01-06", "value": 50,
+       "location": "L2", "told": "2027-01-06"}
+    ]
+  }
+  """
+
+const stuck_plan = """
+  Plan for 2027-01-07: 0 to move (limit 10), 0 to put away, 0 unplaced
+
+  STAYING
+    parcel  for  place  WxDxH     note
+    lamp    B    L2     20x20x20
+    books   A    L1     20x20x20  L1 is out of order
+
+  PICKUP NOTICES
+  To A: You have 1 parcel.
+    books: in L1. L1 is out of order, so ask at the desk.
+
+  """
+
+test "a household is told that its parcel stays in a broken locker" with scenarios {
+  with_tool(() => {
+    expect run_command("", input: stuck) == CommandResult { stdout: stuck_plan }
+  })
+}
+
+const no_moves = """
+  \{
+    "date": "2027-01-07",
+    "compartments": [
+      \{"id": "L1", "kind": "locker", "size": "30x30x30", "door_height": 150,
+       "out_of_order": true},
+      \{"id": "Fridge", "kind": "fridge", "size": "40x30x30", "door_height": 150,
+       "out_of_order": true}
+    ],
+    "households": [\{"id": "A", "reach": 120}, \{"id": "B"}],
+    "parcels": [
+      \{"id": "boots", "household": "A", "size": "20x20x20", "arrived": "2026-12-28",
+       "location": "L1", "told": "2027-01-06"},
+      \{"id": "milk", "household": "B", "size": "10x10x10", "arrived": "2027-01-06",
+       "chilled": true, "location": "Fridge", "told": "2027-01-06"}
+    ],
+    "max_moves": 0
+  }
+  """
+
+const no_moves_plan = """
+  Plan for 2027-01-07: 0 to move (limit 0), 0 to put away, 0 unplaced
+
+  STAYING
+    parcel  for  place   WxDxH     note
+    milk    B    Fridge  10x10x10  NOT COLD: COLLECT NOW; Fridge is out of order
+    boots   A    L1      20x20x20  OUT OF REACH; uncollected for 10 days; L1 is out of order
+
+  PICKUP NOTICES
+  To B: COLLECT NOW, chilled goods aren't cold. You have 1 parcel.
+    milk: in Fridge. It's chilled and not in a fridge that works. Fridge is out of order, so ask at the desk.
+
+  To A: You have 1 parcel.
+    boots: in L1. It has waited 10 days. L1 is out of order, so ask at the desk.
+
+  """
+
+test "the breakdown comes last in a parcel's line, in place of a high door" with scenarios {
+  with_tool(() => {
+    expect run_command("", input: no_moves) == CommandResult { stdout: no_moves_plan }
+  })
+}

@@ -38,11 +38,12 @@ pub fn run_day(day: Day, changes: Changes, max_moves: Count? = none) -> Run {
       and (moves == 0 or total <= (max_moves else day.max_moves))
   }
 
-  // A household is told of a parcel that arrives, changes place, is warm or is out of reach.
+  // A household is told of a parcel that arrives, changes place, is warm, is out of reach or is
+  // left in a compartment that's out of order.
   claim if succeeds {
     notices = pickup_notices(result.plan)
     every outcome in result.plan.outcomes {
-      if must_be_told(outcome, changes) {
+      if must_be_told(outcome, day, changes) {
         any notice in notices {
           notice.household == outcome.parcel.household and notice.parcels.has(outcome)
         }
@@ -56,7 +57,7 @@ pub fn run_day(day: Day, changes: Changes, max_moves: Count? = none) -> Run {
 
   // Without this step, the proof that everyone is told takes a long search.
   prove every outcome in plan.outcomes {
-    if must_be_told(outcome, changes) { calls_for_notice(outcome) }
+    if must_be_told(outcome, day, changes) { calls_for_notice(outcome) }
   }
 
   to_save = day_after(changed, plan)
@@ -126,9 +127,12 @@ proof fn same_extent(outcomes: [Outcome], parcels: [Parcel], compartment: Compar
   }
 }
 
-spec fn must_be_told(outcome: Outcome, changes: Changes) -> Bool {
+spec fn must_be_told(outcome: Outcome, day: Day, changes: Changes) -> Bool {
   (any arrival in changes.arrivals { arrival.id == outcome.parcel.id })
     or outcome.location != outcome.parcel.location
     or outcome.must_collect_now
     or outcome.is_out_of_reach
+    or any compartment in day.compartments {
+      compartment.is_out_of_order and is_in(outcome, compartment)
+    }
 }

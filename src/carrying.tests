@@ -3,7 +3,7 @@ import json
 import random
 import time
 import ./changes { Arrival }
-import ./judging { can_hold, each_day, held_in, is_too_high, is_warm, random_day }
+import ./judging { can_hold, each_day, held_in, is_in_broken, is_too_high, is_warm, random_day }
 import ./samples { compartment, day_of, days_ago, parcel, today }
 
 test "only the locations, the moves and the parcels in notices are brought up to date" {
@@ -90,6 +90,7 @@ test "nothing is lost, repeated or over the limit in a series of runs" (seed: u3
           or was.location != now.location
           or is_warm(after, now)
           or is_too_high(after, now)
+          or is_in_broken(after, now)
           or ((now.location is none or is_stale) and is_due(before, was, date)) {
         with_news.add(now.household)
       }

@@ -46,6 +46,7 @@ pub spec fn calls_for_notice(outcome: Outcome) -> Bool {
     or outcome.location != outcome.parcel.location
     or outcome.must_collect_now
     or outcome.is_out_of_reach
+    or (outcome.was_in_out_of_order and outcome.location is not none)  // whether it stays or goes
     or ((outcome.location is none or outcome.is_stale) and not outcome.was_told_lately)
 }
 

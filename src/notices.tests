@@ -96,7 +96,10 @@ test "chilled goods that are left in a broken fridge are urgent, but not those t
   )
   expect pickup_notices(make_plan(sample)).map(notice => "{notice}") == [
     "To B: COLLECT NOW, chilled goods aren't cold. You have 1 parcel.\n"
-      + "  P1: in F1. It's chilled and not in a fridge that works.\n",
+      + "  P1: in F1. It's chilled and not in a fridge that works."
+      + " F1 is out of order, so ask at the desk.\n",
     "To A: You have 1 parcel.\n  P0: now in F2. It was in F1.\n",
+    "To W: You have 1 parcel.\n"
+      + "  dry, and with no door in reach: in F1. F1 is out of order, so ask at the desk.\n",
   ]
 }

@@ -132,7 +132,12 @@ fn notice_line(sample: Day, before: Parcel, after: Parcel) -> Text {
   }
 
   if is_overdue(after) { line.add(" It has waited {age(after)} days.") }
-  if is_too_high(sample, after) { line.add(" That's too high for you, so ask at the desk.") }
+  if is_in_broken(sample, after) and after.location is some(name) {
+    line.add(" {name} is out of order, so ask at the desk.")
+  } else if is_too_high(sample, after) {
+    line.add(" That's too high for you, so ask at the desk.")
+  }
+
   if after.location == "back room" { line.add(" Ask at the desk.") }
   line
 }
@@ -150,7 +155,10 @@ test "a household with news is told where all its parcels are, and no others" (s
     has_news = is_urgent or own.any(index => {
       parcel = after[index]
       is_unchanged = parcel.location is not none and parcel == sample.parcels[index]
-      not is_unchanged or is_too_high(sample, parcel) or is_overdue(parcel)
+      not is_unchanged
+        or is_too_high(sample, parcel)
+        or is_in_broken(sample, parcel)
+        or is_overdue(parcel)
     })
 
     received = notices.filter(notice => notice.starts_with("To {household.id}: "))

@@ -1,14 +1,7 @@
 # Notes
 
 ## Open questions about the spec
-- **What if a compartment that's out of order can't be emptied,** for want of room or of moves?
-  Rules 4 and 6 come first, so the parcel stays there, with its note, and each later run tries
-  again. That alone doesn't cause a notice, though the resident may not be able to open the door.
-- **Is a fridge that's out of order still cold?** Taken to be warm, by rule 3, even if only its door
-  has failed. Chilled goods that can't go to another fridge stay in it, flagged, and the notice says
-  that they're "not in a fridge that works".
-- **Should a long-uncollected box in such a compartment get a scarce move before an older one?** "As
-  it does now" is taken to mean no, so that box can hold up the repair.
+None.
 
 ## Rules that must always hold
 1. Nobody opens a locker and finds another household's parcel.
@@ -30,6 +23,7 @@
 13. No parcel is ever sent to a compartment that's out of order.
 14. The rooms that I've already saved still open.
 15. A run that succeeds has used every file of changes that I gave it.
+16. If my parcel is left in a compartment that's out of order, I'm always told so.
 
 ## Other rules that a user would notice
 - A move is carrying a parcel that already has a location to another one. Putting away a parcel from
@@ -63,6 +57,11 @@
 - A stored parcel that's warm, out of reach or in a compartment that's out of order is moved at its
   rank, if room and moves allow. Otherwise it's flagged where it is. So an arrival that outranks it
   can take the last place, and a stack can be left half moved.
+- If a compartment that's out of order can't be emptied, for want of room or of moves, rules 4 and 6
+  come first. The parcel stays there, and each later run tries again.
+- A fridge that's out of order is taken to be warm, even if only its door has failed. Chilled goods
+  that can't go to another fridge stay in it, flagged, and the notice says that they're "not in a
+  fridge that works".
 - A parcel that leaves a compartment that's out of order competes for lockers as an arrival does, so
   it isn't sent to a shelf while a lesser arrival gets a locker that it could have had.
 - If room opens up after a waiting parcel's turn, the moves of lesser parcels are called off for it,
@@ -70,15 +69,16 @@
   locker whose owner went to a shelf.
 - A box is long-uncollected from `back_room_after_days` after it arrived, wherever it has been and
   whoever it's for. Moves go first to boxes that are in the way, the largest of those first, and
-  then to the oldest. One at the desk goes to the back room without using a move.
+  then to the oldest. One at the desk goes to the back room without using a move. Being in a
+  compartment that's out of order gets a box its move no sooner, so it can hold up the repair.
 - Chilled goods are never long-uncollected. They keep their place in the fridge however old they
   are, and their household gets no reminder for them.
 - The back room never fills up, and isn't an overflow for new parcels. Only chilled goods are
   brought back from it.
 - A household gets one notice, listing all its parcels, if any is among the `arrivals`, changes
-  place, or is warm or out of reach. So it does if one stays at the desk, or is long-uncollected and
-  stays where it is, unless that one's `told` is fewer than `remind_after_days` days ago. Urgent
-  notices come first.
+  place, is warm or out of reach, or is left in a compartment that's out of order. So it does if one
+  stays at the desk, or is long-uncollected and stays where it is, unless that one's `told` is fewer
+  than `remind_after_days` days ago. Urgent notices come first, and only warm goods make one urgent.
 - Saving sets `told` for every parcel that a notice lists, and not just the one that caused it.
 - A saved day keeps its values, but is laid out afresh, and spells out defaults that were left out,
   such as `max_moves`.

@@ -102,8 +102,10 @@ plan would have had this.
       books   2B   L1 -> L3  22x30x12  L1 is out of order
 
 These moves count toward the limit. A parcel for which there's no move or no place is listed under
-STAYING, with the same note, so look there before the repair. Chilled goods that are left in such a
-fridge are flagged for immediate pickup.
+STAYING, with the same note, so look there before the repair. Its household gets a notice on every
+run, in which its line ends with `L1 is out of order, so ask at the desk.` That takes the place of
+any sentence about a door that's too high. Chilled goods that are left in such a fridge are flagged
+for immediate pickup.
 
 ## A day
 A day is one JSON object, as in [examples/thursday.json](examples/thursday.json). Lengths are whole
@@ -190,11 +192,11 @@ These are proved of every plan that it returns, and stated in src/promises.stet:
   that scarce room and moves go by rank,** and REVIEWS.md has three days on which they don't.
 
 These are proved of `pickup_notices`, and stated in src/notices.stet:
-- A parcel is in a notice if it's among the changes' `arrivals`, changes place, is warm or is out of
-  reach. So is one that's unplaced or long-uncollected, unless its `told` is fewer than
-  `remind_after_days` days ago.
-- Nothing else causes a notice. So there's none just for being left in a compartment that's out of
-  order, or for a courier's delivery that's written into the day and not into the changes.
+- A parcel is in a notice if it's among the changes' `arrivals`, changes place, is warm, is out of
+  reach or is left in a compartment that's out of order. So is one that's unplaced or
+  long-uncollected, unless its `told` is fewer than `remind_after_days` days ago.
+- Nothing else causes a notice. So there's none for a courier's delivery that's written into the day
+  and not into the changes.
 - A notice has all of its household's parcels and no others, as the plan leaves them.
 - A notice's text opens with COLLECT NOW just when one of its parcels is flagged for that.
 
@@ -205,8 +207,9 @@ These are proved of `run_day` and its steps, and stated in src/carrying.stet and
   and in order, where the plan puts it. Nothing else changes but the date, `moves_made` and `told`.
 - No run takes the date's total of moves past the limit, or past `--max-moves` if that's given. The
   new total is in the day to be saved, so a run that isn't saved doesn't count toward the next.
-- A household gets a notice of each parcel that's among the `arrivals`, changes place, is warm or is
-  out of reach.
+- A household gets a notice of each parcel that's among the `arrivals`, changes place, is warm, is
+  out of reach or is left in a compartment that's out of order. The sentence that names that
+  compartment is only tested.
 - `day_after` sets `told` for just the parcels that the notices list.
 
 `Day.to_json` is proved to write JSON that stands for that very day. The command is proved to write

@@ -73,7 +73,7 @@ fn by_household(outcomes: [Outcome]) -> List<Notice> {
 
 fn is_news(outcome: Outcome) -> Bool {
   if outcome.is_arrival or outcome.must_collect_now or outcome.is_out_of_reach { return true }
-  if outcome.location != outcome.parcel.location { return true }
+  if outcome.location != outcome.parcel.location or outcome.is_stranded() { return true }
   if outcome.was_told_lately { return false }
   outcome.action() is :leave_unplaced or outcome.is_stale
 }
@@ -108,7 +108,12 @@ fn directions(outcome: Outcome) -> Text {
     text.add(" It has waited {outcome.days_waited.with_noun("day", "days")}.")
   }
 
-  if outcome.is_out_of_reach { text.add(" That's too high for you, so ask at the desk.") }
+  if outcome.is_stranded() and outcome.location is some(name) {
+    text.add(" {name} is out of order, so ask at the desk.")
+  } else if outcome.is_out_of_reach {
+    text.add(" That's too high for you, so ask at the desk.")
+  }
+
   if outcome.location is some(name) and name == back_room_name { text.add(" Ask at the desk.") }
   text
 }

@@ -481,3 +481,21 @@ test "a parcel that has to leave gets a locker that opens up before a lesser arr
   ]
   expect places(copy room, copy parcels) == "shelf high desk low narrow"
 }
+
+test "a locker that opens up goes by rank, whatever the two parcels have to leave" {
+  high = Compartment { ..large(), id: "high" }
+  room = [
+    compartment("low", :locker, "30x30x40", door: 90),
+    compartment("shelf", :shelf, "60x30x30", door: 90),
+    broken(Compartment { ..large(), id: "first" }),
+    broken(Compartment { ..large(), id: "second" }),
+    high,
+    Compartment { ..high, id: "higher" },
+  ]
+  towels = parcel("towels", "W", "30x30x40", at: each(none, "first", "high"), value: 20)
+  computer = parcel("computer", "X", "30x30x40", at: each(none, "second", "higher"), value: 1200)
+
+  // The computer settles for the shelf, and then the socks make way for the towels.
+  socks = parcel("socks", "W", box, at: "low", value: 5)
+  expect places(copy room, [socks, towels, computer]) == "shelf shelf low"
+}

@@ -123,6 +123,53 @@ pub fn chained_days(seed: u32) -> List<Day> {
   days
 }
 
+// A small room in which many parcels have to move. There are few households, and every box fills
+// its compartment's cross section, so that stacks form and one parcel often fits where another did.
+fn unsettled_day(edit rng: random.Rng) -> Day {
+  var compartments = List<Compartment>()
+  kinds: [Kind; 7] = [:locker, :locker, :locker, :locker, :shelf, :shelf, :fridge]
+  for number in 0..3 + rng.below(5) {
+    (kind, length) = (kinds[rng.below(7)], pick(edit rng, [2, 2, 4, 4, 6]))
+    inside = if kind is :locker { "9x9x{length}" } else { "{length}x9x9" }
+    compartments.push(samples.compartment("C{number}", kind, inside, pick(edit rng, [90, 90, 150])))
+  }
+
+  var sample = day_of(copy compartments, [], pick(edit rng, [1, 2, 3, 20, 20]))
+  stored_count = 2 + rng.below(7)
+  for number in 0..stored_count + rng.below(4) {
+    var parcel = samples.parcel(
+      "P{number}",
+      sample.households[pick(edit rng, [0, 1, 4, 5])].id,
+      "9x9x{pick(edit rng, [1, 2, 2, 2, 4])}",
+      value: rng.below(20),
+      age: pick(edit rng, [1, 1, 1, 1, 1, 1, 1, 7]),
+      chilled: rng.below(if number < stored_count { 8 } else { 3 }) == 0,
+    )
+
+    if number < stored_count {
+      compartment = compartments[rng.below(compartments.size)]
+      held = held_in(compartment, sample.parcels)
+      if compartment.kind is :locker and held.first() is some(first) {
+        parcel.household = first.household
+      }
+
+      if not can_hold(compartment, held + [parcel]) { continue }
+      parcel.location = compartment.id
+    }
+
+    sample.parcels.push(parcel)
+  }
+
+  sample
+}
+
+pub fn unsettled_days(seed: u32) -> List<Day> {
+  var rng = random.new(seed), days = List<Day>()
+  for _ in 0..100 { days.push(unsettled_day(edit rng)) }
+  for index in 0..50 { days.push(with_breakdowns(edit rng, days[index])) }
+  days
+}
+
 // A test that calls this runs four times: for each kind of day, with and without breakdowns.
 pub fn each_day(seed: u32) -> Day {
   var rng = random.new(seed)

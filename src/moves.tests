@@ -3,7 +3,7 @@
 import ./day { Compartment, Day, Parcel }
 import ./judging {
   can_hold, carried_out, chained_days, compartment_of, full_days, held_in, is_overdue, is_suitable,
-  merit, is_in_broken, is_too_high, is_warm,
+  merit, is_in_broken, is_too_high, is_warm, unsettled_days,
 }
 
 // A day, and its parcels as the plan leaves them.
@@ -239,6 +239,53 @@ test "no parcel waits for room that a lesser one was moved into, and could give 
         if not can_hold(origin, plan.rivals(parcel, origin) + [other]) { continue }
         staying = plan.rivals(parcel, taken).filter(each => each.id != other.id)
         expect not can_hold(taken, staying + [parcel])
+      }
+    }
+  }
+}
+
+// The parcel's record from before the plan.
+fn Planned.before(self, parcel: Parcel) -> Parcel {
+  @day.parcels.first_where(each => each.id == parcel.id) else panic("it's one of the day's")
+}
+
+// Whether the parcel started at the desk or in a broken compartment, and so could wait there.
+fn Planned.could_wait(self, parcel: Parcel) -> Bool {
+  @is_arrival(parcel) or is_in_broken(@day, @before(parcel))
+}
+
+fn Planned.had_to_be_placed(self, parcel: Parcel) -> Bool {
+  not is_overdue(parcel) and (@could_wait(parcel) or is_too_high(@day, @before(parcel)))
+}
+
+test "no parcel is denied a place, or a locker, for a lesser one that could wait" (seed: u32) {
+  for plan in (full_days(seed) + unsettled_days(seed)).map(planned) {
+    for parcel in plan.after.filter(each => plan.had_to_be_placed(each)) {
+      if plan.move_cost(parcel) > plan.moves_left() { continue }
+      is_on_shelf = compartment_of(plan.day, parcel)?.kind == :shelf
+      for compartment in plan.day.compartments.filter(each => is_suitable(each, parcel)) {
+        if plan.is_in_need(parcel) or (is_on_shelf and compartment.kind is :locker) {
+          entitled = held_in(compartment, plan.after)
+            .filter(each => not plan.could_wait(each) or merit(each) >= merit(parcel))
+          expect not can_hold(compartment, entitled + [parcel])
+        }
+      }
+    }
+  }
+}
+
+test "no parcel gets a shelf if it could trade with lesser ones sent to a locker" (seed: u32) {
+  for plan in (full_days(seed) + unsettled_days(seed)).map(planned) {
+    for parcel in plan.after.filter(each => plan.had_to_be_placed(each)) {
+      shelf = compartment_of(plan.day, parcel) else continue
+      if shelf.kind is not :shelf or plan.is_in_need(parcel) { continue }
+      for locker in plan.day.compartments.filter(each => each.kind is :locker) {
+        held = held_in(locker, plan.after)
+        for coming in held.map(each => List.filled(1, each)) + [held] {
+          if coming.all(each => plan.had_to_be_placed(each) and plan.move_cost(each) == 0) {
+            expect not plan.could_trade(parcel, [parcel], shelf, coming, locker)
+          }
+        }
       }
     }
   }

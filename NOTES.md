@@ -62,8 +62,10 @@ None.
 - A fridge that's out of order is taken to be warm, even if only its door has failed. Chilled goods
   that can't go to another fridge stay in it, flagged, and the notice says that they're "not in a
   fridge that works".
-- A parcel that leaves a compartment that's out of order competes for lockers as an arrival does, so
-  it isn't sent to a shelf while a lesser arrival gets a locker that it could have had.
+- A parcel that leaves a compartment that's out of order competes for room as an arrival does. It
+  takes a locker from a lesser one, and gives one up to a better one, even if it then has to stay.
+- A parcel that leaves a door that's out of reach claims a locker in the same way. But it only gives
+  up its new locker by trading it for the better parcel's shelf, so it isn't left out of reach again.
 - If room opens up after a waiting parcel's turn, the moves of lesser parcels are called off for it,
   unless that would put them back in a compartment that suits it, or leave a lesser parcel in a
   locker whose owner went to a shelf.

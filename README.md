@@ -221,8 +221,10 @@ The rest is only tested, by examples and by judges that check generated days' pl
   cover a call that fails such a check. The tests include the largest numbers that a day can have.
 - **Who gets scarce room and moves.** Longer chains of moves have only examples. The judges check
   these:
-  - No arrival loses its place to a lesser arrival. A parcel that has to leave a compartment that's
-    out of order loses no place or locker to one either, unless there's no move for it.
+  - A parcel that arrives, or has to leave a compartment that's out of order or out of reach, loses
+    no place or locker to a lesser one from the desk or from a compartment that's out of order,
+    unless there's no move for it. Nor does it get a shelf if it could trade that for the locker of
+    lesser ones from out of reach.
   - Moves go to long-uncollected boxes that are in the way, and then to the oldest.
   - A parcel steps aside or trades places for another if it can.
   - No parcel waits because a lesser one was moved out of a compartment. NOTES.md gives the two

@@ -132,9 +132,20 @@ pub fn Inventory.is_out_of_order(self, place: Place) -> Bool {
   place is :inside(at) and @day.compartments[at].is_out_of_order
 }
 
-// Whether the parcel starts at the desk, or in a compartment that has to be emptied.
+// Whether the parcel starts at the desk, or in a compartment that it has to leave.
 pub fn Inventory.needs_new_place(self, parcel: Size) -> Bool {
+  @can_be_sent_back(parcel) or @is_too_high(parcel, @origins[parcel])
+}
+
+// Whether the parcel starts at the desk or in a compartment that's out of order. Nothing else is
+// given its room there, so it can always wait in it.
+pub fn Inventory.can_be_sent_back(self, parcel: Size) -> Bool {
   not @was_stored(parcel) or @is_out_of_order(@origins[parcel])
+}
+
+// Where the parcel goes when it gives way to another.
+pub fn Inventory.fallback(self, parcel: Size) -> Place {
+  if @is_stale(parcel) { :back_room } else { @origins[parcel] }
 }
 
 // Whether the parcel is chilled, and this place isn't a fridge that works.

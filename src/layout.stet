@@ -118,6 +118,10 @@ pub fn Layout.place_of(self, parcel: Size) -> Place { @contents.spots[parcel].pl
 
 pub fn Layout.unplaced_count(self) -> Int { @contents.spots.count(spot => spot.place is :desk) }
 
+pub fn Layout.stranded_count(self) -> Int {
+  @contents.spots.count(spot => @inventory().is_out_of_order(spot.place))
+}
+
 pub fn Layout.kind_of(self, at: Size) -> Kind { @inventory().day.compartments[at].kind }
 
 pub fn Layout.is_empty_locker(self, at: Size) -> Bool {

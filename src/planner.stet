@@ -9,7 +9,7 @@ import ./progress {
 import ./ranking { Ranking }
 import ./search { Search, is_same_day }
 import ./tidying
-import ./trading { trade }
+import ./trading { trade, trade_up }
 
 pub fn arrange(edit layout: Layout, ranking: Ranking) {
   proved require ranking.lists_all(layout.contents.inventory.day)
@@ -120,7 +120,7 @@ fn reclaim_moves(edit layout: Layout, ranking: Ranking) -> Bool {
     wanted = want(layout, parcel)
     if wanted is :nothing { continue }
 
-    // A parcel on a shelf may claim the moves that have run out, but not another's new locker.
+    // A parcel on a shelf may only claim moves here. `improved` decides whose locker it may take.
     if wanted is :locker and layout.moves_left() > 0 { continue }
     layout = reclaimed(layout, ranking, others, parcel) else continue
     proof shortfall_falls(layout, old layout, ranking.parcels, ranking.ranks[parcel])
@@ -212,7 +212,7 @@ fn improved(layout: Layout, ranking: Ranking, parcel: Size) -> Layout? {
 
   search = Search(layout, ranking, parcel)
   if admitted(layout, ranking, search) is some(trial) { return trial }
-  if wanted is not :any_place { return none }
+  if wanted is :locker { return trade_up(layout, search) }
   search.shuffle(layout) else trade(layout, search)
 }
 

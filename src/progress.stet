@@ -8,7 +8,7 @@ import ./ranking { Ranking }
 pub type Want = nothing | locker | any_place
 
 // An arrival's shelf is only pencilled in, and so is that of a parcel from a compartment that's out
-// of order. Another stored parcel's isn't worth a move to change.
+// of order or out of reach. Another stored parcel's isn't worth a move to change.
 pub fn want(layout: Layout, parcel: Size) -> Want {
   claim Int(result) == need(layout, parcel)
 

@@ -11,7 +11,7 @@ pub type Search {
   pub readonly claimant: Size,
   // For each compartment, the parcels that have to give way to the claimant, in that order: stale
   // boxes, largest first so that each move makes all the room it can, and then the least deserving
-  // arrivals. A stale box is left out if there's no move to spare for it.
+  // of those that can be sent back. A stale box is left out if there's no move to spare for it.
   yielding: List<List<Size>>,
 }
 
@@ -47,7 +47,7 @@ pub fn Search.new(layout: Layout, ranking: Ranking, claimant: Size) -> Search {
 
 pub fn gives_way(inventory: Inventory, ranking: Ranking, parcel: Size, claimant: Size) -> Bool {
   inventory.is_stale(parcel)
-    or (not inventory.was_stored(parcel) and ranking.outranks(claimant, parcel))
+    or (inventory.can_be_sent_back(parcel) and ranking.outranks(claimant, parcel))
 }
 
 // Whether any of these compartments would be better for the claimant, if it suits it.
@@ -129,7 +129,7 @@ pub fn vacancy(layout: Layout, parcel: Size, choices: [Size]) -> Size? {
     .min_by(at => (layout.kind_of(at) is not :locker, layout.is_empty_locker(at)))
 }
 
-// Makes room by sending stale boxes to the back room, and lower-ranked arrivals back to the desk.
+// Makes room by sending stale boxes to the back room, and lesser parcels back to wait their turn.
 pub fn Search.clear(self, layout: Layout, choices: [Size]) -> Layout? {
   claim is_same_day(result, layout)
   claim if result is some(changed) and @would_gain(layout, choices) {
@@ -226,7 +226,7 @@ fn Search.dismiss(self, edit layout: Layout, parcel: Size, _from: Size, _reserve
   claim spares_betters(layout, old layout, @ranking, @claimant)
 
   gives_way(layout.inventory(), @ranking, parcel, @claimant)
-    and (layout.put(parcel, :back_room) or layout.put(parcel, :desk))
+    and layout.put(parcel, layout.inventory().fallback(parcel))
 }
 
 // Takes `occupants` out of the compartment in turn, by `evict`, until the parcel can go in. It
@@ -302,7 +302,11 @@ fn Search.make_room(
   trial
 }
 
-// The attempt that leaves the fewest parcels at the desk, and then takes the fewest moves.
+// The attempt that leaves the fewest parcels without a place, and then takes the fewest moves. One
+// that's in a compartment that's out of order has no place yet, and its move is still to come.
 pub fn cheapest<T>(choices: [T], attempt: fn(T) -> Layout?) -> Layout? {
-  choices.filter_map(attempt).min_by(layout => (layout.unplaced_count(), layout.moves))
+  choices.filter_map(attempt).min_by(layout => {
+    stranded = layout.stranded_count()
+    (layout.unplaced_count() + stranded, layout.moves + stranded)
+  })
 }

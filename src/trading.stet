@@ -2,14 +2,14 @@
 // leaves any, so in a full room only a trade will do: two compartments swap some of their parcels.
 import ./layout { Layout }
 import ./ousting { nobody_is_ousted, reinstate }
-import ./progress { helps, need, need_at, spares_betters }
+import ./progress { helps, need, need_at, need_left, spares_betters }
 import ./search { Search, cheapest, gives_way, is_same_day }
 
 // Some parcels that would move together.
 data Party {
   at: Size,  // the compartment that they'd leave room in
   parcels: List<Size>,
-  swapped: List<Size>,  // all but those that give way, and so go to the back room or the desk
+  swapped: List<Size>,  // all but those that give way, and so go to the back room or wait
 }
 
 fn party(layout: Layout, search: Search, at: Size, take parcels: List<Size>) -> Party {
@@ -31,15 +31,42 @@ pub fn trade(layout: Layout, search: Search) -> Layout? {
 
   claim if result is some(changed) { nobody_is_ousted(changed, search.ranking) }
 
+  held = holdings(layout, search)
+  choices = offers(layout, search, held)
+  if choices.is_empty() { return none }
+  others = partners(layout, search, held)
+  cheapest(choices, ours => cheapest(others, theirs => traded(layout, search, ours, theirs)))
+}
+
+// Trades the claimant's shelf for a locker that lesser parcels were sent to from out of reach. They
+// can't just be sent back, since their old place may have been given out.
+pub fn trade_up(layout: Layout, search: Search) -> Layout? {
+  claim is_same_day(result, layout)
+  claim if result is some(changed) and need(layout, search.claimant) > 0 {
+    helps(changed, layout, search.ranking, search.claimant)
+  }
+
+  claim if result is some(changed) { nobody_is_ousted(changed, search.ranking) }
+
+  :inside(shelf) = layout.place_of(search.claimant) else return none
+  ours = party(layout, search, shelf, [search.claimant])
+  others = partners(layout, search, holdings(layout, search)).filter(theirs => {
+    layout.kind_of(theirs.at) is :locker and theirs.swapped.all(parcel => {
+      layout.inventory().needs_new_place(parcel) and layout.cost_of_moving(parcel) == 0
+    })
+  })
+
+  cheapest(others, theirs => traded(layout, search, ours, theirs))
+}
+
+// What each compartment holds, the least deserving first.
+fn holdings(layout: Layout, search: Search) -> List<List<Size>> {
   var held = List.filled(search.ranking.compartments.size, List<Size>())
   for parcel in reverse search.ranking.parcels {
     if layout.place_of(parcel) is :inside(at) { held[at].push(parcel) }
   }
 
-  choices = offers(layout, search, held)
-  if choices.is_empty() { return none }
-  others = partners(layout, search, held)
-  cheapest(choices, ours => cheapest(others, theirs => traded(layout, search, ours, theirs)))
+  held
 }
 
 // What the claimant has to trade: its own place, or any of its household's lockers. It's in every
@@ -75,7 +102,7 @@ fn partners(layout: Layout, search: Search, held: [List<Size>]) -> List<Party> {
 fn traded(layout: Layout, search: Search, ours: Party, theirs: Party) -> Layout? {
   claim is_same_day(result, layout)
   claim if result is some(changed)
-      and need(layout, search.claimant) == 2
+      and need_left(layout, theirs.at) < need(layout, search.claimant)
       and ours.swapped.has(search.claimant) {
     helps(changed, layout, search.ranking, search.claimant)
   }
@@ -97,7 +124,7 @@ fn traded(layout: Layout, search: Search, ours: Party, theirs: Party) -> Layout?
     invariant spares_betters(trial, layout, search.ranking, search.claimant)
 
     if not gives_way(layout.inventory(), search.ranking, parcel, search.claimant) { continue }
-    if not trial.put(parcel, :back_room) and not trial.put(parcel, :desk) { return none }
+    if not trial.put(parcel, layout.inventory().fallback(parcel)) { return none }
   }
 
   changed = try trial.with_trade(ours.swapped, theirs.at, theirs.swapped, ours.at)

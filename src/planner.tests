@@ -499,3 +499,33 @@ test "a locker that opens up goes by rank, whatever the two parcels have to leav
   socks = parcel("socks", "W", box, at: "low", value: 5)
   expect places(copy room, [socks, towels, computer]) == "shelf shelf low"
 }
+
+test "parcels that have to move are stacked, with arrivals too, as far as the moves allow" {
+  room = [
+    broken(Compartment { ..large(), id: "old" }),
+    small(),
+    Compartment { ..small(), id: "other" },
+    large(),
+  ]
+  stack = [parcel("P0", "A", box, at: "old"), parcel("P1", "A", box, at: "old")]
+  expect places(copy room, copy stack, max_moves: 2) == "large large"
+  expect places(copy room, copy stack, max_moves: 1) == "small old"
+  expect places(copy room, [stack[0], parcel("P1", "A", box)], max_moves: 1) == "large large"
+}
+
+test "a stack that makes way for a resident stays together" {
+  room = [
+    compartment("low", :locker, "30x30x40", door: 100),
+    small(),
+    Compartment { ..small(), id: "other" },
+    large(),
+  ]
+  parcels = [
+    parcel("P0", "A", box, at: "low"),
+    parcel("P1", "A", box, at: "low"),
+    parcel("P2", "W", box),
+    parcel("P3", "B", box),
+    parcel("P4", "C", box),
+  ]
+  expect places(copy room, copy parcels) == "large large low small other"
+}

@@ -1,8 +1,8 @@
 // Plans many small, crowded days, and judges each plan by rules that are written from the spec.
-import ./day { Day, MovesMade }
+import ./day { Compartment, Day, MovesMade, Parcel }
 import ./judging {
   can_hold, carried_out, compartment_of, held_in, is_overdue, is_suitable, merit, each_day,
-  full_days, is_in_broken, is_warm, random_day, reach_of, stances_fit, turnings,
+  full_days, is_in_broken, is_warm, random_day, reach_of, stances_fit, turnings, unsettled_days,
 }
 import ./notices { pickup_notices }
 import ./plan { make_plan }
@@ -171,6 +171,51 @@ test "no parcel that has to leave loses a place, or a locker, to a lesser arriva
           entitled = held_in(compartment, after)
             .filter(other => not arrivals.has(other.id) or merit(other) >= merit(parcel))
           expect not can_hold(compartment, entitled + [parcel])
+        }
+      }
+    }
+  }
+}
+
+fn at_desk_if_broken(sample: Day, parcel: Parcel) -> Parcel {
+  if is_in_broken(sample, parcel) { Parcel { ..parcel, location: none } } else { parcel }
+}
+
+test "with moves enough, a broken compartment's parcels are placed as arrivals are" (seed: u32) {
+  for limited in full_days(seed) + unsettled_days(seed) {
+    if not limited.parcels.any(parcel => is_in_broken(limited, parcel)) { continue }
+    sample = Day { ..limited, max_moves: limited.parcels.size }
+    twin = Day { ..sample, parcels: sample.parcels.map(each => at_desk_if_broken(sample, each)) }
+    expect carried_out(sample).map(each => at_desk_if_broken(sample, each)) == carried_out(twin)
+  }
+}
+
+// How many households need a low door, and can use this one.
+fn scarcity(sample: Day, compartment: Compartment) -> Int {
+  sample.households.count(each => each.reach is some(reach) and compartment.door_height <= reach)
+}
+
+test "a household isn't sent to two lockers while one that takes it all stands idle" (seed: u32) {
+  for sample in full_days(seed) + unsettled_days(seed) {
+    after = carried_out(sample)
+
+    // As NOTES.md says, a stack may be split by a locker that comes free after its turn. So this
+    // counts those that start empty, and no household whose stale box may be leaving one.
+    lockers = sample.compartments.filter(
+      each => each.kind is :locker and held_in(each, sample.parcels).is_empty()
+    )
+    idle = lockers.filter(each => held_in(each, after).is_empty())
+    given = lockers.filter(each => not idle.has(each))
+    for index, first in given {
+      for second in given[..index] {
+        stack = held_in(first, after) + held_in(second, after)
+        if after.any(each => each.household == stack[0].household and is_overdue(each)) { continue }
+        for spare in idle.filter(each => is_suitable(each, stack[0])) {
+          if scarcity(sample, spare) > min(scarcity(sample, first), scarcity(sample, second)) {
+            continue
+          }
+
+          expect not can_hold(spare, stack)
         }
       }
     }

@@ -32,8 +32,8 @@ None.
   earlier that date, or none, and every rule about moves running out goes by that. With
   `--max-moves`, the limit is that number, for that run alone.
 - The plan is a good one, and not always the best. A parcel can be left waiting when a longer chain
-  of moves, or a trade among three compartments, would have let it in. A household's arrivals can
-  stay in two lockers when a large one comes free and nobody is waiting for it.
+  of moves, or a trade among three compartments, would have let it in. A household's parcels can be
+  sent to two lockers when a locker comes free after their turn and nobody is waiting for it.
 - Parcels rank by chilling, then need of a low door, then value, then age, then the order listed.
 - Parcels in a locker are never side by side, and those on a shelf or in a fridge are never piled.
   A stack has no order, so a printer may be listed after the laptop that it shares a locker with.
@@ -42,6 +42,8 @@ None.
   once stale boxes and lesser arrivals left. Failing that, it trades its own place, or a locker of
   its household's, for that of one parcel or of all that are in one compartment. The stack in that
   locker goes along with it.
+- A household's parcels that have to move, even just to make way, are stacked as its arrivals are,
+  and with them. No move is spent only to combine a stack.
 - Doors that fewer low-reach households can use are given out first, and then smaller compartments.
   If a higher one of the same kind comes free, a parcel or a whole stack that was being sent to a
   low one goes there instead. One that's staying isn't moved for this.

@@ -232,6 +232,10 @@ The rest is only tested, by examples and by judges that check generated days' pl
 - **Which compartment is chosen.** A judge checks that no parcel is sent to a low door while the
   plan leaves room for it, or its stack, behind a higher one of the same kind. The other
   preferences have only examples.
+- **Stacks.** A judge checks that a household isn't sent to two empty lockers while a third would
+  take it all, unless that has a scarcer low door or the household has a long-uncollected box.
+  Another checks that, with moves enough, the parcels of a compartment that's out of order are
+  placed just as if they had started at the desk.
 - **The printed text.** The tests read back each row's heading, place, WxDxH and notes, and each
   notice's directions. The reason that's given for an unplaced parcel is checked there too.
 - That an empty compartment which is out of order gives the same plan as if it weren't listed.
@@ -243,4 +247,4 @@ The rest is only tested, by examples and by judges that check generated days' pl
   `make_plan` the day's own compartments, households and settings, and that the command passes on
   its options and saves the day that `run_day` returns.
 - That a repeated option is refused, so that no file of changes is skipped.
-- Combining stacks, reading the JSON, the command's exit codes, and a 1,000-parcel day.
+- Reading the JSON, the command's exit codes, and a 1,000-parcel day.

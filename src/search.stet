@@ -3,7 +3,7 @@
 import ./inventory { Inventory }
 import ./layout { Layout, is_fair }
 import ./ousting { nobody_is_ousted, reinstate }
-import ./progress { helps, need, need_at, need_left, spares_betters }
+import ./progress { harms_nobody, helps, need, need_at, need_left, spares_betters }
 import ./ranking { Ranking }
 
 pub type Search {
@@ -72,34 +72,53 @@ pub fn Search.take_vacancy(self, layout: Layout, choices: [Size]) -> Layout? {
     every at in choices { not layout.overlooks(@claimant, at) }
   }
 
-  at = try vacancy(layout, @claimant, choices)
-  if layout.is_empty_locker(at) and @restack(layout, choices, at) is some(combined) {
+  @settle(layout, @claimant, choices)
+}
+
+// Puts the parcel in the best vacancy, or stacks it with others of its household's.
+fn Search.settle(self, layout: Layout, parcel: Size, choices: [Size]) -> Layout? {
+  claim is_same_day(result, layout)
+  claim if result is some(changed) {
+    (every other: Size {
+      other == parcel or need(changed, other) <= need(layout, other)
+    }) and any at in choices { need(changed, parcel) <= need_left(layout, at) }
+  }
+
+  claim if result is some(changed)
+      and need(layout, parcel) > 0
+      and nobody_is_ousted(layout, @ranking) {
+    nobody_is_ousted(changed, @ranking)
+  }
+
+  claim if result is none {
+    every at in choices { not layout.overlooks(parcel, at) }
+  }
+
+  at = try vacancy(layout, parcel, choices)
+  if layout.is_empty_locker(at) and @restack(layout, parcel, choices, at) is some(combined) {
     return combined
   }
 
   var trial = copy layout
-  if not trial.put(@claimant, :inside(at)) { panic("a vacancy takes its parcel") }
+  if not trial.put(parcel, :inside(at)) { panic("a vacancy takes its parcel") }
   trial
 }
 
-// In place of giving the household a second locker, `spare`, finds one that takes both the claimant
-// and a stack of that household's arrivals. It won't use up a scarcer low door to do so.
-fn Search.restack(self, layout: Layout, choices: [Size], spare: Size) -> Layout? {
+// In place of giving the household a second locker, `spare`, finds one that takes both the parcel
+// and a stack of that household's. It won't use up a scarcer low door to do so.
+fn Search.restack(self, layout: Layout, parcel: Size, choices: [Size], spare: Size) -> Layout? {
   claim is_same_day(result, layout)
-  claim if result is some(changed) and need(layout, @claimant) > 0 {
-    helps(changed, layout, @ranking, @claimant)
-  }
-
+  claim if result is some(changed) { harms_nobody(changed, layout) and need(changed, parcel) == 0 }
   claim if result is some(changed) { nobody_is_ousted(changed, @ranking) }
 
-  for stack in @own_stacks(layout) {
+  for stack in @loose_stacks(layout, parcel) {
     for at in choices {
-      if not layout.is_empty_locker(at) or layout.inventory().is_out_of_order(:inside(at)) {
+      if not layout.is_empty_locker(at) or not layout.inventory().suits(parcel, :inside(at)) {
         continue
       }
 
       if @ranking.dependents[at] > @ranking.dependents[spare] { continue }
-      combined = layout.with_all(stack + [@claimant], at) else continue
+      combined = layout.with_all(stack + [parcel], at) else continue
       if reinstate(combined, @ranking) is some(fair) { return fair }
     }
   }
@@ -107,19 +126,23 @@ fn Search.restack(self, layout: Layout, choices: [Size], spare: Size) -> Layout?
   none
 }
 
-// The stacks of the claimant's household that can change lockers without a move.
-fn Search.own_stacks(self, layout: Layout) -> List<List<Size>> {
+// The other stacks of the parcel's household that can change lockers without a further move.
+fn Search.loose_stacks(self, layout: Layout, parcel: Size) -> List<List<Size>> {
   claim every stack in result {
-    every parcel in stack { layout.contents.inventory.origins.get(parcel) is some(:desk) }
+    every each in stack {
+      inventory = layout.contents.inventory.value
+      inventory.owners[each] == inventory.owners[parcel]
+        and not inventory.day.parcels[each].is_chilled
+    }
   }
 
-  inventory = layout.inventory()
+  owners = layout.inventory().owners
   @ranking.parcels
-    .filter(parcel => inventory.owners[parcel] == inventory.owners[@claimant])
-    .filter(parcel => layout.place_of(parcel) is :inside(at) and layout.kind_of(at) is :locker)
-    .group_by(parcel => layout.place_of(parcel))
+    .filter(each => owners[each] == owners[parcel])
+    .filter(each => layout.place_of(each) is :inside(at) and layout.kind_of(at) is :locker)
+    .group_by(each => layout.place_of(each))
     .values()
-    .filter(stack => not stack.any(parcel => inventory.was_stored(parcel)))
+    .filter(stack => stack.all(each => each != parcel and layout.cost_of_moving(each) == 0))
 }
 
 // The parcel's own household's locker is best, then an empty locker, and then a shared compartment.
@@ -213,7 +236,10 @@ fn Search.evict(self, edit layout: Layout, parcel: Size, from: Size, reserved: I
     at != from and not (keeps_locker and layout.kind_of(at) is :shelf)
   })
 
-  if vacancy(layout, parcel, choices) is some(at) { return layout.put(parcel, :inside(at)) }
+  if @settle(layout, parcel, choices) is some(settled) {
+    layout = settled
+    return true
+  }
 
   cleared =
     cheapest(choices, at => @make_room(layout, parcel, at, @yielding[at], reserved, Search.dismiss))

@@ -529,3 +529,21 @@ test "a stack that makes way for a resident stays together" {
   ]
   expect places(copy room, copy parcels) == "large large low small other"
 }
+
+test "a parcel from a broken locker is sent back in time for a lesser one's move to be called off" {
+  room = [
+    compartment("full", :locker, "30x30x40", door: 90),
+    broken(small()),
+    compartment("shelf", :shelf, "40x30x30"),
+    Compartment { ..low(), door_height: 90 },
+  ]
+  parcels = [
+    parcel("P0", "W", box, value: 9),
+    parcel("P1", "W", box, at: "shelf", value: 1),
+    parcel("P2", "A", box, at: "low", value: 2),
+    parcel("P3", "A", box, at: "small", value: 1),
+    parcel("P4", "X", box, at: "shelf", value: 2),
+    parcel("P5", "X", "30x30x10", at: "full", value: 5),
+  ]
+  expect places(copy room, copy parcels) == "low shelf shelf small full full"
+}

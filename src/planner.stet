@@ -115,7 +115,7 @@ fn reclaim_moves(edit layout: Layout, ranking: Ranking) -> Bool {
 
   moved = smallest_moved(layout)
   if moved.is_empty() { return false }
-  others = ranking.parcels.filter(parcel => not layout.inventory().was_stored(parcel)) + moved
+  others = ranking.parcels.filter(parcel => layout.inventory().can_be_sent_back(parcel)) + moved
   for parcel in ranking.parcels {
     wanted = want(layout, parcel)
     if wanted is :nothing { continue }

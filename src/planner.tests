@@ -547,3 +547,36 @@ test "a parcel from a broken locker is sent back in time for a lesser one's move
   ]
   expect places(copy room, copy parcels) == "low shelf shelf small full full"
 }
+
+fn low_shelf() -> Compartment { Compartment { ..shelf(), door_height: 90 } }
+fn wide_fridge() -> Compartment { compartment("fridge", :fridge, "40x30x30") }
+
+test "a parcel that's out of reach makes the room, wherever the chilled goods start" {
+  parcels = [
+    parcel("books", "W", box, at: "fridge", value: 90),
+    parcel("socks", "B", box, at: "fridge", value: 5),
+    parcel("milk", "B", box, at: each(none, "shelf", "back room"), chilled: true),
+  ]
+  expect places([wide_fridge(), low_shelf()], copy parcels, max_moves: each(2, 10))
+    == "shelf fridge fridge"
+}
+
+test "the one move goes to a parcel that's out of reach, if it makes as much room as another" {
+  parcels = [
+    parcel("books", "W", box, at: "fridge", value: 90),
+    parcel("socks", "B", box, at: "fridge", value: 5, age: each(1, 7)),
+    parcel("milk", "B", box, chilled: true),
+  ]
+  expect places([wide_fridge(), low_shelf(), small()], copy parcels, max_moves: 1)
+    == "shelf fridge fridge"
+}
+
+test "chilled goods get the fridge that a parcel which is out of reach has to leave" {
+  parcels = [
+    parcel("books", "W", box, at: "second", value: 90),
+    parcel("socks", "B", box, at: "fridge", value: 5),
+    parcel("milk", "B", box, chilled: true),
+  ]
+  room = [fridge(), Compartment { ..fridge(), id: "second" }, low_shelf()]
+  expect places(copy room, copy parcels) == "shelf fridge second"
+}

@@ -148,3 +148,53 @@ test "a stack from a locker that's out of reach stays together" with scenarios {
     expect run_command("", input: high_stack) == CommandResult { stdout: high_stack_plan }
   })
 }
+
+const high_fridge = """
+  \{
+    "date": "2027-01-07",
+    "compartments": [
+      \{"id": "Fridge", "kind": "fridge", "size": "40x30x30", "door_height": 150},
+      \{"id": "Shelf", "kind": "shelf", "size": "20x30x30", "door_height": 90}
+    ],
+    "households": [\{"id": "A", "reach": 120}, \{"id": "B"}],
+    "parcels": [
+      \{"id": "books", "household": "A", "size": "30x30x20", "arrived": "2027-01-06", "value": 90,
+       "location": "Fridge"},
+      \{"id": "socks", "household": "B", "size": "30x30x20", "arrived": "2027-01-06", "value": 5,
+       "location": "Fridge"},
+      \{"id": "milk", "household": "B", "size": "30x30x20", "arrived": "2027-01-07",
+       "chilled": true}
+    ]
+  }
+  """
+
+const high_fridge_plan = """
+  Plan for 2027-01-07: 1 to move (limit 10), 1 to put away, 0 unplaced
+
+  MOVE (take all of these out first)
+    parcel  for  place            WxDxH     note
+    books   A    Fridge -> Shelf  20x30x30
+
+  PUT AWAY
+    parcel  for  place   WxDxH     note
+    milk    B    Fridge  20x30x30
+
+  STAYING
+    parcel  for  place   WxDxH     note
+    socks   B    Fridge  20x30x30
+
+  PICKUP NOTICES
+  To B: You have 2 parcels.
+    milk: in Fridge.
+    socks: in Fridge.
+
+  To A: You have 1 parcel.
+    books: now in Shelf. It was in Fridge.
+
+  """
+
+test "the parcel that's out of reach leaves the fridge, and the other stays" with scenarios {
+  with_tool(() => {
+    expect run_command("", input: high_fridge) == CommandResult { stdout: high_fridge_plan }
+  })
+}

@@ -290,3 +290,40 @@ test "no parcel gets a shelf if it could trade with lesser ones sent to a locker
     }
   }
 }
+
+// The plan, but with these parcels where their records say. It's none if that would overfill a
+// compartment, share a locker, take too many moves or oust a parcel.
+fn Planned.amended(self, changed: [Parcel]) -> Planned? {
+  after = @after.map(parcel => changed.first_where(each => each.id == parcel.id) else parcel)
+  plan = Planned { day: @day, after }
+  does_fit = @day.compartments.all(each => can_hold(each, held_in(each, plan.after)))
+  if does_fit and plan.moves_left() >= 0 and not plan.has_ousted() { plan } else { none }
+}
+
+// The ways for `room`, which a parcel leaves, to make up for taking back some of `origin`. If they
+// aren't the same, a parcel that was sent to `origin` goes to `room`, and not from behind a door to
+// a shelf.
+fn Planned.diversions(self, origin: Compartment, room: Compartment) -> List<List<Parcel>> {
+  if origin == room { return [[]] }
+  if room.kind is :shelf and origin.kind is not :shelf { return [] }
+  held_in(origin, @after)
+    .filter(each => @move_cost(each) == 0 and is_suitable(room, each))
+    .map(each => List.filled(1, Parcel { ..each, location: room.id }))
+}
+
+test "no parcel stays warm or out of reach if it could move in a lesser one's stead" (seed: u32) {
+  for plan in (full_days(seed) + unsettled_days(seed)).map(planned) {
+    for parcel in plan.after.filter(each => plan.is_in_need(each)) {
+      room = compartment_of(plan.day, parcel) else continue
+      for index, other in plan.day.parcels {
+        origin = compartment_of(plan.day, other) else continue
+        if plan.after[index] == other or merit(other) >= merit(parcel) { continue }
+        for diverted in plan.diversions(origin, room) {
+          for to in plan.wishes(parcel) {
+            expect plan.amended([Parcel { ..parcel, location: to.id }, other] + diverted) is none
+          }
+        }
+      }
+    }
+  }
+}

@@ -237,47 +237,30 @@ pub fn Layout.with_all(self, parcels: [Size], at: Size) -> Layout? {
   trial
 }
 
-// Returns a copy that has `going` in the compartment `to`, and `coming` in `from`, or none if any
-// can't go there. They're all taken out first, so each can have the room that the others leave.
-pub fn Layout.with_trade(self, going: [Size], to: Size, coming: [Size], from: Size) -> Layout? {
+// Returns a copy that has each parcel in its entry of `places`, or none if any can't go there.
+// Those that change places are all taken out first, so each can have the room that the others
+// leave.
+pub fn Layout.with_places(self, places: [Place]) -> Layout? {
+  require places.size == @contents.spots.size
   claim if result is some(trial) { identical(trial.contents.inventory, @contents.inventory) }
   claim if result is some(trial) {
-    every parcel, spot in trial.contents.spots {
-      if going.has(parcel) or coming.has(parcel) {
-        spot.place == :inside(if going.has(parcel) { to } else { from })
-          and is_fair(@contents.inventory.value, parcel, spot.place)
-      } else {
-        spot.place == @contents.spots[parcel].place
-      }
-    }
+    every parcel, spot in trial.contents.spots { spot.place == places[parcel] }
   }
 
   inventory = @inventory()
-  traded = going + coming
   var contents = copy @contents
-  for parcel in traded {
-    invariant every each, spot in contents.spots {
-      traded.has(each) or spot.place == @contents.spots[each].place
-    }
-
-    _ = contents.put(parcel, :desk)
+  for parcel, place in places {
+    if place != @place_of(parcel) { _ = contents.put(parcel, :desk) }
   }
 
-  for done, parcel in traded {
-    // Only the traded parcels leave their places, and each is somewhere fair by the end.
-    invariant every each, spot in contents.spots {
-      traded.has(each) or spot.place == @contents.spots[each].place
+  for parcel, place in places {
+    invariant every done in 0..parcel {
+      contents.spots[done].place == places[done]
+        and (places[done] == inventory.origins[done] or is_fair(inventory, done, places[done]))
     }
 
-    invariant every each, spot in contents.spots {
-      if traded[..done].has(each) {
-        spot.place == :inside(if going.has(each) { to } else { from })
-          and is_fair(inventory, each, spot.place)
-      }
-    }
-
-    place = Place.inside(if going.has(parcel) { to } else { from })
-    if not inventory.suits(parcel, place) or not contents.put(parcel, place) { return none }
+    is_allowed = place == inventory.origins[parcel] or inventory.suits(parcel, place)
+    if not is_allowed or not contents.put(parcel, place) { return none }
   }
 
   moves = count_moves(contents)

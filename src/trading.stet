@@ -1,5 +1,6 @@
 // The last way to get the claimant a place. Each parcel in a shuffle needs room to go to before it
 // leaves any, so in a full room only a trade will do: two compartments swap some of their parcels.
+import ./inventory { Place }
 import ./layout { Layout }
 import ./ousting { nobody_is_ousted, reinstate }
 import ./progress { helps, need, need_at, need_left, spares_betters }
@@ -127,7 +128,12 @@ fn traded(layout: Layout, search: Search, ours: Party, theirs: Party) -> Layout?
     if not trial.put(parcel, layout.inventory().fallback(parcel)) { return none }
   }
 
-  changed = try trial.with_trade(ours.swapped, theirs.at, theirs.swapped, ours.at)
+  places = List.filled_by(trial.contents.spots.size, parcel => {
+    if ours.swapped.has(parcel) { return Place.inside(theirs.at) }
+    if theirs.swapped.has(parcel) { :inside(ours.at) } else { trial.place_of(parcel) }
+  })
+
+  changed = try trial.with_places(places)
   prove spares_betters(changed, layout, search.ranking, search.claimant)
   reinstate(changed, search.ranking)
 }
@@ -135,6 +141,13 @@ fn traded(layout: Layout, search: Search, ours: Party, theirs: Party) -> Layout?
 // Whether the parcels could have the room that a party leaves. None is put on an open shelf for a
 // claimant that it outranks.
 fn is_welcome(layout: Layout, search: Search, parcels: [Size], leaving: Party) -> Bool {
+  claim if result {
+    every parcel in parcels {
+      need_at(layout.contents.inventory.value, parcel, :inside(leaving.at))
+        <= need_left(layout, leaving.at)
+    }
+  }
+
   claim if result {
     every parcel in parcels {
       if search.ranking.is_above(parcel, search.claimant) {

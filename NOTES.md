@@ -71,6 +71,9 @@ None.
 - If room opens up after a waiting parcel's turn, the moves of lesser parcels are called off for it,
   unless that would put them back in a compartment that suits it, or leave a lesser parcel in a
   locker whose owner went to a shelf.
+- A parcel that would be left warm or out of reach moves in another's stead, if its leaving makes
+  the room that the other was moved for. The other stays, and whatever was given its room may get
+  the first one's instead. A better parcel is never left in need by this.
 - A box is long-uncollected from `back_room_after_days` after it arrived, wherever it has been and
   whoever it's for. Moves go first to boxes that are in the way, the largest of those first, and
   then to the oldest. One at the desk goes to the back room without using a move. Being in a

@@ -189,7 +189,7 @@ These are proved of every plan that it returns, and stated in src/promises.stet:
 - A stored parcel goes from a locker that suited it to a shelf only if one that outranks it is put
   in that locker.
 - The ranks go by chilling, need of a low door, value, age and the order listed. **It isn't proved
-  that scarce room and moves go by rank,** and REVIEWS.md has three days on which they don't.
+  that scarce room and moves go by rank,** and on the day in REVIEWS.md's bug 1 they don't.
 
 These are proved of `pickup_notices`, and stated in src/notices.stet:
 - A parcel is in a notice if it's among the changes' `arrivals`, changes place, is warm, is out of
@@ -227,6 +227,7 @@ The rest is only tested, by examples and by judges that check generated days' pl
     lesser ones from out of reach.
   - Moves go to long-uncollected boxes that are in the way, and then to the oldest.
   - A parcel steps aside or trades places for another if it can.
+  - No parcel is left warm or out of reach if it could move in a lesser one's stead.
   - No parcel waits because a lesser one was moved out of a compartment. NOTES.md gives the two
     exceptions.
 - **Which compartment is chosen.** A judge checks that no parcel is sent to a low door while the

@@ -9,7 +9,7 @@ import ./progress {
 import ./ranking { Ranking }
 import ./search { Search, is_same_day }
 import ./tidying
-import ./trading { trade, trade_up }
+import ./trading { stand_in, trade, trade_up }
 
 pub fn arrange(edit layout: Layout, ranking: Ranking) {
   proved require ranking.lists_all(layout.contents.inventory.day)
@@ -213,7 +213,7 @@ fn improved(layout: Layout, ranking: Ranking, parcel: Size) -> Layout? {
   search = Search(layout, ranking, parcel)
   if admitted(layout, ranking, search) is some(trial) { return trial }
   if wanted is :locker { return trade_up(layout, search) }
-  search.shuffle(layout) else trade(layout, search)
+  search.shuffle(layout) else trade(layout, search) else stand_in(layout, search)
 }
 
 // Finds the claimant a place without having to find one for any other parcel.

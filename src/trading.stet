@@ -1,5 +1,5 @@
-// The last way to get the claimant a place. Each parcel in a shuffle needs room to go to before it
-// leaves any, so in a full room only a trade will do: two compartments swap some of their parcels.
+// The last ways to get the claimant a place. Each parcel in a shuffle needs room to go to before it
+// leaves any, so in a full room only a trade will do, in which several change places at once.
 import ./inventory { Place }
 import ./layout { Layout }
 import ./ousting { nobody_is_ousted, reinstate }
@@ -164,4 +164,110 @@ fn is_welcome(layout: Layout, search: Search, parcels: [Size], leaving: Party) -
   }
 
   layout.contents.would_take(parcels, leaving.at, leaving.parcels)
+}
+
+// A way for the claimant's move to take the place of some others.
+data Recall {
+  to: Size,              // where the claimant would go
+  staying: List<Size>,   // they were moved to make room, and would go back
+  diverted: List<Size>,  // they were given that room, and would have the claimant's instead
+}
+
+// Other parcels may have been moved to make room that the claimant would make by leaving. Then it
+// goes in their stead, with their moves and any room that they were given, and they stay.
+pub fn stand_in(layout: Layout, search: Search) -> Layout? {
+  claim is_same_day(result, layout)
+  claim if result is some(changed) and need(layout, search.claimant) == 2 {
+    helps(changed, layout, search.ranking, search.claimant)
+  }
+
+  claim if result is some(changed) { nobody_is_ousted(changed, search.ranking) }
+
+  :inside(from) = layout.place_of(search.claimant) else return none
+  if layout.inventory().is_out_of_order(:inside(from)) { return none }  // Its room is no use.
+  ours = party(layout, search, from, [search.claimant])
+  cheapest(recalls(layout, search, from), recall => recalled(layout, search, ours, recall))
+}
+
+// The recalls that there would be room for, once the claimant had left `from`.
+fn recalls(layout: Layout, search: Search, from: Size) -> List<Recall> {
+  var gone = List.filled(search.ranking.compartments.size, List<Size>()), come = copy gone
+  for parcel in reverse search.ranking.parcels {
+    (origin, place) = (layout.inventory().origins[parcel], layout.place_of(parcel))
+    if place == origin { continue }
+    if origin is :inside(at) { gone[at].push(parcel) }
+    if place is :inside(at) { come[at].push(parcel) }
+  }
+
+  var found = List<Recall>()
+  for at in search.ranking.compartments.filter(each => not gone[each].is_empty()) {
+    // Nobody has to be diverted if the room was made in the claimant's own compartment.
+    choices: List<List<Size>> = if at == from { [[]] } else { selections(come[at]) }
+    for diverted in choices {
+      if not layout.contents.would_take(diverted, from, [search.claimant]) { continue }
+      leaving = diverted + [search.claimant]
+      for staying in selections(gone[at]) {
+        if not layout.contents.would_take(staying, at, leaving) { continue }
+        for to in openings(layout, search, staying + copy diverted) {
+          found.push(Recall { to, staying: copy staying, diverted: copy diverted })
+        }
+      }
+    }
+  }
+
+  found
+}
+
+// The compartments that would do for the claimant, if these parcels left theirs.
+fn openings(layout: Layout, search: Search, leaving: [Size]) -> List<Size> {
+  search.ranking.compartments.filter(at => {
+    layout.inventory().suits(search.claimant, :inside(at))
+      and layout.contents.would_take([search.claimant], at, leaving)
+  })
+}
+
+// Each of the parcels by itself, and then all of them.
+fn selections(parcels: [Size]) -> List<List<Size>> {
+  var found = parcels.map(parcel => List.filled(1, parcel))
+  if parcels.size > 1 { found.push(copy parcels) }
+  found
+}
+
+fn recalled(layout: Layout, search: Search, ours: Party, recall: Recall) -> Layout? {
+  claim is_same_day(result, layout)
+  claim if result is some(changed) and need(layout, search.claimant) == 2 {
+    helps(changed, layout, search.ranking, search.claimant)
+  }
+
+  claim if result is some(changed) { nobody_is_ousted(changed, search.ranking) }
+
+  inventory = layout.inventory()
+  claimant = search.claimant
+  if not inventory.suits(claimant, :inside(recall.to))
+      or not is_welcome(layout, search, recall.diverted, ours)
+      or not recall.staying.all(parcel => could_stay(layout, search, parcel)) {
+    return none
+  }
+
+  places = List.filled_by(layout.contents.spots.size, parcel => {
+    if parcel == claimant { return Place.inside(recall.to) }
+    if recall.staying.has(parcel) { return inventory.origins[parcel] }
+    if recall.diverted.has(parcel) { :inside(ours.at) } else { layout.place_of(parcel) }
+  })
+
+  changed = try layout.with_places(places)
+  prove spares_betters(changed, layout, search.ranking, claimant)
+  reinstate(changed, search.ranking)
+}
+
+// A parcel that outranks the claimant isn't sent back to a place that it needs to leave.
+fn could_stay(layout: Layout, search: Search, parcel: Size) -> Bool {
+  claim if result and search.ranking.is_above(parcel, search.claimant) {
+    need_at(layout.contents.inventory.value, parcel, layout.contents.inventory.origins[parcel]) == 0
+  }
+
+  inventory = layout.inventory()
+  search.ranking.outranks(search.claimant, parcel)
+    or inventory.is_stale(parcel)
+    or not inventory.is_unfit(parcel, inventory.origins[parcel])
 }

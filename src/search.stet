@@ -190,7 +190,31 @@ pub fn Search.shuffle(self, layout: Layout) -> Layout? {
     if not gives_way(layout.inventory(), @ranking, parcel, @claimant) { occupants[at].push(parcel) }
   }
 
-  cheapest(@ranking.compartments, at => @shuffle_into(layout, at, occupants[at]))
+  cheapest(@worth_shuffling(layout, occupants), at => @shuffle_into(layout, at, occupants[at]))
+}
+
+// Another household's locker is no use unless it can be emptied. On a crowded day most hold a
+// parcel that has nowhere else to go, and it's much quicker to see that than to try.
+fn Search.worth_shuffling(self, layout: Layout, occupants: [List<Size>]) -> List<Size> {
+  inventory = layout.inventory()
+  var outlets = List<Size>(), locker_counts = List.filled(inventory.day.households.size, 0)
+  for at, parcels in occupants {
+    is_locker = layout.kind_of(at) is :locker
+    if not is_locker or parcels.size == @yielding[at].size { outlets.push(at) }
+    if is_locker and parcels.first() is some(first) { locker_counts[inventory.owners[first]] += 1 }
+  }
+
+  @ranking.compartments.filter(at => {
+    if not inventory.suits(@claimant, :inside(at)) { return false }
+    if not layout.contents.is_taken(@claimant, at) { return true }
+    if not layout.contents.would_take([@claimant], at, occupants[at]) { return false }
+    occupants[at][@yielding[at].size..].all(parcel => {
+      locker_counts[inventory.owners[parcel]] > 1 or outlets.any(to => {
+        inventory.suits(parcel, :inside(to))
+          and layout.contents.would_take([parcel], to, @yielding[to])
+      })
+    })
+  })
 }
 
 fn Search.shuffle_into(self, layout: Layout, at: Size, occupants: [Size]) -> Layout? {

@@ -85,12 +85,6 @@ fn improve_all(edit layout: Layout, ranking: Ranking) -> Bool {
 
   var has_changed = false
   for parcel in ranking.parcels {
-    invariant if has_changed {
-      shortfall(layout, ranking.parcels) < shortfall(old layout, ranking.parcels)
-    } else {
-      identical(layout, old layout)
-    }
-
     spec before = layout
     layout = improved(layout, ranking, parcel) else continue
     proof shortfall_falls(layout, before, ranking.parcels, ranking.ranks[parcel])

@@ -218,12 +218,15 @@ fn recalls(layout: Layout, search: Search, from: Size) -> List<Recall> {
   found
 }
 
-// The compartments that would do for the claimant, if these parcels left theirs.
+// The compartments that would do for the claimant, if these parcels left theirs. Of those that have
+// room anyway, only the first is worth trying.
 fn openings(layout: Layout, search: Search, leaving: [Size]) -> List<Size> {
-  search.ranking.compartments.filter(at => {
+  found = search.ranking.compartments.filter(at => {
     layout.inventory().suits(search.claimant, :inside(at))
       and layout.contents.would_take([search.claimant], at, leaving)
   })
+
+  found.filter(at => at == found[0] or leaving.any(each => layout.place_of(each) == :inside(at)))
 }
 
 // Each of the parcels by itself, and then all of them.

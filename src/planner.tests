@@ -580,3 +580,19 @@ test "chilled goods get the fridge that a parcel which is out of reach has to le
   room = [fridge(), Compartment { ..fridge(), id: "second" }, low_shelf()]
   expect places(copy room, copy parcels) == "shelf fridge second"
 }
+
+test "a parcel that moves in another's stead isn't only offered the room that the other needs" {
+  room = [
+    compartment("fridge", :fridge, "20x30x30", door: 90),
+    small(),
+    Compartment { ..low(), door_height: 90 },
+    Compartment { ..large(), door_height: 90 },
+  ]
+  parcels = [
+    parcel("milk", "X", box, at: "large", chilled: true),
+    parcel("books", "X", box, at: "small"),
+    parcel("stale", "B", box, at: "low", age: 7),
+    parcel("socks", "B", box, at: "fridge"),
+  ]
+  expect places(copy room, copy parcels, max_moves: 3) == "fridge large low small"
+}

@@ -226,7 +226,9 @@ fn openings(layout: Layout, search: Search, leaving: [Size]) -> List<Size> {
       and layout.contents.would_take([search.claimant], at, leaving)
   })
 
-  found.filter(at => at == found[0] or leaving.any(each => layout.place_of(each) == :inside(at)))
+  vacated = leaving.map(parcel => layout.place_of(parcel))
+  spare = found.first_where(at => not vacated.has(:inside(at)))
+  found.filter(at => at == spare or vacated.has(:inside(at)))
 }
 
 // Each of the parcels by itself, and then all of them.

@@ -596,3 +596,19 @@ test "a parcel that moves in another's stead isn't only offered the room that th
   ]
   expect places(copy room, copy parcels, max_moves: 3) == "fridge large low small"
 }
+
+test "a parcel that goes back leaves room in the compartment that's out of reach, too" {
+  room = [
+    compartment("low", :shelf, "6x6x3", door: 90),
+    compartment("fridge", :fridge, "3x4x6"),
+    compartment("high", :shelf, "3x4x6"),
+  ]
+  parcels = [
+    parcel("milk", "B", "3x3x3", chilled: true),
+    parcel("P1", "X", "3x4x3", value: 9),
+    parcel("P2", "X", "3x3x1", at: "high", value: 8),
+    parcel("P3", "A", "2x4x3", at: "low", value: 2),
+    parcel("P4", "B", "4x3x3", at: "fridge", value: 1),
+  ]
+  expect places(copy room, copy parcels) == "fridge low low low high"
+}

@@ -185,8 +185,7 @@ pub fn stand_in(layout: Layout, search: Search) -> Layout? {
 
   :inside(from) = layout.place_of(search.claimant) else return none
   if layout.inventory().is_out_of_order(:inside(from)) { return none }  // Its room is no use.
-  ours = party(layout, search, from, [search.claimant])
-  cheapest(recalls(layout, search, from), recall => recalled(layout, search, ours, recall))
+  cheapest(recalls(layout, search, from), recall => recalled(layout, search, from, recall))
 }
 
 // The recalls that there would be room for, once the claimant had left `from`.
@@ -204,11 +203,11 @@ fn recalls(layout: Layout, search: Search, from: Size) -> List<Recall> {
     // Nobody has to be diverted if the room was made in the claimant's own compartment.
     choices: List<List<Size>> = if at == from { [[]] } else { selections(come[at]) }
     for diverted in choices {
-      if not layout.contents.would_take(diverted, from, [search.claimant]) { continue }
-      leaving = diverted + [search.claimant]
       for staying in selections(gone[at]) {
+        leaving = staying + copy diverted + [search.claimant]
+        if not layout.contents.would_take(diverted, from, leaving) { continue }
         if not layout.contents.would_take(staying, at, leaving) { continue }
-        for to in openings(layout, search, staying + copy diverted) {
+        for to in openings(layout, search, leaving) {
           found.push(Recall { to, staying: copy staying, diverted: copy diverted })
         }
       }
@@ -238,7 +237,7 @@ fn selections(parcels: [Size]) -> List<List<Size>> {
   found
 }
 
-fn recalled(layout: Layout, search: Search, ours: Party, recall: Recall) -> Layout? {
+fn recalled(layout: Layout, search: Search, from: Size, recall: Recall) -> Layout? {
   claim is_same_day(result, layout)
   claim if result is some(changed) and need(layout, search.claimant) == 2 {
     helps(changed, layout, search.ranking, search.claimant)
@@ -248,6 +247,7 @@ fn recalled(layout: Layout, search: Search, ours: Party, recall: Recall) -> Layo
 
   inventory = layout.inventory()
   claimant = search.claimant
+  ours = party(layout, search, from, recall.staying + [claimant])
   if not inventory.suits(claimant, :inside(recall.to))
       or not is_welcome(layout, search, recall.diverted, ours)
       or not recall.staying.all(parcel => could_stay(layout, search, parcel)) {
@@ -257,7 +257,7 @@ fn recalled(layout: Layout, search: Search, ours: Party, recall: Recall) -> Layo
   places = List.filled_by(layout.contents.spots.size, parcel => {
     if parcel == claimant { return Place.inside(recall.to) }
     if recall.staying.has(parcel) { return inventory.origins[parcel] }
-    if recall.diverted.has(parcel) { :inside(ours.at) } else { layout.place_of(parcel) }
+    if recall.diverted.has(parcel) { :inside(from) } else { layout.place_of(parcel) }
   })
 
   changed = try layout.with_places(places)

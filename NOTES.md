@@ -67,10 +67,11 @@ None.
 - A parcel that leaves a compartment that's out of order competes for room as an arrival does. It
   takes a locker from a lesser one, and gives one up to a better one, even if it then has to stay.
 - A parcel that leaves a door that's out of reach claims a locker in the same way. But it only gives
-  up its new locker by trading it for the better parcel's shelf, so it isn't left out of reach again.
+  up its new locker in a trade for the better parcel's shelf, so it isn't left out of reach for it.
 - If room opens up after a waiting parcel's turn, the moves of lesser parcels are called off for it,
   unless that would put them back in a compartment that suits it, or leave a lesser parcel in a
-  locker whose owner went to a shelf.
+  locker whose owner went to a shelf. The smallest go back first, which can leave no room for the
+  one that's in the way. A move from the back room isn't called off.
 - A parcel that would be left warm or out of reach moves in another's stead, if its leaving makes
   the room that the other was moved for. The other stays, and whatever was given its room may get
   the first one's instead. A better parcel is never left in need by this.

@@ -158,7 +158,8 @@ fn carried_on(room: [u8], changes: [u8]) -> Text {
 
 The planner is greedy, so a cleverer packing may sometimes exist. A day of 240 parcels and 60
 compartments takes under 0.1 s, one of 1,000 and 250 about 3 s, and one of 2,000 and 500 up to 40 s.
-The same number of parcels for just a few households takes about three times as long.
+That can be a minute with a fifth of the room out of order and 1,000 moves. The same number of
+parcels for just a few households takes about three times as long.
 
 ## What's proved, and what's tested
 The proofs are about the plan and the notices as the library returns them, where a flag is a field
@@ -228,7 +229,7 @@ The rest is only tested, by examples and by judges that check generated days' pl
   - Moves go to long-uncollected boxes that are in the way, and then to the oldest.
   - A parcel steps aside or trades places for another if it can.
   - No parcel is left warm or out of reach if it could move in a lesser one's stead.
-  - No parcel waits because a lesser one was moved out of a compartment. NOTES.md gives the two
+  - No parcel waits because a lesser one was moved out of a compartment. NOTES.md gives the
     exceptions.
 - **Which compartment is chosen.** A judge checks that no parcel is sent to a low door while the
   plan leaves room for it, or its stack, behind a higher one of the same kind. The other

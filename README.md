@@ -83,8 +83,9 @@ Thursday, and won't be reminded until Sunday.
     To 3C: You have 1 parcel.
       toaster: in L2.
 
-The limit on moves is for the whole date, so a second run on Thursday would have had one move left,
-and said `(limit 3, 2 made earlier)`. `--max-moves` isn't saved.
+A move is carrying a stored parcel to another place. The limit on moves is for the whole date, so a
+second run on Thursday would have had one move left, and said `(limit 3, 2 made earlier)`.
+`--max-moves` sets the limit for one run, and isn't saved.
 
 The day is saved only once the whole plan has been printed, and FILE is always left as it was or
 wholly new. Saving fails if anything else has changed FILE during the run.
@@ -190,7 +191,8 @@ These are proved of every plan that it returns, and stated in src/promises.stet:
 - A stored parcel goes from a locker that suited it to a shelf only if one that outranks it is put
   in that locker.
 - The ranks go by chilling, need of a low door, value, age and the order listed. **It isn't proved
-  that scarce room and moves go by rank,** and on the day in REVIEWS.md's bug 1 they don't.
+  that scarce room and moves go by rank.** Rarely, lesser chilled goods from the back room get the
+  fridge while better ones wait at the desk, flagged.
 
 These are proved of `pickup_notices`, and stated in src/notices.stet:
 - A parcel is in a notice if it's among the changes' `arrivals`, changes place, is warm, is out of

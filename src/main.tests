@@ -3,6 +3,7 @@ import server/scenarios {
   CommandResult, check_all_or_nothing, check_concurrent, read_file, run_command, set_disk_fault,
   start_command, write_file,
 }
+import ./examples/running { refused, with_tool }
 
 const small_day = """
   \{
@@ -52,28 +53,20 @@ const small_plan = """
 
   """
 
-fn with_tool(scene: fn()) {
-  scenarios.run(main, autostart: false, files: [("day.json", small_day)], scene)
-}
-
 test "the plan is printed, from a file or from standard input" with scenarios {
-  with_tool(() => {
+  with_tool(files: [("day.json", small_day)], () => {
     expect run_command("day.json") == CommandResult { stdout: small_plan }
     expect run_command("", input: small_day) == CommandResult { stdout: small_plan }
   })
 }
 
 test "--max-moves overrides the file" with scenarios {
-  with_tool(() => {
+  with_tool(files: [("day.json", small_day)], () => {
     printed = run_command("day.json --max-moves 0").stdout
     expect printed.starts_with("Plan for 2027-01-07: 0 to move (limit 0),")
     expect printed.contains("P1      1A   L1     20x30x10  OUT OF REACH\n")
     expect run_command("day.json --max-moves -1").exit_code == 2
   })
-}
-
-fn refused(message: Str) -> CommandResult {
-  CommandResult { exit_code: 1, stderr: "package-room: {message}\n" }
 }
 
 test "a day that's wrong gets no plan" with scenarios {
@@ -131,7 +124,7 @@ test "damaged input is planned or refused, and never panics" (position: u16, new
 }
 
 test "a reader that goes away ends the tool with 141" with scenarios {
-  with_tool(() => {
+  with_tool(files: [("day.json", small_day)], () => {
     process = start_command("day.json")
     process.close_output()
     expect process.wait_for_exit(1m) == 141
@@ -152,7 +145,7 @@ fn run_with(changes: Str) -> CommandResult {
 }
 
 test "the changes are made before the day is planned" with scenarios {
-  with_tool(() => {
+  with_tool(files: [("day.json", small_day)], () => {
     printed = run_with(small_changes).stdout
     expect printed.starts_with("Plan for 2027-01-08: 0 to move (limit 10), 0 to put away, 0 unp")
     expect printed.ends_with("PICKUP NOTICES\nTo 1A: You have 1 parcel.\n  P5: in L2.\n")
@@ -162,7 +155,7 @@ test "the changes are made before the day is planned" with scenarios {
 }
 
 test "changes that are wrong get no plan" with scenarios {
-  with_tool(() => {
+  with_tool(files: [("day.json", small_day)], () => {
     expect run_with(small_changes.replace("01-08", "01-06"))
       == refused("the changes' date, 2027-01-06, is earlier than the day's, 2027-01-07")
     expect run_with(small_changes.replace("P3", "P1")) == refused("parcel P1 is collected twice")
@@ -190,7 +183,7 @@ test "damaged changes are made or refused, and never panic" (position: u16, new_
 }
 
 test "a saved day is planned from where the last plan left off" with scenarios {
-  with_tool(() => {
+  with_tool(files: [("day.json", small_day)], () => {
     expect run_command("day.json --save next.json") == CommandResult { stdout: small_plan }
     expect read_file("day.json") == small_day
     expect run_command("next.json").stdout
@@ -202,7 +195,7 @@ test "a saved day is planned from where the last plan left off" with scenarios {
 }
 
 test "nothing is saved unless the whole plan is printed" with scenarios {
-  with_tool(() => {
+  with_tool(files: [("day.json", small_day)], () => {
     write_file("changes.json", small_changes.replace("P3", "P9"))
     expect run_command("day.json --changes changes.json --save day.json").exit_code == 1
 
@@ -214,7 +207,7 @@ test "nothing is saved unless the whole plan is printed" with scenarios {
 }
 
 test "a save that fails is reported after the plan" with scenarios {
-  with_tool(() => {
+  with_tool(files: [("day.json", small_day)], () => {
     expect run_command("day.json --save x/day.json") == CommandResult {
       exit_code: 3,
       stdout: small_plan,
@@ -228,11 +221,14 @@ test "a save that fails is reported after the plan" with scenarios {
 }
 
 test "a crash, a power cut or a bad disk leaves the old day or the new one" with scenarios {
-  with_tool(() => check_all_or_nothing("day.json --save day.json"))
+  with_tool(
+    files: [("day.json", small_day)],
+    () => check_all_or_nothing("day.json --save day.json"),
+  )
 }
 
 test "two runs at once never lose each other's changes" with scenarios {
-  with_tool(() => {
+  with_tool(files: [("day.json", small_day)], () => {
     write_file("first.json", small_changes)
     write_file("second.json", `{"date": "2027-01-08", "collected": ["P2"]}`)
     check_concurrent(
@@ -295,7 +291,7 @@ const late_plan = """
   """
 
 fn with_two_deliveries(scene: fn()) {
-  with_tool(() => {
+  with_tool(files: [("day.json", small_day)], () => {
     write_file("room.json", empty_room)
     write_file("late.json", late_changes)
     write_file("friday.json", friday_changes)

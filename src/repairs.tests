@@ -1,8 +1,6 @@
 // Runs of the command with a compartment out of order, as the owner wrote them out.
 import server/scenarios { CommandResult, run_command, write_file }
-import ./main
-
-fn with_tool(scene: fn()) { scenarios.run(main.main, autostart: false, scene) }
+import ./examples/running { expect_plan, with_tool }
 
 const arrivals = """
   \{
@@ -203,9 +201,7 @@ const lockers_plan = """
   """
 
 test "parcels leave broken lockers for a shelf and for the back room" with scenarios {
-  with_tool(() => {
-    expect run_command("", input: lockers) == CommandResult { stdout: lockers_plan }
-  })
+  expect_plan(lockers, lockers_plan)
 }
 
 const fridges = """
@@ -247,9 +243,7 @@ const fridges_plan = """
   """
 
 test "chilled goods leave a broken fridge, which doesn't count for an arrival" with scenarios {
-  with_tool(() => {
-    expect run_command("", input: fridges) == CommandResult { stdout: fridges_plan }
-  })
+  expect_plan(fridges, fridges_plan)
 }
 
 const stuck = """
@@ -285,9 +279,7 @@ const stuck_plan = """
   """
 
 test "a household is told that its parcel stays in a broken locker" with scenarios {
-  with_tool(() => {
-    expect run_command("", input: stuck) == CommandResult { stdout: stuck_plan }
-  })
+  expect_plan(stuck, stuck_plan)
 }
 
 const no_moves = """
@@ -328,7 +320,5 @@ const no_moves_plan = """
   """
 
 test "the breakdown comes last in a parcel's line, in place of a high door" with scenarios {
-  with_tool(() => {
-    expect run_command("", input: no_moves) == CommandResult { stdout: no_moves_plan }
-  })
+  expect_plan(no_moves, no_moves_plan)
 }

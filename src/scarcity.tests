@@ -1,8 +1,6 @@
 // Runs of the command in which parcels compete for room, as the owner wrote them out.
-import server/scenarios { CommandResult, run_command }
-import ./main
-
-fn with_tool(scene: fn()) { scenarios.run(main.main, autostart: false, scene) }
+import server/scenarios
+import ./examples/running { expect_plan }
 
 const one_locker = """
   \{
@@ -50,9 +48,7 @@ const one_locker_plan = """
   """
 
 test "a computer gets the locker, and not the towels that leave a broken one" with scenarios {
-  with_tool(() => {
-    expect run_command("", input: one_locker) == CommandResult { stdout: one_locker_plan }
-  })
+  expect_plan(one_locker, one_locker_plan)
 }
 
 const broken_stack = """
@@ -104,9 +100,7 @@ const broken_stack_plan = """
   """
 
 test "a stack from a broken locker stays together, which leaves room for everyone" with scenarios {
-  with_tool(() => {
-    expect run_command("", input: broken_stack) == CommandResult { stdout: broken_stack_plan }
-  })
+  expect_plan(broken_stack, broken_stack_plan)
 }
 
 const high_stack = """
@@ -144,9 +138,7 @@ const high_stack_plan = """
   """
 
 test "a stack from a locker that's out of reach stays together" with scenarios {
-  with_tool(() => {
-    expect run_command("", input: high_stack) == CommandResult { stdout: high_stack_plan }
-  })
+  expect_plan(high_stack, high_stack_plan)
 }
 
 const high_fridge = """
@@ -194,7 +186,5 @@ const high_fridge_plan = """
   """
 
 test "the parcel that's out of reach leaves the fridge, and the other stays" with scenarios {
-  with_tool(() => {
-    expect run_command("", input: high_fridge) == CommandResult { stdout: high_fridge_plan }
-  })
+  expect_plan(high_fridge, high_fridge_plan)
 }

@@ -1,6 +1,6 @@
 // Whole runs of the command, as the owner wrote them out.
 import server/scenarios { CommandResult, read_file, run_command, write_file }
-import ./main
+import ./examples/running { refused, with_tool }
 
 const room = """
   \{
@@ -182,24 +182,19 @@ const sunday_plan = """
 
   """
 
-fn with_room(scene: fn()) {
-  scenarios.run(main.main, autostart: false, files: [("room.json", room)], scene)
-}
-
 fn carry_on(changes: Str) -> CommandResult {
   write_file("changes.json", changes)
   run_command("room.json --changes changes.json --save room.json")
 }
 
 test "the room is carried from Thursday noon to Sunday" with scenarios {
-  with_room(() => {
+  with_tool(files: [("room.json", room)], () => {
     expect carry_on(noon) == CommandResult { stdout: noon_plan }
     expect carry_on(three) == CommandResult { stdout: three_plan }
     expect carry_on(five) == CommandResult { stdout: five_plan }
 
     saved = read_file("room.json")
-    expect carry_on(three)
-      == CommandResult { exit_code: 1, stderr: "package-room: the id kettle is used twice\n" }
+    expect carry_on(three) == refused("the id kettle is used twice")
     expect read_file("room.json") == saved
 
     expect carry_on(saturday) == CommandResult { stdout: saturday_plan }
@@ -208,12 +203,10 @@ test "the room is carried from Thursday noon to Sunday" with scenarios {
 }
 
 test "a mistyped id among those collected is named" with scenarios {
-  with_room(() => {
+  with_tool(files: [("room.json", room)], () => {
     write_file("noon.json", `{"date": "2027-01-07", "collected": ["books", "lamb"]}`)
-    expect run_command("room.json --changes noon.json") == CommandResult {
-      exit_code: 1,
-      stderr: "package-room: parcel lamb is collected, but isn't among the day's parcels\n",
-    }
+    expect run_command("room.json --changes noon.json")
+      == refused("parcel lamb is collected, but isn't among the day's parcels")
   })
 }
 
@@ -279,7 +272,7 @@ const told_plan = """
   """
 
 test "a day that's over its limit, and whose households have all been told" with scenarios {
-  with_room(() => {
+  with_tool(() => {
     expect run_command("--max-moves 1", input: told_day) == CommandResult { stdout: told_plan }
   })
 }

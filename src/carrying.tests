@@ -1,4 +1,4 @@
-// Runs generated rooms through several days, and judges each run by what the ticket asks.
+// Runs generated rooms through several days, and judges what each run saves and whom it tells.
 import json
 import random
 import time

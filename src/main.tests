@@ -1,57 +1,7 @@
-// These tests run the real main on a simulated machine.
-import server/scenarios {
-  CommandResult, check_all_or_nothing, check_concurrent, read_file, run_command, set_disk_fault,
-  start_command, write_file,
-}
-import ./examples/running { refused, with_tool }
-
-const small_day = """
-  \{
-    "date": "2027-01-07",
-    "compartments": [
-      \{"id": "L1", "kind": "locker", "size": "40x40x40", "door_height": 160},
-      \{"id": "L2", "kind": "locker", "size": "40x40x40", "door_height": 80},
-      \{"id": "S1", "kind": "shelf", "size": "30x40x40", "door_height": 140}
-    ],
-    "households": [\{"id": "1A", "reach": 120}, \{"id": "2B"}],
-    "parcels": [
-      \{"id": "P1", "household": "1A", "size": "30x20x10", "arrived": "2027-01-06", "location": "L1"},
-      \{"id": "P2", "household": "2B", "size": "30x30x30", "arrived": "2027-01-06", "location": "S1"},
-      \{"id": "P3", "household": "2B", "size": "10x20x30", "arrived": "2027-01-07", "upright": true},
-      \{"id": "P4", "household": "2B", "size": "20x20x20", "arrived": "2027-01-07", "chilled": true}
-    ]
-  }
-  """
-
-const small_plan = """
-  Plan for 2027-01-07: 1 to move (limit 10), 1 to put away, 1 unplaced
-
-  MOVE (take all of these out first)
-    parcel  for  place     WxDxH     note
-    P1      1A   L1 -> L2  20x30x10
-
-  PUT AWAY
-    parcel  for  place  WxDxH     note
-    P3      2B   L1     10x20x30  this side up
-
-  UNPLACED (keep at the desk)
-    parcel  for  place  WxDxH     note
-    P4      2B   desk   20x20x20  NOT COLD: COLLECT NOW; no fridge can hold it
-
-  STAYING
-    parcel  for  place  WxDxH     note
-    P2      2B   S1     30x30x30
-
-  PICKUP NOTICES
-  To 2B: COLLECT NOW, chilled goods aren't cold. You have 3 parcels.
-    P4: at the desk. It's chilled and not in a fridge.
-    P2: in S1.
-    P3: in L1.
-
-  To 1A: You have 1 parcel.
-    P1: now in L2. It was in L1.
-
-  """
+// The command's options and input, and what it refuses. The plans that it prints, and the days
+// that it saves, are tested by subject in examples/.
+import server/scenarios { CommandResult, read_file, run_command, start_command, write_file }
+import ./examples/running { refused, small_changes, small_day, small_plan, with_tool }
 
 test "the plan is printed, from a file or from standard input" with scenarios {
   with_tool(files: [("day.json", small_day)], () => {
@@ -131,14 +81,6 @@ test "a reader that goes away ends the tool with 141" with scenarios {
   })
 }
 
-const small_changes = """
-  \{
-    "date": "2027-01-08",
-    "collected": ["P1", "P3", "P4"],
-    "arrivals": [\{"id": "P5", "household": "1A", "size": "9x9x9", "location": "L2"}]
-  }
-  """
-
 fn run_with(changes: Str) -> CommandResult {
   write_file("changes.json", changes)
   run_command("day.json --changes changes.json")
@@ -180,71 +122,6 @@ test "damaged changes are made or refused, and never panic" (position: u16, new_
   index = Int(position) % input.size
   if new_byte is some(byte) { input[index] = byte } else { input.truncate(index) }
   try_to_run(small_day, input)
-}
-
-test "a saved day is planned from where the last plan left off" with scenarios {
-  with_tool(files: [("day.json", small_day)], () => {
-    expect run_command("day.json --save next.json") == CommandResult { stdout: small_plan }
-    expect read_file("day.json") == small_day
-    expect run_command("next.json").stdout
-      .starts_with("Plan for 2027-01-07: 0 to move (limit 10, 1 made earlier), 0 to put away,")
-
-    expect run_command("--max-moves 1 --save day.json", input: small_day).exit_code == 0
-    expect read_file("day.json") == read_file("next.json")
-  })
-}
-
-test "nothing is saved unless the whole plan is printed" with scenarios {
-  with_tool(files: [("day.json", small_day)], () => {
-    write_file("changes.json", small_changes.replace("P3", "P9"))
-    expect run_command("day.json --changes changes.json --save day.json").exit_code == 1
-
-    process = start_command("day.json --save day.json")
-    process.close_output()
-    expect process.wait_for_exit(1m) == 141
-    expect read_file("day.json") == small_day
-  })
-}
-
-test "a save that fails is reported after the plan" with scenarios {
-  with_tool(files: [("day.json", small_day)], () => {
-    expect run_command("day.json --save x/day.json") == CommandResult {
-      exit_code: 3,
-      stdout: small_plan,
-      stderr: "package-room: saving failed: \"x/day.json\": no such file or folder\n",
-    }
-
-    set_disk_fault(:full)
-    expect run_command("day.json --save day.json").exit_code == 3
-    expect read_file("day.json") == small_day
-  })
-}
-
-test "a crash, a power cut or a bad disk leaves the old day or the new one" with scenarios {
-  with_tool(
-    files: [("day.json", small_day)],
-    () => check_all_or_nothing("day.json --save day.json"),
-  )
-}
-
-test "two runs at once never lose each other's changes" with scenarios {
-  with_tool(files: [("day.json", small_day)], () => {
-    write_file("first.json", small_changes)
-    write_file("second.json", `{"date": "2027-01-08", "collected": ["P2"]}`)
-    check_concurrent(
-      "day.json --changes first.json --save day.json",
-      "day.json --changes second.json --save day.json",
-      busy: ["changed"],
-    )
-  })
-}
-
-test "a parcel that's left in a compartment that's out of order has the note" with scenarios {
-  with_tool(() => {
-    marked = small_day.replace("160", `160, "out_of_order": true`)
-    expect run_command("--max-moves 0", input: marked).stdout
-      .contains("P1      1A   L1     20x30x10  OUT OF REACH; L1 is out of order\n")
-  })
 }
 
 const empty_room = """

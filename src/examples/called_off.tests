@@ -1,8 +1,10 @@
 // A move is called off because it has become needless, or for a better parcel's sake, or because
 // another parcel moves in its stead.
+import server/scenarios
 import ../day { Compartment }
 import ../samples { broken, compartment, parcel }
 import ./rooms { box, fridge, large, low, low_shelf, places, small, wide_fridge }
+import ./running { expect_plan }
 
 test "a move is called off when another one has made enough room" {
   room = [compartment("fridge", :fridge, "40x30x30"), small(), low()]
@@ -161,4 +163,52 @@ test "a parcel that goes back leaves room in the compartment that's out of reach
     parcel("P4", "B", "4x3x3", at: "fridge", value: 1),
   ]
   expect places(copy room, copy parcels) == "fridge low low low high"
+}
+
+const high_fridge = """
+  \{
+    "date": "2027-01-07",
+    "compartments": [
+      \{"id": "Fridge", "kind": "fridge", "size": "40x30x30", "door_height": 150},
+      \{"id": "Shelf", "kind": "shelf", "size": "20x30x30", "door_height": 90}
+    ],
+    "households": [\{"id": "A", "reach": 120}, \{"id": "B"}],
+    "parcels": [
+      \{"id": "books", "household": "A", "size": "30x30x20", "arrived": "2027-01-06", "value": 90,
+       "location": "Fridge"},
+      \{"id": "socks", "household": "B", "size": "30x30x20", "arrived": "2027-01-06", "value": 5,
+       "location": "Fridge"},
+      \{"id": "milk", "household": "B", "size": "30x30x20", "arrived": "2027-01-07",
+       "chilled": true}
+    ]
+  }
+  """
+
+const high_fridge_plan = """
+  Plan for 2027-01-07: 1 to move (limit 10), 1 to put away, 0 unplaced
+
+  MOVE (take all of these out first)
+    parcel  for  place            WxDxH     note
+    books   A    Fridge -> Shelf  20x30x30
+
+  PUT AWAY
+    parcel  for  place   WxDxH     note
+    milk    B    Fridge  20x30x30
+
+  STAYING
+    parcel  for  place   WxDxH     note
+    socks   B    Fridge  20x30x30
+
+  PICKUP NOTICES
+  To B: You have 2 parcels.
+    milk: in Fridge.
+    socks: in Fridge.
+
+  To A: You have 1 parcel.
+    books: now in Shelf. It was in Fridge.
+
+  """
+
+test "the parcel that's out of reach leaves the fridge, and the other stays" with scenarios {
+  expect_plan(high_fridge, high_fridge_plan)
 }

@@ -1,7 +1,9 @@
 // Who gets a place, or a locker, when there isn't one for everybody.
+import server/scenarios
 import ../day { Compartment }
 import ../samples { broken, compartment, parcel }
 import ./rooms { box, fridge, large, low, places, shelf, small }
+import ./running { expect_plan }
 
 test "the most valuable parcel gets the locker, the next the shelf, and the last nothing" {
   parcels = [
@@ -75,4 +77,53 @@ test "a locker that opens up goes by rank, whatever the two parcels have to leav
   // The computer settles for the shelf, and then the socks make way for the towels.
   socks = parcel("socks", "W", box, at: "low", value: 5)
   expect places(copy room, [socks, towels, computer]) == "shelf shelf low"
+}
+
+const one_locker = """
+  \{
+    "date": "2027-01-07",
+    "compartments": [
+      \{"id": "L1", "kind": "locker", "size": "30x30x60", "door_height": 150,
+       "out_of_order": true},
+      \{"id": "L2", "kind": "locker", "size": "30x30x60", "door_height": 150},
+      \{"id": "Shelf", "kind": "shelf", "size": "60x30x30", "door_height": 150}
+    ],
+    "households": [\{"id": "A"}, \{"id": "B"}, \{"id": "C"}],
+    "parcels": [
+      \{"id": "socks", "household": "A", "size": "30x30x20", "arrived": "2027-01-06", "value": 5,
+       "location": "L2"},
+      \{"id": "towels", "household": "B", "size": "30x30x40", "arrived": "2027-01-06",
+       "value": 20, "location": "L1"},
+      \{"id": "computer", "household": "C", "size": "30x30x40", "arrived": "2027-01-07",
+       "value": 1200}
+    ]
+  }
+  """
+
+const one_locker_plan = """
+  Plan for 2027-01-07: 2 to move (limit 10), 1 to put away, 0 unplaced
+
+  MOVE (take all of these out first)
+    parcel  for  place        WxDxH     note
+    towels  B    L1 -> Shelf  40x30x30  L1 is out of order
+    socks   A    L2 -> Shelf  20x30x30
+
+  PUT AWAY
+    parcel    for  place  WxDxH     note
+    computer  C    L2     30x30x40
+
+  PICKUP NOTICES
+  To C: You have 1 parcel.
+    computer: in L2.
+
+  To B: You have 1 parcel.
+    towels: now in Shelf. It was in L1.
+
+  To A: You have 1 parcel.
+    socks: now in Shelf. It was in L2.
+
+  """
+
+test "a computer gets the locker, and not the towels that leave a broken one" with scenarios {
+  expect_plan(one_locker, one_locker_plan)
 }

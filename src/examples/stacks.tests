@@ -1,7 +1,9 @@
 // A household's parcels share a locker where they fit.
+import server/scenarios
 import ../day { Compartment }
 import ../samples { broken, compartment, parcel }
 import ./rooms { box, large, places, shelf, small }
+import ./running { expect_plan }
 
 test "a parcel joins its household's stack before it takes an empty locker" {
   parcels = [parcel("P0", "A", box, at: "large"), parcel("P1", "A", box)]
@@ -81,4 +83,94 @@ test "a stack that makes way for a resident stays together" {
     parcel("P4", "C", box),
   ]
   expect places(copy room, copy parcels) == "large large low small other"
+}
+
+const broken_stack = """
+  \{
+    "date": "2027-01-07",
+    "compartments": [
+      \{"id": "L1", "kind": "locker", "size": "30x30x40", "door_height": 150,
+       "out_of_order": true},
+      \{"id": "L2", "kind": "locker", "size": "30x30x20", "door_height": 150},
+      \{"id": "L3", "kind": "locker", "size": "30x30x20", "door_height": 150},
+      \{"id": "L4", "kind": "locker", "size": "30x30x40", "door_height": 150}
+    ],
+    "households": [\{"id": "A"}, \{"id": "B"}, \{"id": "C"}],
+    "parcels": [
+      \{"id": "boots", "household": "A", "size": "30x30x20", "arrived": "2027-01-06",
+       "location": "L1"},
+      \{"id": "books", "household": "A", "size": "30x30x20", "arrived": "2027-01-06",
+       "location": "L1"},
+      \{"id": "lamp", "household": "B", "size": "30x30x20", "arrived": "2027-01-07"},
+      \{"id": "toys", "household": "C", "size": "30x30x20", "arrived": "2027-01-07"}
+    ]
+  }
+  """
+
+const broken_stack_plan = """
+  Plan for 2027-01-07: 2 to move (limit 10), 2 to put away, 0 unplaced
+
+  MOVE (take all of these out first)
+    parcel  for  place     WxDxH     note
+    boots   A    L1 -> L4  30x30x20  L1 is out of order
+    books   A    L1 -> L4  30x30x20  L1 is out of order
+
+  PUT AWAY
+    parcel  for  place  WxDxH     note
+    lamp    B    L2     30x30x20
+    toys    C    L3     30x30x20
+
+  PICKUP NOTICES
+  To A: You have 2 parcels.
+    boots: now in L4. It was in L1.
+    books: now in L4. It was in L1.
+
+  To B: You have 1 parcel.
+    lamp: in L2.
+
+  To C: You have 1 parcel.
+    toys: in L3.
+
+  """
+
+test "a stack from a broken locker stays together, which leaves room for everyone" with scenarios {
+  expect_plan(broken_stack, broken_stack_plan)
+}
+
+const high_stack = """
+  \{
+    "date": "2027-01-07",
+    "compartments": [
+      \{"id": "L1", "kind": "locker", "size": "30x30x40", "door_height": 170},
+      \{"id": "L2", "kind": "locker", "size": "30x30x20", "door_height": 90},
+      \{"id": "L3", "kind": "locker", "size": "30x30x20", "door_height": 90},
+      \{"id": "L4", "kind": "locker", "size": "30x30x40", "door_height": 90}
+    ],
+    "households": [\{"id": "A", "reach": 120}],
+    "parcels": [
+      \{"id": "boots", "household": "A", "size": "30x30x20", "arrived": "2027-01-06",
+       "location": "L1"},
+      \{"id": "books", "household": "A", "size": "30x30x20", "arrived": "2027-01-06",
+       "location": "L1"}
+    ]
+  }
+  """
+
+const high_stack_plan = """
+  Plan for 2027-01-07: 2 to move (limit 10), 0 to put away, 0 unplaced
+
+  MOVE (take all of these out first)
+    parcel  for  place     WxDxH     note
+    boots   A    L1 -> L4  30x30x20
+    books   A    L1 -> L4  30x30x20
+
+  PICKUP NOTICES
+  To A: You have 2 parcels.
+    boots: now in L4. It was in L1.
+    books: now in L4. It was in L1.
+
+  """
+
+test "a stack from a locker that's out of reach stays together" with scenarios {
+  expect_plan(high_stack, high_stack_plan)
 }

@@ -1,6 +1,66 @@
-// Whole runs of the command, as the owner wrote them out.
-import server/scenarios { CommandResult, read_file, run_command, write_file }
-import ./examples/running { refused, with_tool }
+// The room is saved, and carried from one run to the next.
+import server/scenarios {
+  CommandResult, check_all_or_nothing, check_concurrent, read_file, run_command, set_disk_fault,
+  start_command, write_file,
+}
+import ./running { refused, small_changes, small_day, small_plan, with_tool }
+
+test "a saved day is planned from where the last plan left off" with scenarios {
+  with_tool(files: [("day.json", small_day)], () => {
+    expect run_command("day.json --save next.json") == CommandResult { stdout: small_plan }
+    expect read_file("day.json") == small_day
+    expect run_command("next.json").stdout
+      .starts_with("Plan for 2027-01-07: 0 to move (limit 10, 1 made earlier), 0 to put away,")
+
+    expect run_command("--max-moves 1 --save day.json", input: small_day).exit_code == 0
+    expect read_file("day.json") == read_file("next.json")
+  })
+}
+
+test "nothing is saved unless the whole plan is printed" with scenarios {
+  with_tool(files: [("day.json", small_day)], () => {
+    write_file("changes.json", small_changes.replace("P3", "P9"))
+    expect run_command("day.json --changes changes.json --save day.json").exit_code == 1
+
+    process = start_command("day.json --save day.json")
+    process.close_output()
+    expect process.wait_for_exit(1m) == 141
+    expect read_file("day.json") == small_day
+  })
+}
+
+test "a save that fails is reported after the plan" with scenarios {
+  with_tool(files: [("day.json", small_day)], () => {
+    expect run_command("day.json --save x/day.json") == CommandResult {
+      exit_code: 3,
+      stdout: small_plan,
+      stderr: "package-room: saving failed: \"x/day.json\": no such file or folder\n",
+    }
+
+    set_disk_fault(:full)
+    expect run_command("day.json --save day.json").exit_code == 3
+    expect read_file("day.json") == small_day
+  })
+}
+
+test "a crash, a power cut or a bad disk leaves the old day or the new one" with scenarios {
+  with_tool(
+    files: [("day.json", small_day)],
+    () => check_all_or_nothing("day.json --save day.json"),
+  )
+}
+
+test "two runs at once never lose each other's changes" with scenarios {
+  with_tool(files: [("day.json", small_day)], () => {
+    write_file("first.json", small_changes)
+    write_file("second.json", `{"date": "2027-01-08", "collected": ["P2"]}`)
+    check_concurrent(
+      "day.json --changes first.json --save day.json",
+      "day.json --changes second.json --save day.json",
+      busy: ["changed"],
+    )
+  })
+}
 
 const room = """
   \{
@@ -207,72 +267,5 @@ test "a mistyped id among those collected is named" with scenarios {
     write_file("noon.json", `{"date": "2027-01-07", "collected": ["books", "lamb"]}`)
     expect run_command("room.json --changes noon.json")
       == refused("parcel lamb is collected, but isn't among the day's parcels")
-  })
-}
-
-const told_day = """
-  \{
-    "date": "2027-01-07",
-    "remind_after_days": 2,
-    "moves_made": \{"on": "2027-01-07", "count": 3},
-    "compartments": [
-      \{"id": "L1", "kind": "locker", "size": "40x45x30", "door_height": 170},
-      \{"id": "L2", "kind": "locker", "size": "40x45x30", "door_height": 140},
-      \{"id": "L3", "kind": "locker", "size": "40x45x30", "door_height": 90},
-      \{"id": "Fridge", "kind": "fridge", "size": "30x40x30", "door_height": 100}
-    ],
-    "households": [
-      \{"id": "1A", "reach": 120}, \{"id": "2B"}, \{"id": "3C"}, \{"id": "4D"}, \{"id": "5E"}
-    ],
-    "parcels": [
-      \{"id": "kettle", "household": "1A", "size": "28x26x24", "arrived": "2027-01-06",
-       "location": "L1", "told": "2027-01-07"},
-      \{"id": "cake", "household": "2B", "size": "45x45x20", "arrived": "2027-01-07",
-       "chilled": true, "told": "2027-01-07"},
-      \{"id": "boots", "household": "3C", "size": "35x25x15", "arrived": "2026-12-22",
-       "location": "L2", "told": "2027-01-06"},
-      \{"id": "skis", "household": "4D", "size": "180x20x12", "arrived": "2027-01-05",
-       "told": "2027-01-05"},
-      \{"id": "books", "household": "5E", "size": "30x22x12", "arrived": "2027-01-06",
-       "told": "2027-01-07"}
-    ]
-  }
-  """
-
-const told_plan = """
-  Plan for 2027-01-07: 0 to move (limit 1, 3 made earlier), 1 to put away, 2 unplaced
-
-  PUT AWAY
-    parcel  for  place  WxDxH     note
-    books   5E   L3     22x30x12
-
-  UNPLACED (keep at the desk)
-    parcel  for  place  WxDxH      note
-    cake    2B   desk   45x45x20   NOT COLD: COLLECT NOW; no fridge can hold it
-    skis    4D   desk   180x20x12  no locker or shelf can hold it
-
-  STAYING
-    parcel  for  place  WxDxH     note
-    kettle  1A   L1     26x28x24  OUT OF REACH
-    boots   3C   L2     25x35x15  uncollected for 16 days
-
-  PICKUP NOTICES
-  To 2B: COLLECT NOW, chilled goods aren't cold. You have 1 parcel.
-    cake: at the desk. It's chilled and not in a fridge.
-
-  To 1A: You have 1 parcel.
-    kettle: in L1. That's too high for you, so ask at the desk.
-
-  To 4D: You have 1 parcel.
-    skis: at the desk.
-
-  To 5E: You have 1 parcel.
-    books: in L3.
-
-  """
-
-test "a day that's over its limit, and whose households have all been told" with scenarios {
-  with_tool(() => {
-    expect run_command("--max-moves 1", input: told_day) == CommandResult { stdout: told_plan }
   })
 }

@@ -32,6 +32,29 @@ test "a day that's wrong gets no plan" with scenarios {
   })
 }
 
+const shared_locker = """
+  \{
+    "date": "2027-01-07",
+    "compartments": [
+      \{"id": "L1", "kind": "locker", "size": "30x30x30", "door_height": 150}
+    ],
+    "households": [\{"id": "A"}, \{"id": "B"}],
+    "parcels": [
+      \{"id": "mug", "household": "A", "size": "10x10x10", "arrived": "2027-01-06",
+       "location": "L1"},
+      \{"id": "socks", "household": "B", "size": "10x10x10", "arrived": "2027-01-06",
+       "location": "L1"}
+    ]
+  }
+  """
+
+test "a locker that's recorded with two households' parcels is named" with scenarios {
+  with_tool(() => {
+    expect run_command("", input: shared_locker)
+      == refused("parcel socks is recorded in L1, which holds another household's parcels")
+  })
+}
+
 fn after_moves(on: Str, count: Int) -> Text {
   small_day.replace(
     `"parcels"`,
@@ -114,6 +137,24 @@ test "changes that are wrong get no plan" with scenarios {
     expect run_with("\{}") == refused(`in the changes: "date": is needed`)
     expect run_command("day.json --changes x")
       == CommandResult { exit_code: 2, stderr: "package-room: \"x\": no such file or folder\n" }
+  })
+}
+
+const one_locker = """
+  \{
+    "date": "2027-01-07",
+    "compartments": [
+      \{"id": "L1", "kind": "locker", "size": "30x30x30", "door_height": 150}
+    ],
+    "households": [\{"id": "A"}],
+    "parcels": []
+  }
+  """
+
+test "changes for an earlier date are refused, even if nothing came or went" with scenarios {
+  with_tool(files: [("day.json", one_locker)], () => {
+    expect run_with(`{"date": "2027-01-06"}`)
+      == refused("the changes' date, 2027-01-06, is earlier than the day's, 2027-01-07")
   })
 }
 

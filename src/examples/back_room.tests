@@ -1,7 +1,9 @@
 // Which long-uncollected boxes go to the back room, and who gets the room that they leave.
+import server/scenarios
 import ../day { Compartment }
 import ../samples { compartment, parcel }
 import ./rooms { box, fridge, large, low, places, small }
+import ./running { expect_plan }
 
 test "stale boxes go to the back room, oldest first, while moves last" {
   parcels = [
@@ -100,4 +102,59 @@ test "the move of a box that turns out not to be in the way goes to an older one
     parcel("P3", "A", "1x3x4", at: "low"),
   ]
   expect places(copy room, copy parcels, max_moves: 3) == "back low shelf high"
+}
+
+const three_old_boxes = """
+  \{
+    "date": "2027-01-07",
+    "max_moves": 1,
+    "compartments": [
+      \{"id": "L1", "kind": "locker", "size": "30x30x20", "door_height": 170},
+      \{"id": "L2", "kind": "locker", "size": "30x30x20", "door_height": 90}
+    ],
+    "households": [\{"id": "A"}, \{"id": "B"}, \{"id": "C", "reach": 120}, \{"id": "D"}],
+    "parcels": [
+      \{"id": "boots", "household": "A", "size": "30x30x20", "arrived": "2026-12-08",
+       "location": "L1"},
+      \{"id": "books", "household": "B", "size": "30x30x20", "arrived": "2026-12-31",
+       "location": "L2"},
+      \{"id": "kettle", "household": "C", "size": "30x30x20", "arrived": "2027-01-07"},
+      \{"id": "skis", "household": "D", "size": "180x20x12", "arrived": "2026-12-29"}
+    ]
+  }
+  """
+
+const three_old_boxes_plan = """
+  Plan for 2027-01-07: 1 to move (limit 1), 2 to put away, 0 unplaced
+
+  MOVE (take all of these out first)
+    parcel  for  place            WxDxH     note
+    books   B    L2 -> back room  30x30x20  uncollected for 7 days
+
+  PUT AWAY
+    parcel  for  place      WxDxH      note
+    kettle  C    L2         30x30x20
+    skis    D    back room  180x20x12  uncollected for 9 days
+
+  STAYING
+    parcel  for  place  WxDxH     note
+    boots   A    L1     30x30x20  uncollected for 30 days
+
+  PICKUP NOTICES
+  To C: You have 1 parcel.
+    kettle: in L2.
+
+  To A: You have 1 parcel.
+    boots: in L1. It has waited 30 days.
+
+  To D: You have 1 parcel.
+    skis: in the back room. It has waited 9 days. Ask at the desk.
+
+  To B: You have 1 parcel.
+    books: now in the back room. It was in L2. It has waited 7 days. Ask at the desk.
+
+  """
+
+test "the older box stays when the one move is needed to free a low door" with scenarios {
+  expect_plan(three_old_boxes, three_old_boxes_plan)
 }

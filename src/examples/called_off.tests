@@ -212,3 +212,51 @@ const high_fridge_plan = """
 test "the parcel that's out of reach leaves the fridge, and the other stays" with scenarios {
   expect_plan(high_fridge, high_fridge_plan)
 }
+
+const two_fridges = """
+  \{
+    "date": "2027-01-07",
+    "compartments": [
+      \{"id": "F1", "kind": "fridge", "size": "20x30x30", "door_height": 150},
+      \{"id": "F2", "kind": "fridge", "size": "20x30x30", "door_height": 150},
+      \{"id": "Shelf", "kind": "shelf", "size": "20x30x30", "door_height": 90}
+    ],
+    "households": [\{"id": "A", "reach": 120}, \{"id": "B"}, \{"id": "C"}],
+    "parcels": [
+      \{"id": "books", "household": "A", "size": "30x30x20", "arrived": "2027-01-06", "value": 90,
+       "location": "F2"},
+      \{"id": "socks", "household": "B", "size": "30x30x20", "arrived": "2027-01-06", "value": 5,
+       "location": "F1"},
+      \{"id": "milk", "household": "C", "size": "30x30x20", "arrived": "2027-01-07",
+       "chilled": true}
+    ]
+  }
+  """
+
+const two_fridges_plan = """
+  Plan for 2027-01-07: 1 to move (limit 10), 1 to put away, 0 unplaced
+
+  MOVE (take all of these out first)
+    parcel  for  place        WxDxH     note
+    books   A    F2 -> Shelf  20x30x30
+
+  PUT AWAY
+    parcel  for  place  WxDxH     note
+    milk    C    F2     20x30x30
+
+  STAYING
+    parcel  for  place  WxDxH     note
+    socks   B    F1     20x30x30
+
+  PICKUP NOTICES
+  To C: You have 1 parcel.
+    milk: in F2.
+
+  To A: You have 1 parcel.
+    books: now in Shelf. It was in F2.
+
+  """
+
+test "books that are out of reach move in the stead of socks from another fridge" with scenarios {
+  expect_plan(two_fridges, two_fridges_plan)
+}

@@ -3,7 +3,7 @@
 import ./inventory { Inventory }
 import ./layout { Layout, is_fair }
 import ./ousting { nobody_is_ousted, reinstate }
-import ./progress { harms_nobody, helps, need, need_at, need_left, spares_betters }
+import ./progress { harms_nobody, helps, need, need_at, need_left, spares_betters, want }
 import ./ranking { Ranking }
 
 pub type Search {
@@ -51,12 +51,34 @@ pub fn gives_way(inventory: Inventory, ranking: Ranking, parcel: Size, claimant:
 }
 
 // Whether any of these compartments would be better for the claimant, if it suits it.
-pub spec fn Search.would_gain(self, layout: Layout, choices: [Size]) -> Bool {
+spec fn Search.would_gain(self, layout: Layout, choices: [Size]) -> Bool {
   every at in choices { need_left(layout, at) < need(layout, @claimant) }
 }
 
+// Finds the claimant a place without having to find one for any other parcel.
+pub fn Search.admit(self, layout: Layout) -> Layout? {
+  claim is_same_day(result, layout)
+  claim if result is some(changed)
+      and need(layout, @claimant) > 0
+      and nobody_is_ousted(layout, @ranking) {
+    nobody_is_ousted(changed, @ranking)
+  }
+
+  claim if result is some(changed) and need(layout, @claimant) > 0 {
+    helps(changed, layout, @ranking, @claimant)
+  }
+
+  // A locker that has to be cleared is still better than an open shelf.
+  closed = @ranking.compartments.filter(at => layout.kind_of(at) is not :shelf)
+  behind_door = @take_vacancy(layout, closed) else @clear(layout, closed)
+  if behind_door is not none or want(layout, @claimant) is :locker { return behind_door }
+
+  shelves = @ranking.compartments.filter(at => layout.kind_of(at) is :shelf)
+  @take_vacancy(layout, shelves) else @clear(layout, shelves)
+}
+
 // Uses a compartment that has room as things stand.
-pub fn Search.take_vacancy(self, layout: Layout, choices: [Size]) -> Layout? {
+fn Search.take_vacancy(self, layout: Layout, choices: [Size]) -> Layout? {
   claim is_same_day(result, layout)
   claim if result is some(changed) and @would_gain(layout, choices) {
     helps(changed, layout, @ranking, @claimant)
@@ -153,7 +175,7 @@ pub fn vacancy(layout: Layout, parcel: Size, choices: [Size]) -> Size? {
 }
 
 // Makes room by sending stale boxes to the back room, and lesser parcels back to wait their turn.
-pub fn Search.clear(self, layout: Layout, choices: [Size]) -> Layout? {
+fn Search.clear(self, layout: Layout, choices: [Size]) -> Layout? {
   claim is_same_day(result, layout)
   claim if result is some(changed) and @would_gain(layout, choices) {
     helps(changed, layout, @ranking, @claimant)
@@ -350,6 +372,32 @@ fn Search.make_room(
   }
 
   trial
+}
+
+// Whether the parcels could have the room that those of `leaving` would leave in the compartment.
+// None is put on an open shelf for a claimant that it outranks.
+pub fn Search.is_welcome(self, layout: Layout, parcels: [Size], at: Size, leaving: [Size]) -> Bool {
+  claim if result {
+    every parcel in parcels {
+      need_at(layout.contents.inventory.value, parcel, :inside(at)) <= need_left(layout, at)
+    }
+  }
+
+  claim if result {
+    every parcel in parcels {
+      if @ranking.is_above(parcel, @claimant) {
+        need_at(layout.contents.inventory.value, parcel, :inside(at)) <= need(layout, parcel)
+      }
+    }
+  }
+
+  for parcel in parcels {
+    if not layout.inventory().suits(parcel, :inside(at)) { return false }
+    is_demoted = layout.kind_of(at) is :shelf and not layout.is_on_shelf(parcel)
+    if is_demoted and @ranking.outranks(parcel, @claimant) { return false }
+  }
+
+  layout.contents.would_take(parcels, at, leaving)
 }
 
 // The attempt that leaves the fewest parcels without a place, and then takes the fewest moves. One

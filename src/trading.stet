@@ -1,9 +1,9 @@
-// The last ways to get the claimant a place. Each parcel in a shuffle needs room to go to before it
-// leaves any, so in a full room only a trade will do, in which several change places at once.
+// Gets the claimant a place by a trade, in which several parcels change places at once. Each parcel
+// in a shuffle needs room to go to before it leaves any, so in a full room only a trade will do.
 import ./inventory { Place }
 import ./layout { Layout }
 import ./ousting { nobody_is_ousted, reinstate }
-import ./progress { helps, need, need_at, need_left, spares_betters }
+import ./progress { helps, need, need_left, spares_betters }
 import ./search { Search, cheapest, gives_way, is_same_day }
 
 // Some parcels that would move together.
@@ -111,8 +111,8 @@ fn traded(layout: Layout, search: Search, ours: Party, theirs: Party) -> Layout?
   claim if result is some(changed) { nobody_is_ousted(changed, search.ranking) }
 
   if ours.at == theirs.at
-      or not is_welcome(layout, search, ours.swapped, theirs)
-      or not is_welcome(layout, search, theirs.swapped, ours) {
+      or not search.is_welcome(layout, ours.swapped, theirs.at, theirs.parcels)
+      or not search.is_welcome(layout, theirs.swapped, ours.at, ours.parcels) {
     return none
   }
 
@@ -136,143 +136,4 @@ fn traded(layout: Layout, search: Search, ours: Party, theirs: Party) -> Layout?
   changed = try trial.with_places(places)
   prove spares_betters(changed, layout, search.ranking, search.claimant)
   reinstate(changed, search.ranking)
-}
-
-// Whether the parcels could have the room that a party leaves. None is put on an open shelf for a
-// claimant that it outranks.
-fn is_welcome(layout: Layout, search: Search, parcels: [Size], leaving: Party) -> Bool {
-  claim if result {
-    every parcel in parcels {
-      need_at(layout.contents.inventory.value, parcel, :inside(leaving.at))
-        <= need_left(layout, leaving.at)
-    }
-  }
-
-  claim if result {
-    every parcel in parcels {
-      if search.ranking.is_above(parcel, search.claimant) {
-        need_at(layout.contents.inventory.value, parcel, :inside(leaving.at))
-          <= need(layout, parcel)
-      }
-    }
-  }
-
-  for parcel in parcels {
-    if not layout.inventory().suits(parcel, :inside(leaving.at)) { return false }
-    is_demoted = layout.kind_of(leaving.at) is :shelf and not layout.is_on_shelf(parcel)
-    if is_demoted and search.ranking.outranks(parcel, search.claimant) { return false }
-  }
-
-  layout.contents.would_take(parcels, leaving.at, leaving.parcels)
-}
-
-// A way for the claimant's move to take the place of some others.
-data Recall {
-  to: Size,              // where the claimant would go
-  staying: List<Size>,   // they were moved to make room, and would go back
-  diverted: List<Size>,  // they were given that room, and would have the claimant's instead
-}
-
-// Other parcels may have been moved to make room that the claimant would make by leaving. Then it
-// goes in their stead, with their moves and any room that they were given, and they stay.
-pub fn stand_in(layout: Layout, search: Search) -> Layout? {
-  claim is_same_day(result, layout)
-  claim if result is some(changed) and need(layout, search.claimant) == 2 {
-    helps(changed, layout, search.ranking, search.claimant)
-  }
-
-  claim if result is some(changed) { nobody_is_ousted(changed, search.ranking) }
-
-  :inside(from) = layout.place_of(search.claimant) else return none
-  if layout.inventory().is_out_of_order(:inside(from)) { return none }  // Its room is no use.
-  cheapest(recalls(layout, search, from), recall => recalled(layout, search, from, recall))
-}
-
-// The recalls that there would be room for, once the claimant had left `from`.
-fn recalls(layout: Layout, search: Search, from: Size) -> List<Recall> {
-  var gone = List.filled(search.ranking.compartments.size, List<Size>()), come = copy gone
-  for parcel in reverse search.ranking.parcels {
-    (origin, place) = (layout.inventory().origins[parcel], layout.place_of(parcel))
-    if place == origin { continue }
-    if origin is :inside(at) { gone[at].push(parcel) }
-    if place is :inside(at) { come[at].push(parcel) }
-  }
-
-  var found = List<Recall>()
-  for at in search.ranking.compartments.filter(each => not gone[each].is_empty()) {
-    // Nobody has to be diverted if the room was made in the claimant's own compartment.
-    choices: List<List<Size>> = if at == from { [[]] } else { selections(come[at]) }
-    for diverted in choices {
-      for staying in selections(gone[at]) {
-        leaving = staying + copy diverted + [search.claimant]
-        if not layout.contents.would_take(diverted, from, leaving) { continue }
-        if not layout.contents.would_take(staying, at, leaving) { continue }
-        for to in openings(layout, search, leaving) {
-          found.push(Recall { to, staying: copy staying, diverted: copy diverted })
-        }
-      }
-    }
-  }
-
-  found
-}
-
-// The compartments that would do for the claimant, if these parcels left theirs. Of those that have
-// room anyway, only the first is worth trying.
-fn openings(layout: Layout, search: Search, leaving: [Size]) -> List<Size> {
-  found = search.ranking.compartments.filter(at => {
-    layout.inventory().suits(search.claimant, :inside(at))
-      and layout.contents.would_take([search.claimant], at, leaving)
-  })
-
-  vacated = leaving.map(parcel => layout.place_of(parcel))
-  spare = found.first_where(at => not vacated.has(:inside(at)))
-  found.filter(at => at == spare or vacated.has(:inside(at)))
-}
-
-// Each of the parcels by itself, and then all of them.
-fn selections(parcels: [Size]) -> List<List<Size>> {
-  var found = parcels.map(parcel => List.filled(1, parcel))
-  if parcels.size > 1 { found.push(copy parcels) }
-  found
-}
-
-fn recalled(layout: Layout, search: Search, from: Size, recall: Recall) -> Layout? {
-  claim is_same_day(result, layout)
-  claim if result is some(changed) and need(layout, search.claimant) == 2 {
-    helps(changed, layout, search.ranking, search.claimant)
-  }
-
-  claim if result is some(changed) { nobody_is_ousted(changed, search.ranking) }
-
-  inventory = layout.inventory()
-  claimant = search.claimant
-  ours = party(layout, search, from, recall.staying + [claimant])
-  if not inventory.suits(claimant, :inside(recall.to))
-      or not is_welcome(layout, search, recall.diverted, ours)
-      or not recall.staying.all(parcel => could_stay(layout, search, parcel)) {
-    return none
-  }
-
-  places = List.filled_by(layout.contents.spots.size, parcel => {
-    if parcel == claimant { return Place.inside(recall.to) }
-    if recall.staying.has(parcel) { return inventory.origins[parcel] }
-    if recall.diverted.has(parcel) { :inside(from) } else { layout.place_of(parcel) }
-  })
-
-  changed = try layout.with_places(places)
-  prove spares_betters(changed, layout, search.ranking, claimant)
-  reinstate(changed, search.ranking)
-}
-
-// A parcel that outranks the claimant isn't sent back to a place that it needs to leave.
-fn could_stay(layout: Layout, search: Search, parcel: Size) -> Bool {
-  claim if result and search.ranking.is_above(parcel, search.claimant) {
-    need_at(layout.contents.inventory.value, parcel, layout.contents.inventory.origins[parcel]) == 0
-  }
-
-  inventory = layout.inventory()
-  search.ranking.outranks(search.claimant, parcel)
-    or inventory.is_stale(parcel)
-    or not inventory.is_unfit(parcel, inventory.origins[parcel])
 }

@@ -1,5 +1,6 @@
 // The ways of getting one parcel, the claimant, into a compartment. Each works on a copy of the
 // layout, and returns it only if the claimant got in, so a failed attempt costs nobody anything.
+import ./fitting { best_stance }
 import ./inventory { Inventory }
 import ./layout { Layout, is_fair }
 import ./ousting { nobody_is_ousted, reinstate }
@@ -27,12 +28,9 @@ pub fn Search.new(layout: Layout, ranking: Ranking, claimant: Size) -> Search {
   claim identical(result.ranking, ranking) and result.claimant == claimant
 
   inventory = layout.inventory()
-  var yielding = List.filled(ranking.compartments.size, List<Size>())
-  for parcel in reverse ranking.parcels {
-    :inside(at) = layout.place_of(parcel) else continue
-    if not gives_way(inventory, ranking, parcel, claimant) { continue }
-    if layout.can_afford(parcel, :back_room) { yielding[at].push(parcel) }
-  }
+  var yielding = holdings(layout, ranking, parcel => {
+    gives_way(inventory, ranking, parcel, claimant) and layout.can_afford(parcel, :back_room)
+  })
 
   for edit parcels in yielding {
     parcels.sort_by(parcel => if inventory.is_stale(parcel) {
@@ -43,6 +41,16 @@ pub fn Search.new(layout: Layout, ranking: Ranking, claimant: Size) -> Search {
   }
 
   Search { ranking, claimant, yielding }
+}
+
+// For each compartment, those of its parcels that count, the least deserving first.
+pub fn holdings(layout: Layout, ranking: Ranking, counts: fn(Size) -> Bool) -> List<List<Size>> {
+  var held = List.filled(ranking.compartments.size, List<Size>())
+  for parcel in reverse ranking.parcels {
+    if layout.place_of(parcel) is :inside(at) and counts(parcel) { held[at].push(parcel) }
+  }
+
+  held
 }
 
 pub fn gives_way(inventory: Inventory, ranking: Ranking, parcel: Size, claimant: Size) -> Bool {
@@ -194,7 +202,12 @@ fn Search.clear_one(self, layout: Layout, at: Size) -> Layout? {
 
   claim if result is some(changed) { nobody_is_ousted(changed, @ranking) }
 
-  reinstate(try @make_room(layout, @claimant, at, @yielding[at], 0, Search.dismiss), @ranking)
+  own_move = layout.cost_of_moving(@claimant)
+  cleared = try @make_room(layout, @claimant, at, @yielding[at], own_move, (edit trial, each) => {
+    @dismiss(edit trial, each)
+  })
+
+  reinstate(cleared, @ranking)
 }
 
 // Makes room as `clear` does, and also by finding other compartments for the parcels in the way.
@@ -206,31 +219,43 @@ pub fn Search.shuffle(self, layout: Layout) -> Layout? {
 
   claim if result is some(changed) { nobody_is_ousted(changed, @ranking) }
 
-  var occupants = @yielding
-  for parcel in reverse @ranking.parcels {
-    :inside(at) = layout.place_of(parcel) else continue
-    if not gives_way(layout.inventory(), @ranking, parcel, @claimant) { occupants[at].push(parcel) }
-  }
+  inventory = layout.inventory()
 
-  cheapest(@worth_shuffling(layout, occupants), at => @shuffle_into(layout, at, occupants[at]))
+  // These parcels needn't give way, so each that leaves has to be found another compartment.
+  unyielding =
+    holdings(layout, @ranking, each => not gives_way(inventory, @ranking, each, @claimant))
+  cheapest(
+    @worth_shuffling(layout, unyielding),
+    at => @shuffle_into(layout, at, @yielding[at] + unyielding[at]),
+  )
 }
 
-// Another household's locker is no use unless it can be emptied. On a crowded day most hold a
-// parcel that has nowhere else to go, and it's much quicker to see that than to try.
-fn Search.worth_shuffling(self, layout: Layout, occupants: [List<Size>]) -> List<Size> {
+// The compartments that suit the claimant, less the lockers of other households that are too small
+// or plainly can't be emptied. On a crowded day most hold a parcel that has nowhere else to go, and
+// it's much quicker to see that than to try.
+fn Search.worth_shuffling(self, layout: Layout, unyielding: [List<Size>]) -> List<Size> {
   inventory = layout.inventory()
+
+  // A parcel that leaves a locker can only go to one of the `outlets`, which are the shelves, the
+  // fridges and the lockers that can be cleared, or else to another locker of its own household's.
+  // That's rare, so a household that has two or more is just assumed to have the room.
   var outlets = List<Size>(), locker_counts = List.filled(inventory.day.households.size, 0)
-  for at, parcels in occupants {
+  for at, parcels in unyielding {
     is_locker = layout.kind_of(at) is :locker
-    if not is_locker or parcels.size == @yielding[at].size { outlets.push(at) }
-    if is_locker and parcels.first() is some(first) { locker_counts[inventory.owners[first]] += 1 }
+    if not is_locker or parcels.is_empty() { outlets.push(at) }
+    if is_locker and (parcels.first() else @yielding[at].first()) is some(parcel) {
+      locker_counts[inventory.owners[parcel]] += 1
+    }
   }
 
   @ranking.compartments.filter(at => {
     if not inventory.suits(@claimant, :inside(at)) { return false }
     if not layout.contents.is_taken(@claimant, at) { return true }
-    if not layout.contents.would_take([@claimant], at, occupants[at]) { return false }
-    occupants[at][@yielding[at].size..].all(parcel => {
+    if best_stance(inventory.day.parcels[@claimant], inventory.day.compartments[at]) is none {
+      return false
+    }
+
+    unyielding[at].all(parcel => {
       locker_counts[inventory.owners[parcel]] > 1 or outlets.any(to => {
         inventory.suits(parcel, :inside(to))
           and layout.contents.would_take([parcel], to, @yielding[to])
@@ -263,18 +288,24 @@ fn Search.displace(self, layout: Layout, at: Size, occupants: [Size]) -> Layout?
 
   claim if result is some(changed) { nobody_is_ousted(changed, @ranking) }
 
-  reinstate(try @make_room(layout, @claimant, at, occupants, 0, Search.evict), @ranking)
+  own_move = layout.cost_of_moving(@claimant)
+  shuffled = try @make_room(layout, @claimant, at, occupants, own_move, (edit trial, each) => {
+    @rehouse(edit trial, each, at, own_move)
+  })
+
+  reinstate(shuffled, @ranking)
 }
 
 // A parcel that needn't give way is found another compartment, which may itself have to be cleared.
-fn Search.evict(self, edit layout: Layout, parcel: Size, from: Size, reserved: Int) -> Bool {
+// That leaves `reserved` moves unspent, for the claimant.
+fn Search.rehouse(self, edit layout: Layout, parcel: Size, from: Size, reserved: Int) -> Bool {
   claim identical(layout.contents.inventory, old layout.contents.inventory)
   claim if (old layout).contents.spots.get(parcel)?.place == :inside(from) {
     spares_betters(layout, old layout, @ranking, @claimant)
   }
 
   if gives_way(layout.inventory(), @ranking, parcel, @claimant) {
-    return @dismiss(edit layout, parcel, from, reserved)
+    return @dismiss(edit layout, parcel)
   }
 
   keeps_locker = layout.kind_of(from) is :locker and @ranking.outranks(parcel, @claimant)
@@ -287,13 +318,19 @@ fn Search.evict(self, edit layout: Layout, parcel: Size, from: Size, reserved: I
     return true
   }
 
-  cleared =
-    cheapest(choices, at => @make_room(layout, parcel, at, @yielding[at], reserved, Search.dismiss))
+  both_moves = reserved + layout.cost_of_moving(parcel)
+  cleared = cheapest(choices, at => {
+    @make_room(layout, parcel, at, @yielding[at], both_moves, (edit trial, each) => {
+      @dismiss(edit trial, each)
+    })
+  })
+
   layout = cleared else return false
   true
 }
 
-fn Search.dismiss(self, edit layout: Layout, parcel: Size, _from: Size, _reserved: Int) -> Bool {
+// Sends a parcel that gives way to the back room, or else to wait where it started.
+fn Search.dismiss(self, edit layout: Layout, parcel: Size) -> Bool {
   claim identical(layout.contents.inventory, old layout.contents.inventory)
   claim spares_betters(layout, old layout, @ranking, @claimant)
 
@@ -301,8 +338,9 @@ fn Search.dismiss(self, edit layout: Layout, parcel: Size, _from: Size, _reserve
     and layout.put(parcel, layout.inventory().fallback(parcel))
 }
 
-// Takes `occupants` out of the compartment in turn, by `evict`, until the parcel can go in. It
-// leaves `reserved` moves unspent, for the parcels that are waiting for this one to get out.
+// Takes `occupants` out of the compartment in turn, by `take_out`, until the parcel can go in.
+// Room is no use without a move, so they may not spend the `reserved` ones, which are the parcel's
+// own and that of any parcel that's waiting for it to get out.
 fn Search.make_room(
   self,
   layout: Layout,
@@ -310,7 +348,7 @@ fn Search.make_room(
   at: Size,
   occupants: [Size],
   reserved: Int,
-  evict: fn(Search, edit Layout, Size, Size, Int) -> Bool,
+  take_out: fn(edit Layout, Size) -> Bool,
 ) -> Layout? {
   claim is_same_day(result, layout)
   claim if result is some(changed) {
@@ -332,10 +370,7 @@ fn Search.make_room(
   // Most attempts are hopeless, and on a crowded day copying the layout for each would take
   // minutes.
   if not layout.contents.would_take([parcel], at, occupants) { return none }
-
-  // The parcel's own move is set aside first, since room is no use to it without one.
-  needed = reserved + layout.cost_of_moving(parcel)
-  if needed > layout.moves_left() { return none }
+  if reserved > layout.moves_left() { return none }
 
   var trial = copy layout, evicted = List<Size>()
   for index, occupant in occupants {
@@ -350,8 +385,8 @@ fn Search.make_room(
     if trial.accepts(parcel, at) { break }
     if trial.place_of(occupant) != :inside(at) { continue }  // It has made way for another already.
 
-    is_affordable = trial.cost_of_moving(occupant) <= trial.moves_left() - needed
-    if is_affordable and evict(self, edit trial, occupant, at, needed) {
+    is_affordable = trial.cost_of_moving(occupant) <= trial.moves_left() - reserved
+    if is_affordable and take_out(edit trial, occupant) {
       evicted.push(occupant)
     } else if not trial.contents.would_take([parcel], at, occupants[index + 1..]) {
       return none

@@ -4,7 +4,7 @@ import ./inventory { Place }
 import ./layout { Layout }
 import ./ousting { nobody_is_ousted, reinstate }
 import ./progress { helps, need, need_left, spares_betters }
-import ./search { Search, cheapest, gives_way, is_same_day }
+import ./search { Search, cheapest, gives_way, holdings, is_same_day }
 
 // Some parcels that would move together.
 data Party {
@@ -32,7 +32,7 @@ pub fn trade(layout: Layout, search: Search) -> Layout? {
 
   claim if result is some(changed) { nobody_is_ousted(changed, search.ranking) }
 
-  held = holdings(layout, search)
+  held = holdings(layout, search.ranking, _ => true)
   choices = offers(layout, search, held)
   if choices.is_empty() { return none }
   others = partners(layout, search, held)
@@ -51,23 +51,14 @@ pub fn trade_up(layout: Layout, search: Search) -> Layout? {
 
   :inside(shelf) = layout.place_of(search.claimant) else return none
   ours = party(layout, search, shelf, [search.claimant])
-  others = partners(layout, search, holdings(layout, search)).filter(theirs => {
+  held = holdings(layout, search.ranking, _ => true)
+  others = partners(layout, search, held).filter(theirs => {
     layout.kind_of(theirs.at) is :locker and theirs.swapped.all(parcel => {
       layout.inventory().needs_new_place(parcel) and layout.cost_of_moving(parcel) == 0
     })
   })
 
   cheapest(others, theirs => traded(layout, search, ours, theirs))
-}
-
-// What each compartment holds, the least deserving first.
-fn holdings(layout: Layout, search: Search) -> List<List<Size>> {
-  var held = List.filled(search.ranking.compartments.size, List<Size>())
-  for parcel in reverse search.ranking.parcels {
-    if layout.place_of(parcel) is :inside(at) { held[at].push(parcel) }
-  }
-
-  held
 }
 
 // What the claimant has to trade: its own place, or any of its household's lockers. It's in every

@@ -32,7 +32,7 @@ pub fn call_off_lesser_moves(edit layout: Layout, ranking: Ranking) -> Bool {
 
   moved = moved_smallest_first(layout)
   if moved.is_empty() { return false }
-  others = ranking.parcels.filter(parcel => layout.inventory().can_be_sent_back(parcel)) + moved
+  others = ranking.parcels.filter(parcel => layout.inventory().can_wait_at_origin(parcel)) + moved
   for parcel in ranking.parcels {
     wanted = want(layout, parcel)
     if wanted is :nothing { continue }

@@ -1,9 +1,9 @@
-// A day whose names have been checked and looked up. From here on, a parcel, a household or a
+// A day whose names and dates have been checked. From here on, a parcel, a household or a
 // compartment is known by its position in the day's list.
 import time
 import ./day { Count, Day, Name }
 import ./promises { moves_allowed }
-import ./soundness { are_distinct, has_sound_names }
+import ./soundness { are_distinct, has_sound_names_and_dates }
 
 pub const back_room_name = "back room"
 
@@ -63,7 +63,7 @@ pub spec fn is_called(place: Place, location: Name?, day: Day) -> Bool {
 }
 
 pub fn Inventory.new(take day: Day) -> Inventory fails Problem {
-  claim succeeds == has_sound_names(old day)
+  claim succeeds == has_sound_names_and_dates(old day)
   claim if succeeds { identical(result.day, old day) }
 
   _ = positions(day.parcels.map(parcel => parcel.id))
@@ -132,14 +132,15 @@ pub fn Inventory.is_out_of_order(self, place: Place) -> Bool {
   place is :inside(at) and @day.compartments[at].is_out_of_order
 }
 
-// Whether the parcel starts at the desk, or in a compartment that it has to leave.
-pub fn Inventory.needs_new_place(self, parcel: Size) -> Bool {
-  @can_be_sent_back(parcel) or @is_too_high(parcel, @origins[parcel])
+// Whether the parcel may take a locker from a lesser one, when it could have had a shelf. That's so
+// if it starts at the desk, or in a compartment that's out of order or out of reach.
+pub fn Inventory.competes_for_lockers(self, parcel: Size) -> Bool {
+  @can_wait_at_origin(parcel) or @is_too_high(parcel, @origins[parcel])
 }
 
 // Whether the parcel starts at the desk or in a compartment that's out of order. Nothing else is
 // given its room there, so it can always wait in it.
-pub fn Inventory.can_be_sent_back(self, parcel: Size) -> Bool {
+pub fn Inventory.can_wait_at_origin(self, parcel: Size) -> Bool {
   not @was_stored(parcel) or @is_out_of_order(@origins[parcel])
 }
 

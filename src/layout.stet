@@ -161,8 +161,8 @@ pub fn Layout.can_afford(self, parcel: Size, place: Place) -> Bool {
   @moves_with(parcel, place) <= @inventory().allowance
 }
 
-// Whether the parcel is left at the desk, or warm or out of reach with a move to spare, though it
-// could go in this compartment.
+// Whether the parcel could go in this compartment, and yet is left at the desk. With a move to
+// spare, it also counts if it's left warm, out of reach or in a compartment that's out of order.
 pub spec fn Layout.overlooks(self, parcel: Size, at: Size) -> Bool {
   inventory = @contents.inventory.value
   place = @contents.spots[parcel].place

@@ -1,13 +1,13 @@
 // The library's entry point: `make_plan` takes a day, and says what becomes of each parcel.
 import time
-import ./contents { filled }
-import ./day { Count, Day, Dimensions, Name, Parcel }
+import ./contents { Spot, filled }
+import ./day { Compartment, Count, Day, Dimensions, Name, Parcel }
 import ./fitting { best_stance }
 import ./inventory { Inventory, Place, back_room_name }
-import ./layout { Layout }
+import ./layout { Layout, moved_count }
 import ./ousting { was_ousted }
 import ./planner
-import ./promises { is_in, is_suitable, is_waiting, move_count, room_left, same_moves, same_room }
+import ./promises { is_in, is_suitable, is_waiting, move_count, room_left }
 import ./ranking { Ranking }
 import ./soundness { extent, is_recorded_in, is_sound }
 
@@ -174,4 +174,35 @@ fn shortage(inventory: Inventory, parcel: Size) -> Shortage {
   }
 
   reason
+}
+
+// Adding up a compartment's parcels by its name gives the same as by its position.
+proof fn same_room(outcomes: [Outcome], spots: [Spot], at: Size, compartment: Compartment) {
+  require outcomes.size == spots.size
+  require every index, each in outcomes {
+    each.stance == spots[index].stance
+      and is_in(each, compartment) == (spots[index].place == :inside(at))
+  }
+
+  claim room_left(outcomes, compartment)
+    == extent(compartment.size, compartment) - filled(spots, at, compartment.kind)
+
+  if outcomes.size > 0 {
+    same_room(outcomes[..outcomes.size - 1], spots[..spots.size - 1], at, compartment)
+  }
+}
+
+// Counting the moves by the parcels' records gives the same as by their places.
+proof fn same_moves(outcomes: [Outcome], origins: [Place], spots: [Spot]) {
+  require outcomes.size == spots.size and spots.size <= origins.size
+  require every index, each in outcomes {
+    (each.parcel.location is not none and promises.is_sent(each))
+      == (origins[index] is not :desk and spots[index].place != origins[index])
+  }
+
+  claim move_count(outcomes) == moved_count(origins, spots)
+
+  if outcomes.size > 0 {
+    same_moves(outcomes[..outcomes.size - 1], origins, spots[..spots.size - 1])
+  }
 }

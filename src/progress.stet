@@ -15,7 +15,11 @@ pub fn want(layout: Layout, parcel: Size) -> Want {
   inventory = layout.inventory()
   if inventory.is_stale(parcel) { return :nothing }
   if inventory.is_unfit(parcel, layout.place_of(parcel)) { return :any_place }
-  if layout.is_on_shelf(parcel) and inventory.needs_new_place(parcel) { :locker } else { :nothing }
+  if layout.is_on_shelf(parcel) and inventory.competes_for_lockers(parcel) {
+    :locker
+  } else {
+    :nothing
+  }
 }
 
 // A parcel's want as a number, which is 0 for nothing, 1 for a locker and 2 for any place.
@@ -42,7 +46,7 @@ pub spec fn need_at(inventory: Inventory, parcel: Size, place: Place) -> Int {
         return 2
       }
 
-      if compartment.kind is :shelf and inventory.needs_new_place(parcel) { 1 } else { 0 }
+      if compartment.kind is :shelf and inventory.competes_for_lockers(parcel) { 1 } else { 0 }
     }
   }
 }

@@ -1,10 +1,7 @@
 // The rules that `make_plan` is proved to keep. They speak of names and sizes as the concierge sees
 // them, and use none of the planner's bookkeeping.
-import ./contents { Spot, filled }
 import ./day { Compartment, Day, Dimensions, Name, Parcel }
 import ./fitting { is_stance_of, is_within }
-import ./inventory { Place }
-import ./layout { moved_count }
 import ./plan { Outcome }
 import ./soundness { extent, is_recorded_in, least_extent }
 
@@ -279,35 +276,4 @@ spec fn is_in_reach(parcel: Parcel, compartment: Compartment, day: Day) -> Bool 
 
 spec fn is_long_uncollected(parcel: Parcel, day: Day) -> Bool {
   day.date.day_number() - parcel.arrived.day_number() >= day.back_room_after_days
-}
-
-// Adding up a compartment's parcels by its name gives the same as by its position.
-pub proof fn same_room(outcomes: [Outcome], spots: [Spot], at: Size, compartment: Compartment) {
-  require outcomes.size == spots.size
-  require every index, each in outcomes {
-    each.stance == spots[index].stance
-      and is_in(each, compartment) == (spots[index].place == :inside(at))
-  }
-
-  claim room_left(outcomes, compartment)
-    == extent(compartment.size, compartment) - filled(spots, at, compartment.kind)
-
-  if outcomes.size > 0 {
-    same_room(outcomes[..outcomes.size - 1], spots[..spots.size - 1], at, compartment)
-  }
-}
-
-// Counting the moves by the parcels' records gives the same as by their places.
-pub proof fn same_moves(outcomes: [Outcome], origins: [Place], spots: [Spot]) {
-  require outcomes.size == spots.size and spots.size <= origins.size
-  require every index, each in outcomes {
-    (each.parcel.location is not none and is_sent(each))
-      == (origins[index] is not :desk and spots[index].place != origins[index])
-  }
-
-  claim move_count(outcomes) == moved_count(origins, spots)
-
-  if outcomes.size > 0 {
-    same_moves(outcomes[..outcomes.size - 1], origins, spots[..spots.size - 1])
-  }
 }

@@ -12,7 +12,8 @@ pub type Search {
   pub readonly claimant: Size,
   // For each compartment, the parcels that have to give way to the claimant, in that order: stale
   // boxes, largest first so that each move makes all the room it can, and then the least deserving
-  // of those that can be sent back. A stale box is left out if there's no move to spare for it.
+  // of those that can wait where they started. A stale box is left out if there's no move to spare
+  // for it.
   yielding: List<List<Size>>,
 }
 
@@ -55,7 +56,7 @@ pub fn holdings(layout: Layout, ranking: Ranking, counts: fn(Size) -> Bool) -> L
 
 pub fn gives_way(inventory: Inventory, ranking: Ranking, parcel: Size, claimant: Size) -> Bool {
   inventory.is_stale(parcel)
-    or (inventory.can_be_sent_back(parcel) and ranking.outranks(claimant, parcel))
+    or (inventory.can_wait_at_origin(parcel) and ranking.outranks(claimant, parcel))
 }
 
 // Whether any of these compartments would be better for the claimant, if it suits it.

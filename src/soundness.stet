@@ -2,9 +2,11 @@
 import ./day { Compartment, Day, Dimensions, Length, Name, Parcel }
 import ./fitting { is_within }
 
-pub spec fn is_sound(day: Day) -> Bool { has_sound_names(day) and has_possible_contents(day) }
+pub spec fn is_sound(day: Day) -> Bool {
+  has_sound_names_and_dates(day) and has_possible_contents(day)
+}
 
-pub spec fn has_sound_names(day: Day) -> Bool {
+pub spec fn has_sound_names_and_dates(day: Day) -> Bool {
   are_distinct(day.parcels.map(parcel => parcel.id))
     and are_distinct(day.households.map(household => household.id))
     and are_distinct(day.compartments.map(compartment => compartment.id))

@@ -40,7 +40,7 @@ pub fn trade(layout: Layout, search: Search) -> Layout? {
 }
 
 // Trades the claimant's shelf for a locker that lesser parcels were sent to from out of reach. They
-// can't just be sent back, since their old place may have been given out.
+// can't just go back and wait, since their old place may have been given out.
 pub fn trade_up(layout: Layout, search: Search) -> Layout? {
   claim is_same_day(result, layout)
   claim if result is some(changed) and need(layout, search.claimant) > 0 {
@@ -54,7 +54,7 @@ pub fn trade_up(layout: Layout, search: Search) -> Layout? {
   held = holdings(layout, search.ranking, _ => true)
   others = partners(layout, search, held).filter(theirs => {
     layout.kind_of(theirs.at) is :locker and theirs.swapped.all(parcel => {
-      layout.inventory().needs_new_place(parcel) and layout.cost_of_moving(parcel) == 0
+      layout.inventory().competes_for_lockers(parcel) and layout.cost_of_moving(parcel) == 0
     })
   })
 

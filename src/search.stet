@@ -204,10 +204,7 @@ fn Search.clear_one(self, layout: Layout, at: Size) -> Layout? {
   claim if result is some(changed) { nobody_is_ousted(changed, @ranking) }
 
   own_move = layout.cost_of_moving(@claimant)
-  cleared = try @make_room(layout, @claimant, at, @yielding[at], own_move, (edit trial, each) => {
-    @dismiss(edit trial, each)
-  })
-
+  cleared = try @make_room(layout, @claimant, at, @yielding[at], own_move, Search.dismiss)
   reinstate(cleared, @ranking)
 }
 
@@ -290,25 +287,24 @@ fn Search.displace(self, layout: Layout, at: Size, occupants: [Size]) -> Layout?
   claim if result is some(changed) { nobody_is_ousted(changed, @ranking) }
 
   own_move = layout.cost_of_moving(@claimant)
-  shuffled = try @make_room(layout, @claimant, at, occupants, own_move, (edit trial, each) => {
-    @rehouse(edit trial, each, at, own_move)
+  shuffled = @make_room(layout, @claimant, at, occupants, own_move, (search, edit trial, each) => {
+    search.rehouse(edit trial, each, own_move)
   })
 
-  reinstate(shuffled, @ranking)
+  reinstate(try shuffled, @ranking)
 }
 
 // A parcel that needn't give way is found another compartment, which may itself have to be cleared.
 // That leaves `reserved` moves unspent, for the claimant.
-fn Search.rehouse(self, edit layout: Layout, parcel: Size, from: Size, reserved: Int) -> Bool {
+fn Search.rehouse(self, edit layout: Layout, parcel: Size, reserved: Int) -> Bool {
   claim identical(layout.contents.inventory, old layout.contents.inventory)
-  claim if (old layout).contents.spots.get(parcel)?.place == :inside(from) {
-    spares_betters(layout, old layout, @ranking, @claimant)
-  }
+  claim spares_betters(layout, old layout, @ranking, @claimant)
 
   if gives_way(layout.inventory(), @ranking, parcel, @claimant) {
     return @dismiss(edit layout, parcel)
   }
 
+  :inside(from) = layout.place_of(parcel) else panic("an occupant is in a compartment")
   keeps_locker = layout.kind_of(from) is :locker and @ranking.outranks(parcel, @claimant)
   choices = @ranking.compartments.filter(at => {
     at != from and not (keeps_locker and layout.kind_of(at) is :shelf)
@@ -321,9 +317,7 @@ fn Search.rehouse(self, edit layout: Layout, parcel: Size, from: Size, reserved:
 
   both_moves = reserved + layout.cost_of_moving(parcel)
   cleared = cheapest(choices, at => {
-    @make_room(layout, parcel, at, @yielding[at], both_moves, (edit trial, each) => {
-      @dismiss(edit trial, each)
-    })
+    @make_room(layout, parcel, at, @yielding[at], both_moves, Search.dismiss)
   })
 
   layout = cleared else return false
@@ -341,7 +335,8 @@ fn Search.dismiss(self, edit layout: Layout, parcel: Size) -> Bool {
 
 // Takes `occupants` out of the compartment in turn, by `take_out`, until the parcel can go in.
 // Room is no use without a move, so they may not spend the `reserved` ones, which are the parcel's
-// own and that of any parcel that's waiting for it to get out.
+// own and that of any parcel that's waiting for it to get out. `take_out` is passed the Search,
+// since the prover knows nothing of what a closure captures.
 fn Search.make_room(
   self,
   layout: Layout,
@@ -349,7 +344,7 @@ fn Search.make_room(
   at: Size,
   occupants: [Size],
   reserved: Int,
-  take_out: fn(edit Layout, Size) -> Bool,
+  take_out: fn(Search, edit Layout, Size) -> Bool,
 ) -> Layout? {
   claim is_same_day(result, layout)
   claim if result is some(changed) {
@@ -387,7 +382,7 @@ fn Search.make_room(
     if trial.place_of(occupant) != :inside(at) { continue }  // It has made way for another already.
 
     is_affordable = trial.cost_of_moving(occupant) <= trial.moves_left() - reserved
-    if is_affordable and take_out(edit trial, occupant) {
+    if is_affordable and take_out(self, edit trial, occupant) {
       evicted.push(occupant)
     } else if not trial.contents.would_take([parcel], at, occupants[index + 1..]) {
       return none

@@ -12,9 +12,10 @@ import ./fitting { best_stance, filling_length }
 import ./inventory { Place }
 import ./layout { Layout }
 import ./ousting { missed_successors, nobody_is_ousted, reinstate }
-import ./progress { helps, need, need_at, shortfall, shortfall_falls, spares_betters, want }
+import ./progress { shortfall, shortfall_falls }
 import ./ranking { Ranking }
 import ./search { Search, cheapest, is_same_day }
+import ./wants { helps, need, need_at, spares_betters, want }
 
 // Room can open up for a parcel after its turn, and lesser ones may take it, or spend the moves. So
 // each parcel that's still waiting is offered what it would have if their moves were called off.
@@ -51,7 +52,7 @@ pub fn call_off_lesser_moves(edit layout: Layout, ranking: Ranking) -> Bool {
 fn admitted_ahead_of(layout: Layout, ranking: Ranking, others: [Size], claimant: Size) -> Layout? {
   claim is_same_day(result, layout)
   claim if result is some(changed) { nobody_is_ousted(changed, ranking) }
-  claim if result is some(changed) and need(layout, claimant) > 0 {
+  claim if result is some(changed) and need(layout, claimant) is not :nothing {
     helps(changed, layout, ranking, claimant)
   }
 
@@ -127,7 +128,7 @@ data Substitution {
 // goes in their stead, with their moves and any room that they were given, and they go back.
 pub fn move_instead(layout: Layout, search: Search) -> Layout? {
   claim is_same_day(result, layout)
-  claim if result is some(changed) and need(layout, search.claimant) == 2 {
+  claim if result is some(changed) and need(layout, search.claimant) is :any_place {
     helps(changed, layout, search.ranking, search.claimant)
   }
 
@@ -192,7 +193,7 @@ fn selections(parcels: [Size]) -> List<List<Size>> {
 
 fn substituted(layout: Layout, search: Search, from: Size, substitution: Substitution) -> Layout? {
   claim is_same_day(result, layout)
-  claim if result is some(changed) and need(layout, search.claimant) == 2 {
+  claim if result is some(changed) and need(layout, search.claimant) is :any_place {
     helps(changed, layout, search.ranking, search.claimant)
   }
 
@@ -221,7 +222,8 @@ fn substituted(layout: Layout, search: Search, from: Size, substitution: Substit
 // A parcel that outranks the claimant isn't sent back to a place that it needs to leave.
 fn could_go_back(layout: Layout, search: Search, parcel: Size) -> Bool {
   claim if result and search.ranking.is_above(parcel, search.claimant) {
-    need_at(layout.contents.inventory.value, parcel, layout.contents.inventory.origins[parcel]) == 0
+    need_at(layout.contents.inventory.value, parcel, layout.contents.inventory.origins[parcel])
+      is :nothing
   }
 
   inventory = layout.inventory()

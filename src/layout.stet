@@ -54,7 +54,7 @@ pub spec fn moved_count(origins: [Place], spots: [Spot]) -> Int {
 }
 
 // What a change to one parcel's place does to the count of moves.
-proof fn one_move(origins: [Place], after: [Spot], before: [Spot], parcel: Size) {
+proof fn moves_after_put(origins: [Place], after: [Spot], before: [Spot], parcel: Size) {
   require after.size == before.size and before.size <= origins.size
   require every other, spot in before { other == parcel or after[other] == spot }
   claim moved_count(origins, after) - moved_count(origins, before)
@@ -66,7 +66,7 @@ proof fn one_move(origins: [Place], after: [Spot], before: [Spot], parcel: Size)
     }
 
   if before.size > 0 {
-    one_move(origins, after[..after.size - 1], before[..before.size - 1], parcel)
+    moves_after_put(origins, after[..after.size - 1], before[..before.size - 1], parcel)
   }
 }
 
@@ -210,7 +210,7 @@ pub fn Layout.put(edit self, parcel: Size, place: Place) -> Bool {
   moves = @moves_with(parcel, place)
   spec before = @contents.spots
   if not @contents.put(parcel, place) { return false }
-  proof one_move(@contents.inventory.origins, @contents.spots, before, parcel)
+  proof moves_after_put(@contents.inventory.origins, @contents.spots, before, parcel)
   @moves = moves
   true
 }

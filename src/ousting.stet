@@ -2,8 +2,9 @@
 // each fair can still end with a lesser parcel in that locker, so the rule is kept on whole
 // layouts.
 import ./layout { Layout, is_fair }
-import ./progress { harms_nobody, is_tidier, one_put }
+import ./progress { disorder_after_put, is_tidier }
 import ./ranking { Ranking }
+import ./wants { harms_nobody }
 
 pub spec fn nobody_is_ousted(layout: Layout, ranking: Ranking) -> Bool {
   every parcel in 0..layout.contents.spots.size { not was_ousted(layout, ranking, parcel) }
@@ -48,7 +49,7 @@ pub fn reinstate(take layout: Layout, ranking: Ranking) -> Layout? {
     if not is_ousted(layout, ranking, parcel) { continue }
     spec before = layout
     if not layout.put(parcel, origin) { return none }
-    proof one_put(layout, before, parcel)
+    proof disorder_after_put(layout, before, parcel)
   }
 
   layout

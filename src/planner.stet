@@ -18,13 +18,13 @@ import ./calling_off { call_off_lesser_moves, move_instead }
 import ./layout { Layout }
 import ./ousting { nobody_is_ousted }
 import ./progress {
-  disorder, harms_nobody, helps, is_thriftier, low_door_use, shortfall, shortfall_falls,
-  shortfall_holds, want,
+  disorder, is_thriftier, low_door_use, shortfall, shortfall_falls, shortfall_holds,
 }
 import ./ranking { Ranking }
 import ./search { Search, is_same_day }
 import ./tidying
 import ./trading { trade, trade_up }
+import ./wants { harms_nobody, helps, want }
 
 pub fn arrange(edit layout: Layout, ranking: Ranking) {
   proved require ranking.lists_all(layout.contents.inventory.day)

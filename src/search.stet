@@ -4,8 +4,10 @@ import ./fitting { best_stance }
 import ./inventory { Inventory }
 import ./layout { Layout, is_fair }
 import ./ousting { nobody_is_ousted, reinstate }
-import ./progress { harms_nobody, helps, need, need_at, need_left, spares_betters, want }
 import ./ranking { Ranking }
+import ./wants {
+  harms_nobody, helps, is_no_worse_off, need, need_at, need_left, spares_betters, want,
+}
 
 pub type Search {
   pub readonly ranking: read Ranking,
@@ -61,19 +63,19 @@ pub fn gives_way(inventory: Inventory, ranking: Ranking, parcel: Size, claimant:
 
 // Whether any of these compartments would be better for the claimant, if it suits it.
 spec fn Search.would_gain(self, layout: Layout, choices: [Size]) -> Bool {
-  every at in choices { need_left(layout, at) < need(layout, @claimant) }
+  every at in choices { need_left(layout, at).is_less_than(need(layout, @claimant)) }
 }
 
 // Finds the claimant a place without having to find one for any other parcel.
 pub fn Search.admit(self, layout: Layout) -> Layout? {
   claim is_same_day(result, layout)
   claim if result is some(changed)
-      and need(layout, @claimant) > 0
+      and need(layout, @claimant) is not :nothing
       and nobody_is_ousted(layout, @ranking) {
     nobody_is_ousted(changed, @ranking)
   }
 
-  claim if result is some(changed) and need(layout, @claimant) > 0 {
+  claim if result is some(changed) and need(layout, @claimant) is not :nothing {
     helps(changed, layout, @ranking, @claimant)
   }
 
@@ -94,7 +96,7 @@ fn Search.take_vacancy(self, layout: Layout, choices: [Size]) -> Layout? {
   }
 
   claim if result is some(changed)
-      and need(layout, @claimant) > 0
+      and need(layout, @claimant) is not :nothing
       and nobody_is_ousted(layout, @ranking) {
     nobody_is_ousted(changed, @ranking)
   }
@@ -110,13 +112,12 @@ fn Search.take_vacancy(self, layout: Layout, choices: [Size]) -> Layout? {
 fn Search.settle(self, layout: Layout, parcel: Size, choices: [Size]) -> Layout? {
   claim is_same_day(result, layout)
   claim if result is some(changed) {
-    (every other: Size {
-      other == parcel or need(changed, other) <= need(layout, other)
-    }) and any at in choices { need(changed, parcel) <= need_left(layout, at) }
+    (every other: Size { other == parcel or is_no_worse_off(changed, layout, other) })
+      and any at in choices { need(changed, parcel).is_at_most(need_left(layout, at)) }
   }
 
   claim if result is some(changed)
-      and need(layout, parcel) > 0
+      and need(layout, parcel) is not :nothing
       and nobody_is_ousted(layout, @ranking) {
     nobody_is_ousted(changed, @ranking)
   }
@@ -139,7 +140,10 @@ fn Search.settle(self, layout: Layout, parcel: Size, choices: [Size]) -> Layout?
 // and a stack of that household's. It won't use up a scarcer low door to do so.
 fn Search.restack(self, layout: Layout, parcel: Size, choices: [Size], spare: Size) -> Layout? {
   claim is_same_day(result, layout)
-  claim if result is some(changed) { harms_nobody(changed, layout) and need(changed, parcel) == 0 }
+  claim if result is some(changed) {
+    harms_nobody(changed, layout) and need(changed, parcel) is :nothing
+  }
+
   claim if result is some(changed) { nobody_is_ousted(changed, @ranking) }
 
   for stack in @loose_stacks(layout, parcel) {
@@ -197,7 +201,7 @@ fn Search.clear(self, layout: Layout, choices: [Size]) -> Layout? {
 
 fn Search.clear_one(self, layout: Layout, at: Size) -> Layout? {
   claim is_same_day(result, layout)
-  claim if result is some(changed) and need_left(layout, at) < need(layout, @claimant) {
+  claim if result is some(changed) and need_left(layout, at).is_less_than(need(layout, @claimant)) {
     helps(changed, layout, @ranking, @claimant)
   }
 
@@ -211,7 +215,7 @@ fn Search.clear_one(self, layout: Layout, at: Size) -> Layout? {
 // Makes room as `clear` does, and also by finding other compartments for the parcels in the way.
 pub fn Search.shuffle(self, layout: Layout) -> Layout? {
   claim is_same_day(result, layout)
-  claim if result is some(changed) and need(layout, @claimant) == 2 {
+  claim if result is some(changed) and need(layout, @claimant) is :any_place {
     helps(changed, layout, @ranking, @claimant)
   }
 
@@ -264,7 +268,7 @@ fn Search.worth_shuffling(self, layout: Layout, unyielding: [List<Size>]) -> Lis
 
 fn Search.shuffle_into(self, layout: Layout, at: Size, occupants: [Size]) -> Layout? {
   claim is_same_day(result, layout)
-  claim if result is some(changed) and need(layout, @claimant) == 2 {
+  claim if result is some(changed) and need(layout, @claimant) is :any_place {
     helps(changed, layout, @ranking, @claimant)
   }
 
@@ -280,7 +284,7 @@ fn Search.shuffle_into(self, layout: Layout, at: Size, occupants: [Size]) -> Lay
 
 fn Search.displace(self, layout: Layout, at: Size, occupants: [Size]) -> Layout? {
   claim is_same_day(result, layout)
-  claim if result is some(changed) and need(layout, @claimant) == 2 {
+  claim if result is some(changed) and need(layout, @claimant) is :any_place {
     helps(changed, layout, @ranking, @claimant)
   }
 
@@ -356,7 +360,7 @@ fn Search.make_room(
   claim if result is some(changed) {
     every other in 0..@ranking.ranks.size {
       if other != parcel and @ranking.is_above(other, @claimant) {
-        need(changed, other) <= need(layout, other)
+        is_no_worse_off(changed, layout, other)
       }
     }
   }
@@ -374,7 +378,7 @@ fn Search.make_room(
     invariant spares_betters(trial, layout, @ranking, @claimant)
     invariant every each in evicted {
       if @ranking.is_above(each, @claimant) {
-        need_at(layout.contents.inventory.value, each, :inside(at)) <= need(layout, each)
+        need_at(layout.contents.inventory.value, each, :inside(at)).is_at_most(need(layout, each))
       }
     }
 
@@ -395,7 +399,7 @@ fn Search.make_room(
   for occupant in reverse evicted {
     invariant every other in 0..@ranking.ranks.size {
       if other != parcel and @ranking.is_above(other, @claimant) {
-        need(trial, other) <= need(layout, other)
+        is_no_worse_off(trial, layout, other)
       }
     }
 
@@ -410,14 +414,16 @@ fn Search.make_room(
 pub fn Search.is_welcome(self, layout: Layout, parcels: [Size], at: Size, leaving: [Size]) -> Bool {
   claim if result {
     every parcel in parcels {
-      need_at(layout.contents.inventory.value, parcel, :inside(at)) <= need_left(layout, at)
+      need_at(layout.contents.inventory.value, parcel, :inside(at))
+        .is_at_most(need_left(layout, at))
     }
   }
 
   claim if result {
     every parcel in parcels {
       if @ranking.is_above(parcel, @claimant) {
-        need_at(layout.contents.inventory.value, parcel, :inside(at)) <= need(layout, parcel)
+        need_at(layout.contents.inventory.value, parcel, :inside(at))
+          .is_at_most(need(layout, parcel))
       }
     }
   }

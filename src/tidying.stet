@@ -2,9 +2,12 @@
 // Each returns whether it changed anything, since that may have left room for another parcel.
 import ./layout { Layout }
 import ./ousting { nobody_is_ousted, reinstate }
-import ./progress { harms_nobody, is_thriftier, is_tidier, one_merge, one_put, one_raise }
+import ./progress {
+  disorder_after_put, is_thriftier, is_tidier, merging_lowers_disorder, raising_spares_doors,
+}
 import ./ranking { Ranking }
 import ./search { is_same_day, vacancy }
+import ./wants { harms_nobody }
 
 // A parcel that made way for another may have its place back, if a later change left room there.
 pub fn undo_needless_moves(edit layout: Layout, ranking: Ranking) -> Bool {
@@ -26,7 +29,7 @@ pub fn undo_needless_moves(edit layout: Layout, ranking: Ranking) -> Bool {
     :inside(at) = origin else continue
     if inventory.is_unfit(parcel, origin) { continue }
     undone = layout.with_all([parcel], at) else continue
-    proof one_put(undone, layout, parcel)
+    proof disorder_after_put(undone, layout, parcel)
     layout = reinstate(undone, ranking) else continue
     has_changed = true
   }
@@ -63,7 +66,7 @@ pub fn retire_stale(edit layout: Layout, ranking: Ranking) -> Bool {
     if layout.place_of(parcel) is :back_room { continue }
     spec before = layout
     if layout.put(parcel, :back_room) { has_changed = true }
-    proof one_put(layout, before, parcel)
+    proof disorder_after_put(layout, before, parcel)
   }
 
   has_changed
@@ -96,10 +99,10 @@ pub fn retire_older_instead(edit layout: Layout, ranking: Ranking) -> Bool {
 
     var trial = copy layout
     if not trial.put(parcel, inventory.origins[parcel]) { continue }
-    proof one_put(trial, layout, parcel)
+    proof disorder_after_put(trial, layout, parcel)
     spec recalled = trial
     if not trial.put(oldest, :back_room) { continue }
-    proof one_put(trial, recalled, oldest)
+    proof disorder_after_put(trial, recalled, oldest)
     layout = trial
     has_changed = true
   }
@@ -152,7 +155,7 @@ fn merged(layout: Layout, ranking: Ranking, from: Size) -> Layout? {
     if not layout.accepts(stack[0], to) { continue }
     trial = layout.with_all(stack, to) else continue
     prove harms_nobody(trial, layout)
-    proof one_merge(trial, layout, from)
+    proof merging_lowers_disorder(trial, layout, from)
     if reinstate(trial, ranking) is some(fair) { return fair }
   }
 
@@ -180,7 +183,7 @@ pub fn lock_up_moved(edit layout: Layout, ranking: Ranking) -> Bool {
     at = vacancy(layout, parcel, lockers) else continue
     spec before = layout
     if layout.put(parcel, :inside(at)) { has_changed = true }
-    proof one_put(layout, before, parcel)
+    proof disorder_after_put(layout, before, parcel)
   }
 
   has_changed
@@ -238,7 +241,7 @@ fn raised(layout: Layout, ranking: Ranking, parcel: Size) -> Layout? {
     if layout.kind_of(to) != kind or not layout.accepts(parcel, to) { continue }
     trial = layout.with_all(stack, to) else continue
     prove harms_nobody(trial, layout)
-    proof one_raise(trial, layout, ranking, parcel, from, to)
+    proof raising_spares_doors(trial, layout, ranking, parcel, from, to)
     if reinstate(trial, ranking) is some(fair) { return fair }
   }
 

@@ -3,8 +3,8 @@
 import ./inventory { Place }
 import ./layout { Layout }
 import ./ousting { nobody_is_ousted, reinstate }
-import ./progress { helps, need, need_left, spares_betters }
 import ./search { Search, cheapest, gives_way, holdings, is_same_day }
+import ./wants { helps, need, need_left, spares_betters }
 
 // Some parcels that would move together.
 data Party {
@@ -26,7 +26,7 @@ fn party(layout: Layout, search: Search, at: Size, take parcels: List<Size>) -> 
 // in a compartment.
 pub fn trade(layout: Layout, search: Search) -> Layout? {
   claim is_same_day(result, layout)
-  claim if result is some(changed) and need(layout, search.claimant) == 2 {
+  claim if result is some(changed) and need(layout, search.claimant) is :any_place {
     helps(changed, layout, search.ranking, search.claimant)
   }
 
@@ -43,7 +43,7 @@ pub fn trade(layout: Layout, search: Search) -> Layout? {
 // can't just go back and wait, since their old place may have been given out.
 pub fn trade_up(layout: Layout, search: Search) -> Layout? {
   claim is_same_day(result, layout)
-  claim if result is some(changed) and need(layout, search.claimant) > 0 {
+  claim if result is some(changed) and need(layout, search.claimant) is not :nothing {
     helps(changed, layout, search.ranking, search.claimant)
   }
 
@@ -94,7 +94,7 @@ fn partners(layout: Layout, search: Search, held: [List<Size>]) -> List<Party> {
 fn traded(layout: Layout, search: Search, ours: Party, theirs: Party) -> Layout? {
   claim is_same_day(result, layout)
   claim if result is some(changed)
-      and need_left(layout, theirs.at) < need(layout, search.claimant)
+      and need_left(layout, theirs.at).is_less_than(need(layout, search.claimant))
       and ours.swapped.has(search.claimant) {
     helps(changed, layout, search.ranking, search.claimant)
   }

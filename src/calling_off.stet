@@ -8,14 +8,15 @@
 //   needn't. It's the last thing that's tried in the turn of a parcel that's warm or out of reach.
 //
 // A move that has become needless is taken back by tidying.stet, even if no parcel is waiting.
+import ./attempts { helps, is_valid, keeps_inventory }
 import ./fitting { best_stance, filling_length }
 import ./inventory { Place }
 import ./layout { Layout }
 import ./ousting { missed_successors, nobody_is_ousted, reinstate }
 import ./progress { shortfall, shortfall_falls }
 import ./ranking { Ranking }
-import ./search { Search, cheapest, is_same_day }
-import ./wants { helps, need, need_at, spares_betters, want }
+import ./search { Search, cheapest }
+import ./wants { need, need_at, spares_betters, want }
 
 // Room can open up for a parcel after its turn, and lesser ones may take it, or spend the moves. So
 // each parcel that's still waiting is offered what it would have if their moves were called off.
@@ -50,11 +51,8 @@ pub fn call_off_lesser_moves(edit layout: Layout, ranking: Ranking) -> Bool {
 
 // Calls off the moves of `others`, as far as it may, and then looks for a place for the claimant.
 fn admitted_ahead_of(layout: Layout, ranking: Ranking, others: [Size], claimant: Size) -> Layout? {
-  claim is_same_day(result, layout)
-  claim if result is some(changed) { nobody_is_ousted(changed, ranking) }
-  claim if result is some(changed) and need(layout, claimant) is not :nothing {
-    helps(changed, layout, ranking, claimant)
-  }
+  claim is_valid(result, layout, ranking)
+  claim if need(layout, claimant) is not :nothing { helps(result, layout, ranking, claimant) }
 
   trial = try with_moves_called_off(layout, ranking, others, claimant)
   if Search(trial, ranking, claimant).admit(trial) is some(changed)
@@ -92,7 +90,7 @@ fn with_moves_called_off(
   others: [Size],
   claimant: Size,
 ) -> Layout? {
-  claim is_same_day(result, layout)
+  claim keeps_inventory(result, layout)
   claim if result is some(trial) {
     need(trial, claimant) == need(layout, claimant)
       and spares_betters(trial, layout, ranking, claimant)
@@ -127,12 +125,8 @@ data Substitution {
 // Other parcels may have been moved to make room that the claimant would make by leaving. Then it
 // goes in their stead, with their moves and any room that they were given, and they go back.
 pub fn move_instead(layout: Layout, search: Search) -> Layout? {
-  claim is_same_day(result, layout)
-  claim if result is some(changed) and need(layout, search.claimant) is :any_place {
-    helps(changed, layout, search.ranking, search.claimant)
-  }
-
-  claim if result is some(changed) { nobody_is_ousted(changed, search.ranking) }
+  claim is_valid(result, layout, search.ranking)
+  claim if need(layout, search.claimant) is :any_place { search.is_helped(result, layout) }
 
   :inside(from) = layout.place_of(search.claimant) else return none
   if layout.inventory().is_out_of_order(:inside(from)) { return none }  // Its room is no use.
@@ -192,12 +186,8 @@ fn selections(parcels: [Size]) -> List<List<Size>> {
 }
 
 fn substituted(layout: Layout, search: Search, from: Size, substitution: Substitution) -> Layout? {
-  claim is_same_day(result, layout)
-  claim if result is some(changed) and need(layout, search.claimant) is :any_place {
-    helps(changed, layout, search.ranking, search.claimant)
-  }
-
-  claim if result is some(changed) { nobody_is_ousted(changed, search.ranking) }
+  claim is_valid(result, layout, search.ranking)
+  claim if need(layout, search.claimant) is :any_place { search.is_helped(result, layout) }
 
   inventory = layout.inventory()
   claimant = search.claimant

@@ -14,6 +14,7 @@
 //
 // Steps 1 and 6 help one parcel, perhaps at the cost of lesser ones. The others are in
 // tidying.stet, and cost no parcel its place. progress.stet shows why the rounds come to an end.
+import ./attempts { helps, is_valid, keeps_inventory }
 import ./calling_off { call_off_lesser_moves, move_instead }
 import ./layout { Layout }
 import ./ousting { nobody_is_ousted }
@@ -21,10 +22,10 @@ import ./progress {
   disorder, is_thriftier, low_door_use, shortfall, shortfall_falls, shortfall_holds,
 }
 import ./ranking { Ranking }
-import ./search { Search, is_same_day }
+import ./search { Search }
 import ./tidying
 import ./trading { trade, trade_up }
-import ./wants { harms_nobody, helps, want }
+import ./wants { harms_nobody, want }
 
 pub fn arrange(edit layout: Layout, ranking: Ranking) {
   proved require ranking.lists_all(layout.contents.inventory.day)
@@ -117,12 +118,9 @@ fn improved(layout: Layout, ranking: Ranking, parcel: Size) -> Layout? {
     layout.inventory().is_stale(parcel) or is_served(layout, parcel)
   }
 
-  claim is_same_day(result, layout)
-  claim if result is some(changed) and nobody_is_ousted(layout, ranking) {
-    nobody_is_ousted(changed, ranking)
-  }
-
-  claim if result is some(changed) { helps(changed, layout, ranking, parcel) }
+  claim keeps_inventory(result, layout)
+  claim if nobody_is_ousted(layout, ranking) { is_valid(result, layout, ranking) }
+  claim helps(result, layout, ranking, parcel)
 
   wanted = want(layout, parcel)
   if wanted is :nothing { return none }

@@ -1,13 +1,12 @@
 // The ways of getting one parcel, the claimant, into a compartment. Each works on a copy of the
 // layout, and returns it only if the claimant got in, so a failed attempt costs nobody anything.
+import ./attempts { helps, is_valid, keeps_inventory }
 import ./fitting { best_stance }
 import ./inventory { Inventory }
 import ./layout { Layout, is_fair }
 import ./ousting { nobody_is_ousted, reinstate }
 import ./ranking { Ranking }
-import ./wants {
-  harms_nobody, helps, is_no_worse_off, need, need_at, need_left, spares_betters, want,
-}
+import ./wants { harms_nobody, is_no_worse_off, need, need_at, need_left, spares_betters, want }
 
 pub type Search {
   pub readonly ranking: read Ranking,
@@ -17,14 +16,6 @@ pub type Search {
   // of those that can wait where they started. A stale box is left out if there's no move to spare
   // for it.
   yielding: List<List<Size>>,
-}
-
-pub spec fn is_same_day(trial: Layout?, layout: Layout) -> Bool {
-  if trial is some(changed) {
-    identical(changed.contents.inventory, layout.contents.inventory)
-  } else {
-    true
-  }
 }
 
 pub fn Search.new(layout: Layout, ranking: Ranking, claimant: Size) -> Search {
@@ -61,6 +52,10 @@ pub fn gives_way(inventory: Inventory, ranking: Ranking, parcel: Size, claimant:
     or (inventory.can_wait_at_origin(parcel) and ranking.outranks(claimant, parcel))
 }
 
+pub spec fn Search.is_helped(self, attempt: Layout?, layout: Layout) -> Bool {
+  helps(attempt, layout, @ranking, @claimant)
+}
+
 // Whether any of these compartments would be better for the claimant, if it suits it.
 spec fn Search.would_gain(self, layout: Layout, choices: [Size]) -> Bool {
   every at in choices { need_left(layout, at).is_less_than(need(layout, @claimant)) }
@@ -68,16 +63,12 @@ spec fn Search.would_gain(self, layout: Layout, choices: [Size]) -> Bool {
 
 // Finds the claimant a place without having to find one for any other parcel.
 pub fn Search.admit(self, layout: Layout) -> Layout? {
-  claim is_same_day(result, layout)
-  claim if result is some(changed)
-      and need(layout, @claimant) is not :nothing
-      and nobody_is_ousted(layout, @ranking) {
-    nobody_is_ousted(changed, @ranking)
+  claim keeps_inventory(result, layout)
+  claim if need(layout, @claimant) is not :nothing and nobody_is_ousted(layout, @ranking) {
+    is_valid(result, layout, @ranking)
   }
 
-  claim if result is some(changed) and need(layout, @claimant) is not :nothing {
-    helps(changed, layout, @ranking, @claimant)
-  }
+  claim if need(layout, @claimant) is not :nothing { @is_helped(result, layout) }
 
   // A locker that has to be cleared is still better than an open shelf.
   closed = @ranking.compartments.filter(at => layout.kind_of(at) is not :shelf)
@@ -90,15 +81,10 @@ pub fn Search.admit(self, layout: Layout) -> Layout? {
 
 // Uses a compartment that has room as things stand.
 fn Search.take_vacancy(self, layout: Layout, choices: [Size]) -> Layout? {
-  claim is_same_day(result, layout)
-  claim if result is some(changed) and @would_gain(layout, choices) {
-    helps(changed, layout, @ranking, @claimant)
-  }
-
-  claim if result is some(changed)
-      and need(layout, @claimant) is not :nothing
-      and nobody_is_ousted(layout, @ranking) {
-    nobody_is_ousted(changed, @ranking)
+  claim keeps_inventory(result, layout)
+  claim if @would_gain(layout, choices) { @is_helped(result, layout) }
+  claim if need(layout, @claimant) is not :nothing and nobody_is_ousted(layout, @ranking) {
+    is_valid(result, layout, @ranking)
   }
 
   claim if result is none {
@@ -108,18 +94,17 @@ fn Search.take_vacancy(self, layout: Layout, choices: [Size]) -> Layout? {
   @settle(layout, @claimant, choices)
 }
 
-// Puts the parcel in the best vacancy, or stacks it with others of its household's.
+// Puts the parcel in the best vacancy, or stacks it with others of its household's. Taking a
+// vacancy reinstates nobody, so the result is valid only if nobody had been ousted.
 fn Search.settle(self, layout: Layout, parcel: Size, choices: [Size]) -> Layout? {
-  claim is_same_day(result, layout)
+  claim keeps_inventory(result, layout)
   claim if result is some(changed) {
     (every other: Size { other == parcel or is_no_worse_off(changed, layout, other) })
       and any at in choices { need(changed, parcel).is_at_most(need_left(layout, at)) }
   }
 
-  claim if result is some(changed)
-      and need(layout, parcel) is not :nothing
-      and nobody_is_ousted(layout, @ranking) {
-    nobody_is_ousted(changed, @ranking)
+  claim if need(layout, parcel) is not :nothing and nobody_is_ousted(layout, @ranking) {
+    is_valid(result, layout, @ranking)
   }
 
   claim if result is none {
@@ -139,12 +124,10 @@ fn Search.settle(self, layout: Layout, parcel: Size, choices: [Size]) -> Layout?
 // In place of giving the household a second locker, `spare`, finds one that takes both the parcel
 // and a stack of that household's. It won't use up a scarcer low door to do so.
 fn Search.restack(self, layout: Layout, parcel: Size, choices: [Size], spare: Size) -> Layout? {
-  claim is_same_day(result, layout)
+  claim is_valid(result, layout, @ranking)
   claim if result is some(changed) {
     harms_nobody(changed, layout) and need(changed, parcel) is :nothing
   }
-
-  claim if result is some(changed) { nobody_is_ousted(changed, @ranking) }
 
   for stack in @loose_stacks(layout, parcel) {
     for at in choices {
@@ -189,23 +172,17 @@ pub fn vacancy(layout: Layout, parcel: Size, choices: [Size]) -> Size? {
 
 // Makes room by sending stale boxes to the back room, and lesser parcels back to wait their turn.
 fn Search.clear(self, layout: Layout, choices: [Size]) -> Layout? {
-  claim is_same_day(result, layout)
-  claim if result is some(changed) and @would_gain(layout, choices) {
-    helps(changed, layout, @ranking, @claimant)
-  }
-
-  claim if result is some(changed) { nobody_is_ousted(changed, @ranking) }
+  claim is_valid(result, layout, @ranking)
+  claim if @would_gain(layout, choices) { @is_helped(result, layout) }
 
   cheapest(choices, at => @clear_one(layout, at))
 }
 
 fn Search.clear_one(self, layout: Layout, at: Size) -> Layout? {
-  claim is_same_day(result, layout)
-  claim if result is some(changed) and need_left(layout, at).is_less_than(need(layout, @claimant)) {
-    helps(changed, layout, @ranking, @claimant)
+  claim is_valid(result, layout, @ranking)
+  claim if need_left(layout, at).is_less_than(need(layout, @claimant)) {
+    @is_helped(result, layout)
   }
-
-  claim if result is some(changed) { nobody_is_ousted(changed, @ranking) }
 
   own_move = layout.cost_of_moving(@claimant)
   cleared = try @make_room(layout, @claimant, at, @yielding[at], own_move, Search.dismiss)
@@ -214,12 +191,8 @@ fn Search.clear_one(self, layout: Layout, at: Size) -> Layout? {
 
 // Makes room as `clear` does, and also by finding other compartments for the parcels in the way.
 pub fn Search.shuffle(self, layout: Layout) -> Layout? {
-  claim is_same_day(result, layout)
-  claim if result is some(changed) and need(layout, @claimant) is :any_place {
-    helps(changed, layout, @ranking, @claimant)
-  }
-
-  claim if result is some(changed) { nobody_is_ousted(changed, @ranking) }
+  claim is_valid(result, layout, @ranking)
+  claim if need(layout, @claimant) is :any_place { @is_helped(result, layout) }
 
   inventory = layout.inventory()
 
@@ -240,7 +213,7 @@ fn Search.worth_shuffling(self, layout: Layout, unyielding: [List<Size>]) -> Lis
 
   // A parcel that leaves a locker can only go to one of the `outlets`, which are the shelves, the
   // fridges and the lockers that can be cleared, or else to another locker of its own household's.
-  // That's rare, so a household that has two or more is just assumed to have the room.
+  // So `locker_counts` has each household's lockers, and one with two is assumed to have the room.
   var outlets = List<Size>(), locker_counts = List.filled(inventory.day.households.size, 0)
   for at, parcels in unyielding {
     is_locker = layout.kind_of(at) is :locker
@@ -267,12 +240,8 @@ fn Search.worth_shuffling(self, layout: Layout, unyielding: [List<Size>]) -> Lis
 }
 
 fn Search.shuffle_into(self, layout: Layout, at: Size, occupants: [Size]) -> Layout? {
-  claim is_same_day(result, layout)
-  claim if result is some(changed) and need(layout, @claimant) is :any_place {
-    helps(changed, layout, @ranking, @claimant)
-  }
-
-  claim if result is some(changed) { nobody_is_ousted(changed, @ranking) }
+  claim is_valid(result, layout, @ranking)
+  claim if need(layout, @claimant) is :any_place { @is_helped(result, layout) }
 
   if @displace(layout, at, occupants) is some(trial) { return trial }
 
@@ -283,12 +252,8 @@ fn Search.shuffle_into(self, layout: Layout, at: Size, occupants: [Size]) -> Lay
 }
 
 fn Search.displace(self, layout: Layout, at: Size, occupants: [Size]) -> Layout? {
-  claim is_same_day(result, layout)
-  claim if result is some(changed) and need(layout, @claimant) is :any_place {
-    helps(changed, layout, @ranking, @claimant)
-  }
-
-  claim if result is some(changed) { nobody_is_ousted(changed, @ranking) }
+  claim is_valid(result, layout, @ranking)
+  claim if need(layout, @claimant) is :any_place { @is_helped(result, layout) }
 
   own_move = layout.cost_of_moving(@claimant)
   shuffled = @make_room(layout, @claimant, at, occupants, own_move, (search, edit trial, each) => {
@@ -350,7 +315,7 @@ fn Search.make_room(
   reserved: Int,
   take_out: fn(Search, edit Layout, Size) -> Bool,
 ) -> Layout? {
-  claim is_same_day(result, layout)
+  claim keeps_inventory(result, layout)
   claim if result is some(changed) {
     changed.contents.spots.get(parcel)?.place == :inside(at)
       and at < layout.contents.inventory.day.compartments.size

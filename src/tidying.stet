@@ -1,12 +1,13 @@
 // Changes that are made only once no waiting parcel can be helped. None costs a parcel its place.
 // Each returns whether it changed anything, since that may have left room for another parcel.
+import ./attempts { is_valid }
 import ./layout { Layout }
 import ./ousting { nobody_is_ousted, reinstate }
 import ./progress {
   disorder_after_put, is_thriftier, is_tidier, merging_lowers_disorder, raising_spares_doors,
 }
 import ./ranking { Ranking }
-import ./search { is_same_day, vacancy }
+import ./search { vacancy }
 import ./wants { harms_nobody }
 
 // A parcel that made way for another may have its place back, if a later change left room there.
@@ -135,10 +136,8 @@ pub fn merge_stacks(edit layout: Layout, ranking: Ranking) -> Bool {
 
 fn merged(layout: Layout, ranking: Ranking, from: Size) -> Layout? {
   proved require ranking.lists_all(layout.contents.inventory.day)
-  claim is_same_day(result, layout)
-  claim if result is some(changed) {
-    nobody_is_ousted(changed, ranking) and is_tidier(changed, layout)
-  }
+  claim is_valid(result, layout, ranking)
+  claim if result is some(changed) { is_tidier(changed, layout) }
 
   if layout.kind_of(from) is not :locker { return none }
   stack = ranking.parcels.filter(parcel => layout.place_of(parcel) == :inside(from))
@@ -220,10 +219,8 @@ pub fn spare_low_doors(edit layout: Layout, ranking: Ranking) -> Bool {
 // A locker's stack goes whole or not at all, and a parcel that's staying isn't worth a move.
 fn raised(layout: Layout, ranking: Ranking, parcel: Size) -> Layout? {
   proved require ranking.lists_all(layout.contents.inventory.day)
-  claim is_same_day(result, layout)
-  claim if result is some(changed) {
-    nobody_is_ousted(changed, ranking) and is_thriftier(changed, layout, ranking)
-  }
+  claim is_valid(result, layout, ranking)
+  claim if result is some(changed) { is_thriftier(changed, layout, ranking) }
 
   :inside(from) = layout.place_of(parcel) else return none
   kind = layout.kind_of(from)

@@ -1,10 +1,11 @@
 // Gets the claimant a place by a trade, in which several parcels change places at once. Each parcel
 // in a shuffle needs room to go to before it leaves any, so in a full room only a trade will do.
+import ./attempts { is_valid }
 import ./inventory { Place }
 import ./layout { Layout }
-import ./ousting { nobody_is_ousted, reinstate }
-import ./search { Search, cheapest, gives_way, holdings, is_same_day }
-import ./wants { helps, need, need_left, spares_betters }
+import ./ousting { reinstate }
+import ./search { Search, cheapest, gives_way, holdings }
+import ./wants { need, need_left, spares_betters }
 
 // Some parcels that would move together.
 data Party {
@@ -25,29 +26,30 @@ fn party(layout: Layout, search: Search, at: Size, take parcels: List<Size>) -> 
 // Trades the claimant, alone or with a stack of its household's, for one parcel or for all that are
 // in a compartment.
 pub fn trade(layout: Layout, search: Search) -> Layout? {
-  claim is_same_day(result, layout)
-  claim if result is some(changed) and need(layout, search.claimant) is :any_place {
-    helps(changed, layout, search.ranking, search.claimant)
-  }
-
-  claim if result is some(changed) { nobody_is_ousted(changed, search.ranking) }
+  claim is_valid(result, layout, search.ranking)
+  claim if need(layout, search.claimant) is :any_place { search.is_helped(result, layout) }
 
   held = holdings(layout, search.ranking, _ => true)
   choices = offers(layout, search, held)
   if choices.is_empty() { return none }
   others = partners(layout, search, held)
-  cheapest(choices, ours => cheapest(others, theirs => traded(layout, search, ours, theirs)))
+  cheapest(choices, ours => best_trade(layout, search, ours, others))
+}
+
+fn best_trade(layout: Layout, search: Search, ours: Party, others: [Party]) -> Layout? {
+  claim is_valid(result, layout, search.ranking)
+  claim if need(layout, search.claimant) is :any_place and ours.swapped.has(search.claimant) {
+    search.is_helped(result, layout)
+  }
+
+  cheapest(others, theirs => traded(layout, search, ours, theirs))
 }
 
 // Trades the claimant's shelf for a locker that lesser parcels were sent to from out of reach. They
 // can't just go back and wait, since their old place may have been given out.
 pub fn trade_up(layout: Layout, search: Search) -> Layout? {
-  claim is_same_day(result, layout)
-  claim if result is some(changed) and need(layout, search.claimant) is not :nothing {
-    helps(changed, layout, search.ranking, search.claimant)
-  }
-
-  claim if result is some(changed) { nobody_is_ousted(changed, search.ranking) }
+  claim is_valid(result, layout, search.ranking)
+  claim if need(layout, search.claimant) is not :nothing { search.is_helped(result, layout) }
 
   :inside(shelf) = layout.place_of(search.claimant) else return none
   ours = party(layout, search, shelf, [search.claimant])
@@ -92,14 +94,11 @@ fn partners(layout: Layout, search: Search, held: [List<Size>]) -> List<Party> {
 }
 
 fn traded(layout: Layout, search: Search, ours: Party, theirs: Party) -> Layout? {
-  claim is_same_day(result, layout)
-  claim if result is some(changed)
-      and need_left(layout, theirs.at).is_less_than(need(layout, search.claimant))
+  claim is_valid(result, layout, search.ranking)
+  claim if need_left(layout, theirs.at).is_less_than(need(layout, search.claimant))
       and ours.swapped.has(search.claimant) {
-    helps(changed, layout, search.ranking, search.claimant)
+    search.is_helped(result, layout)
   }
-
-  claim if result is some(changed) { nobody_is_ousted(changed, search.ranking) }
 
   if ours.at == theirs.at
       or not search.is_welcome(layout, ours.swapped, theirs.at, theirs.parcels)

@@ -87,10 +87,6 @@ pub spec fn spares_betters(
   }
 }
 
-pub spec fn helps(after: Layout, before: Layout, ranking: Ranking, claimant: Size) -> Bool {
-  is_better_off(after, before, claimant) and spares_betters(after, before, ranking, claimant)
-}
-
 pub spec fn harms_nobody(after: Layout, before: Layout) -> Bool {
   every parcel: Size { is_no_worse_off(after, before, parcel) }
 }

@@ -3,7 +3,8 @@ import json
 import random
 import time
 import ./changes { Arrival }
-import ./judging { can_hold, each_day, held_in, is_in_broken, is_too_high, is_warm, random_day }
+import ./judges/days { each_day, random_day }
+import ./judges/terms { can_hold, held_in, is_in_broken, is_too_high, is_warm }
 import ./samples { compartment, day_of, days_ago, parcel, today }
 
 test "only the locations, the moves and the parcels in notices are brought up to date" {

@@ -1,9 +1,8 @@
-// Generates small, crowded days, and has the terms that their plans are judged in. The judging goes
-// by names and by brute force, and uses none of the library's logic.
+// Generates small, crowded days for the judges.
 import random
-import ./day { Compartment, Day, Dimensions, Kind, Parcel }
-import ./plan { make_plan }
-import ./samples { day_of, days_ago }
+import ../day { Compartment, Day, Dimensions, Kind, Parcel }
+import ../samples { day_of, days_ago }
+import ./terms { can_hold, held_in }
 
 fn pick(edit rng: random.Rng, options: [Int]) -> Int { options[rng.below(options.size)] }
 
@@ -175,90 +174,4 @@ pub fn each_day(seed: u32) -> Day {
   var rng = random.new(seed)
   sample = each(random_day(seed), full_day(edit rng))
   each(sample, with_breakdowns(edit rng, sample))
-}
-
-pub fn turnings(parcel: Parcel) -> List<Dimensions> {
-  sides = [parcel.size.width, parcel.size.depth, parcel.size.height]
-  var found = List<Dimensions>()
-  for (across, back, up) in [(0, 1, 2), (1, 0, 2), (0, 2, 1), (2, 0, 1), (1, 2, 0), (2, 1, 0)] {
-    if up == 2 or not parcel.is_upright {
-      found.push(Dimensions { width: sides[across], depth: sides[back], height: sides[up] })
-    }
-  }
-
-  found
-}
-
-pub fn stances_fit(compartment: Compartment, stances: [Dimensions]) -> Bool {
-  inside = compartment.size
-  if stances.any(each => each.depth > inside.depth) { return false }
-  if compartment.kind is :locker {
-    stances.all(each => each.width <= inside.width)
-      and stances.sum(each => each.height) <= inside.height
-  } else {
-    stances.all(each => each.height <= inside.height)
-      and stances.sum(each => each.width) <= inside.width
-  }
-}
-
-pub fn can_hold(compartment: Compartment, parcels: [Parcel]) -> Bool {
-  is_locker = compartment.kind is :locker
-  if is_locker and parcels.any(each => each.household != parcels[0].household) { return false }
-
-  var stances = List<Dimensions>()
-  for parcel in parcels {
-    options = turnings(parcel).filter(stance => stances_fit(compartment, [stance]))
-    best = options.min_by(stance => if is_locker { stance.height } else { stance.width })
-    stances.push(best else return false)
-  }
-
-  stances_fit(compartment, stances)
-}
-
-pub fn held_in(compartment: Compartment, parcels: [Parcel]) -> List<Parcel> {
-  parcels.filter(parcel => parcel.location == compartment.id)
-}
-
-pub fn reach_of(parcel: Parcel) -> Int {
-  match parcel.household[..] {
-    "W" => 120
-    "X" => 90
-    else => 999
-  }
-}
-
-pub fn is_suitable(compartment: Compartment, parcel: Parcel) -> Bool {
-  not compartment.is_out_of_order
-    and compartment.door_height <= reach_of(parcel)
-    and (compartment.kind is :fridge) == parcel.is_chilled
-}
-
-pub fn is_overdue(parcel: Parcel) -> Bool {
-  not parcel.is_chilled and parcel.arrived <= days_ago(7)
-}
-
-pub fn merit(parcel: Parcel) -> (Bool, Bool, Int, Int) {
-  (parcel.is_chilled, reach_of(parcel) < 999, parcel.value.units, -parcel.arrived.day_number())
-}
-
-// The day's parcels, with the locations that the plan gives them.
-pub fn carried_out(sample: Day) -> List<Parcel> {
-  make_plan(sample).outcomes.map(outcome => Parcel { ..outcome.parcel, location: outcome.location })
-}
-
-pub fn compartment_of(sample: Day, parcel: Parcel) -> Compartment? {
-  try sample.compartments.first_where(compartment => parcel.location == compartment.id)
-}
-
-pub fn is_in_broken(sample: Day, parcel: Parcel) -> Bool {
-  compartment_of(sample, parcel) is some(compartment) and compartment.is_out_of_order
-}
-
-pub fn is_warm(sample: Day, parcel: Parcel) -> Bool {
-  parcel.is_chilled
-    and (compartment_of(sample, parcel)?.kind != :fridge or is_in_broken(sample, parcel))
-}
-
-pub fn is_too_high(sample: Day, parcel: Parcel) -> Bool {
-  compartment_of(sample, parcel) is some(compartment) and compartment.door_height > reach_of(parcel)
 }

@@ -1,9 +1,10 @@
 // Judges how the moves are spent, on generated days that start with a full room. A plan that breaks
 // one of these rules is rare, so each seed gives many days.
-import ./day { Compartment, Day, Parcel }
-import ./judging {
-  can_hold, carried_out, chained_days, compartment_of, full_days, held_in, is_overdue, is_suitable,
-  merit, is_in_broken, is_too_high, is_warm, unsettled_days,
+import ../day { Compartment, Day, Parcel }
+import ./days { chained_days, full_days, unsettled_days }
+import ./terms {
+  can_hold, carried_out, compartment_of, held_in, is_in_broken, is_overdue, is_suitable,
+  is_too_high, is_warm, merit,
 }
 
 // A day, and its parcels as the plan leaves them.

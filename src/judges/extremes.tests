@@ -1,12 +1,12 @@
 // That `make_plan` never panics isn't proved, so these give it the largest numbers that a day can
 // have, and the emptiest days.
 import time
-import ./day { Day, Dimensions }
-import ./judging { full_days, random_day }
-import ./plan { make_plan }
-import ./report
-import ./samples { compartment, day_of, parcel }
-import ./inventory
+import ../day { Day, Dimensions }
+import ../inventory
+import ../plan { make_plan }
+import ../report
+import ../samples { day_of, compartment, parcel }
+import ./days { full_days, random_day }
 
 fn locations(sample: Day) -> List<Text> {
   plan = make_plan(sample)

@@ -1,13 +1,14 @@
 // Plans many small, crowded days, and judges each plan by rules that are written from the spec.
-import ./day { Compartment, Day, MovesMade, Parcel }
-import ./judging {
-  can_hold, carried_out, compartment_of, held_in, is_overdue, is_suitable, merit, each_day,
-  full_days, is_in_broken, is_warm, random_day, reach_of, stances_fit, turnings, unsettled_days,
+import ../day { Compartment, Day, MovesMade, Parcel }
+import ../notices { pickup_notices }
+import ../plan { make_plan }
+import ../report
+import ../samples { days_ago }
+import ./days { each_day, full_days, random_day, unsettled_days }
+import ./terms {
+  can_hold, carried_out, compartment_of, held_in, is_in_broken, is_overdue, is_suitable, is_warm,
+  merit, reach_of, stances_fit, turnings,
 }
-import ./notices { pickup_notices }
-import ./plan { make_plan }
-import ./report
-import ./samples { days_ago }
 
 test "every compartment can hold what it's given, turned as the plan says" (seed: u32) {
   sample = each_day(seed)

@@ -1,13 +1,14 @@
 // Reads the printed plans of generated days as the concierge and the residents would, and judges
 // what they'd read against the day's records.
-import ./day { Day, Dimensions, Parcel }
-import ./judging {
-  can_hold, carried_out, is_in_broken, is_too_high, is_warm, is_overdue, merit, each_day, reach_of,
+import ../day { Day, Dimensions, Parcel }
+import ../plan { make_plan }
+import ../report
+import ../samples { today, size }
+import ./days { each_day }
+import ./terms {
+  can_hold, carried_out, is_in_broken, is_overdue, is_too_high, is_warm, merit, reach_of,
   stances_fit, turnings,
 }
-import ./plan { make_plan }
-import ./report
-import ./samples { size, today }
 
 data Row {
   heading: Text,

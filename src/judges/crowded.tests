@@ -6,8 +6,8 @@ import ../report
 import ../samples { days_ago }
 import ./days { each_day, full_days, random_day, unsettled_days }
 import ./terms {
-  can_hold, carried_out, compartment_of, held_in, is_in_broken, is_overdue, is_suitable, is_warm,
-  merit, reach_of, stances_fit, turnings,
+  can_hold, compartment_of, held_in, is_in_broken, is_overdue, is_suitable, is_warm, merit, planned,
+  reach_of, stances_fit, turnings,
 }
 
 test "every compartment can hold what it's given, turned as the plan says" (seed: u32) {
@@ -23,35 +23,29 @@ test "every compartment can hold what it's given, turned as the plan says" (seed
 }
 
 test "parcels go only where they should, and the moves are within the limit" (seed: u32) {
-  sample = each_day(seed)
-  after = carried_out(sample)
-  var moves = 0
-  for index, parcel in after {
-    before = sample.parcels[index].location
-    if parcel.location == before { continue }
-    if before is not none { moves += 1 }
-    if compartment_of(sample, parcel) is some(compartment) {
+  plan = planned(each_day(seed))
+  for parcel in plan.after {
+    if parcel.location == plan.before(parcel).location { continue }
+    if compartment_of(plan.day, parcel) is some(compartment) {
       expect is_suitable(compartment, parcel) and not is_overdue(parcel)
     } else {
       expect parcel.location == "back room" and is_overdue(parcel)
     }
   }
 
-  expect moves <= sample.max_moves
-  expect moves == sample.max_moves
-    or after.all(parcel => not is_overdue(parcel) or parcel.location == "back room")
+  expect plan.moves_left() >= 0
+  expect plan.moves_left() == 0
+    or plan.after.all(parcel => not is_overdue(parcel) or parcel.location == "back room")
 }
 
 test "no arrival is denied a place, or a locker, that's free or went to a lesser one" (seed: u32) {
-  sample = each_day(seed)
-  after = carried_out(sample)
-  arrivals = sample.parcels.filter(parcel => parcel.location is none).map(parcel => parcel.id)
-  for parcel in after.filter(each => arrivals.has(each.id)) {
-    is_on_shelf = compartment_of(sample, parcel)?.kind == :shelf
-    for compartment in sample.compartments.filter(each => is_suitable(each, parcel)) {
+  plan = planned(each_day(seed))
+  for parcel in plan.after.filter(each => plan.is_arrival(each)) {
+    is_on_shelf = compartment_of(plan.day, parcel)?.kind == :shelf
+    for compartment in plan.day.compartments.filter(each => is_suitable(each, parcel)) {
       if parcel.location is none or (is_on_shelf and compartment.kind is :locker) {
-        entitled = held_in(compartment, after)
-          .filter(other => not arrivals.has(other.id) or merit(other) >= merit(parcel))
+        entitled = held_in(compartment, plan.after)
+          .filter(other => not plan.is_arrival(other) or merit(other) >= merit(parcel))
         expect not can_hold(compartment, entitled + [parcel])
       }
     }
@@ -63,7 +57,7 @@ test "each parcel is listed once, and its household hears what it needs to" (see
   plan = make_plan(sample)
   lines = report.placement_list(plan).lines().map(line => "{line}")
   notices = pickup_notices(plan)
-  for index, parcel in carried_out(sample) {
+  for index, parcel in planned(sample).after {
     [line] = lines.filter(each => each.starts_with("  {parcel.id} ")) else panic("not listed once")
     is_urgent = is_warm(sample, parcel)
     expect line.contains(" {parcel.location else "desk"}  ")
@@ -79,53 +73,50 @@ test "each parcel is listed once, and its household hears what it needs to" (see
 
 test "a plan that's been carried out can be the next day's contents" (seed: u32) {
   sample = each_day(seed)
-  next = Day { ..sample, date: days_ago(-1), parcels: carried_out(sample) }
+  next = Day { ..sample, date: days_ago(-1), parcels: planned(sample).after }
   expect make_plan(next).outcomes.size == sample.parcels.size
 }
 
 test "a parcel isn't moved from a good place that it could have kept" (seed: u32) {
-  sample = each_day(seed)
-  after = carried_out(sample)
-  for index, parcel in sample.parcels {
-    origin = compartment_of(sample, parcel) else continue
-    if after[index].location == parcel.location or is_overdue(parcel) { continue }
-    if is_warm(sample, parcel) or origin.door_height > reach_of(parcel) { continue }
+  plan = planned(each_day(seed))
+  for index, parcel in plan.day.parcels {
+    origin = compartment_of(plan.day, parcel) else continue
+    if plan.after[index].location == parcel.location or is_overdue(parcel) { continue }
+    if is_warm(plan.day, parcel) or origin.door_height > reach_of(parcel) { continue }
     if origin.is_out_of_order { continue }
-    expect not can_hold(origin, held_in(origin, after) + [parcel])
+    expect not can_hold(origin, held_in(origin, plan.after) + [parcel])
   }
 }
 
 test "a household's arrivals don't take a locker if they fit in its other one" (seed: u32) {
-  sample = each_day(seed)
-  after = carried_out(sample)
-  arrivals = sample.parcels.filter(parcel => parcel.location is none).map(parcel => parcel.id)
-  lockers =
-    sample.compartments.filter(each => each.kind is :locker and held_in(each, after).size > 0)
+  plan = planned(each_day(seed))
+  lockers = plan.day.compartments.filter(
+    each => each.kind is :locker and held_in(each, plan.after).size > 0
+  )
   for locker in lockers {
-    stack = held_in(locker, after)
-    if not stack.all(parcel => arrivals.has(parcel.id)) { continue }
+    stack = held_in(locker, plan.after)
+    if not stack.all(parcel => plan.is_arrival(parcel)) { continue }
     for other in lockers.filter(each => each != locker and is_suitable(each, stack[0])) {
-      expect not can_hold(other, held_in(other, after) + stack)
+      expect not can_hold(other, held_in(other, plan.after) + stack)
     }
   }
 }
 
 test "no parcel is sent to a low door if a higher one of the same kind is left for it" (seed: u32) {
-  for sample in full_days(seed) + [random_day(seed)] {
-    after = carried_out(sample)
-    for parcel in after {
-      low = compartment_of(sample, parcel) else continue
+  for plan in (full_days(seed) + [random_day(seed)]).map(planned) {
+    for parcel in plan.after {
+      low = compartment_of(plan.day, parcel) else continue
 
       // A stack isn't split, and no move is spent on this.
-      stack = if low.kind is :locker { held_in(low, after) } else { [parcel] }
-      if stack.any(each => sample.parcels.has(each)) { continue }
-      for high in sample.compartments.filter(each => each.kind == low.kind) {
-        is_spare = sample.households.any(each => {
+      stack = if low.kind is :locker { held_in(low, plan.after) } else { [parcel] }
+      if stack.any(each => plan.day.parcels.has(each)) { continue }
+      for high in plan.day.compartments.filter(each => each.kind == low.kind) {
+        is_spare = plan.day.households.any(each => {
           each.reach is some(reach) and low.door_height <= reach < high.door_height
         })
 
         if is_spare and is_suitable(high, parcel) {
-          expect not can_hold(high, held_in(high, after) + stack)
+          expect not can_hold(high, held_in(high, plan.after) + stack)
         }
       }
     }
@@ -157,20 +148,17 @@ test "an empty compartment that's out of order might as well not be listed" (see
 }
 
 test "no parcel that has to leave loses a place, or a locker, to a lesser arrival" (seed: u32) {
-  for sample in full_days(seed) {
-    after = carried_out(sample)
-    arrivals = sample.parcels.filter(parcel => parcel.location is none).map(parcel => parcel.id)
-    moves = after.count(parcel => not arrivals.has(parcel.id) and not sample.parcels.has(parcel))
-    for index, parcel in after {
-      if not is_in_broken(sample, sample.parcels[index]) or is_overdue(parcel) { continue }
-      is_left = is_in_broken(sample, parcel)
-      if is_left and moves == sample.max_moves { continue }
+  for plan in full_days(seed).map(planned) {
+    for index, parcel in plan.after {
+      if not is_in_broken(plan.day, plan.day.parcels[index]) or is_overdue(parcel) { continue }
+      is_left = is_in_broken(plan.day, parcel)
+      if is_left and plan.moves_left() == 0 { continue }
 
-      is_on_shelf = compartment_of(sample, parcel)?.kind == :shelf
-      for compartment in sample.compartments.filter(each => is_suitable(each, parcel)) {
+      is_on_shelf = compartment_of(plan.day, parcel)?.kind == :shelf
+      for compartment in plan.day.compartments.filter(each => is_suitable(each, parcel)) {
         if is_left or (is_on_shelf and compartment.kind is :locker) {
-          entitled = held_in(compartment, after)
-            .filter(other => not arrivals.has(other.id) or merit(other) >= merit(parcel))
+          entitled = held_in(compartment, plan.after)
+            .filter(other => not plan.is_arrival(other) or merit(other) >= merit(parcel))
           expect not can_hold(compartment, entitled + [parcel])
         }
       }
@@ -187,7 +175,7 @@ test "with moves enough, a broken compartment's parcels are placed as arrivals a
     if not limited.parcels.any(parcel => is_in_broken(limited, parcel)) { continue }
     sample = Day { ..limited, max_moves: limited.parcels.size }
     twin = Day { ..sample, parcels: sample.parcels.map(each => at_desk_if_broken(sample, each)) }
-    expect carried_out(sample).map(each => at_desk_if_broken(sample, each)) == carried_out(twin)
+    expect planned(sample).after.map(each => at_desk_if_broken(sample, each)) == planned(twin).after
   }
 }
 
@@ -197,22 +185,24 @@ fn scarcity(sample: Day, compartment: Compartment) -> Int {
 }
 
 test "a household isn't sent to two lockers while one that takes it all stands idle" (seed: u32) {
-  for sample in full_days(seed) + unsettled_days(seed) {
-    after = carried_out(sample)
-
+  for plan in (full_days(seed) + unsettled_days(seed)).map(planned) {
     // As NOTES.md says, a stack may be split by a locker that comes free after its turn. So this
     // counts those that start empty, and no household whose stale box may be leaving one.
-    lockers = sample.compartments.filter(
-      each => each.kind is :locker and held_in(each, sample.parcels).is_empty()
+    lockers = plan.day.compartments.filter(
+      each => each.kind is :locker and held_in(each, plan.day.parcels).is_empty()
     )
-    idle = lockers.filter(each => held_in(each, after).is_empty())
+    idle = lockers.filter(each => held_in(each, plan.after).is_empty())
     given = lockers.filter(each => not idle.has(each))
     for index, first in given {
       for second in given[..index] {
-        stack = held_in(first, after) + held_in(second, after)
-        if after.any(each => each.household == stack[0].household and is_overdue(each)) { continue }
+        stack = held_in(first, plan.after) + held_in(second, plan.after)
+        if plan.after.any(each => each.household == stack[0].household and is_overdue(each)) {
+          continue
+        }
+
         for spare in idle.filter(each => is_suitable(each, stack[0])) {
-          if scarcity(sample, spare) > min(scarcity(sample, first), scarcity(sample, second)) {
+          if scarcity(plan.day, spare)
+              > min(scarcity(plan.day, first), scarcity(plan.day, second)) {
             continue
           }
 

@@ -1,35 +1,10 @@
 // Judges how the moves are spent, on generated days that start with a full room. A plan that breaks
 // one of these rules is rare, so each seed gives many days.
-import ../day { Compartment, Day, Parcel }
+import ../day { Compartment, Parcel }
 import ./days { chained_days, full_days, unsettled_days }
 import ./terms {
-  can_hold, carried_out, compartment_of, held_in, is_in_broken, is_overdue, is_suitable,
-  is_too_high, is_warm, merit,
-}
-
-// A day, and its parcels as the plan leaves them.
-data Planned { day: Day, after: List<Parcel> }
-
-fn planned(sample: Day) -> Planned { Planned { day: sample, after: carried_out(sample) } }
-
-fn Planned.is_arrival(self, parcel: Parcel) -> Bool {
-  @day.parcels.any(each => each.id == parcel.id and each.location is none)
-}
-
-fn Planned.move_cost(self, parcel: Parcel) -> Int {
-  if parcel.location is not none and @day.parcels.has(parcel) { 1 } else { 0 }
-}
-
-fn Planned.moves_left(self) -> Int {
-  @day.max_moves - @after.count(parcel => not @is_arrival(parcel) and not @day.parcels.has(parcel))
-}
-
-fn Planned.is_in_need(self, parcel: Parcel) -> Bool {
-  not is_overdue(parcel)
-    and (parcel.location is none
-      or is_warm(@day, parcel)
-      or is_too_high(@day, parcel)
-      or is_in_broken(@day, parcel))
+  Planned, can_hold, compartment_of, held_in, is_in_broken, is_overdue, is_suitable, is_too_high,
+  merit, planned,
 }
 
 // The compartments that would be better for the parcel than where the plan leaves it.
@@ -243,11 +218,6 @@ test "no parcel waits for room that a lesser one was moved into, and could give 
       }
     }
   }
-}
-
-// The parcel's record from before the plan.
-fn Planned.before(self, parcel: Parcel) -> Parcel {
-  @day.parcels.first_where(each => each.id == parcel.id) else panic("it's one of the day's")
 }
 
 // Whether the parcel started at the desk or in a broken compartment, and so could wait there.

@@ -6,8 +6,8 @@ import ../report
 import ../samples { today, size }
 import ./days { each_day }
 import ./terms {
-  can_hold, carried_out, is_in_broken, is_overdue, is_too_high, is_warm, merit, reach_of,
-  stances_fit, turnings,
+  can_hold, is_in_broken, is_overdue, is_too_high, is_warm, merit, planned, reach_of, stances_fit,
+  turnings,
 }
 
 data Row {
@@ -52,7 +52,7 @@ test "each row says where its parcel goes, under the heading for that job" (seed
   sample = each_day(seed)
   rows = printed_rows(sample)
   expect rows.size == sample.parcels.size
-  for index, parcel in carried_out(sample) {
+  for index, parcel in planned(sample).after {
     [row] = rows.filter(each => each.id == parcel.id) else panic("not listed once")
     expect row.household == parcel.household
 
@@ -95,7 +95,7 @@ test "parcels that are turned as printed fit the places that are printed" (seed:
 test "a row has each warning that applies to its parcel, and no other" (seed: u32) {
   sample = each_day(seed)
   rows = printed_rows(sample)
-  for index, parcel in carried_out(sample) {
+  for index, parcel in planned(sample).after {
     var notes = List<Text>()
     if is_warm(sample, parcel) { notes.push("NOT COLD: COLLECT NOW") }
     if is_too_high(sample, parcel) { notes.push("OUT OF REACH") }
@@ -144,21 +144,20 @@ fn notice_line(sample: Day, before: Parcel, after: Parcel) -> Text {
 }
 
 test "a household with news is told where all its parcels are, and no others" (seed: u32) {
-  sample = each_day(seed)
-  after = carried_out(sample)
-  printed = report.notice_list(make_plan(sample))
+  plan = planned(each_day(seed))
+  printed = report.notice_list(make_plan(plan.day))
   notices = printed.trim_prefix("\nPICKUP NOTICES\n").split_text("\n\n").list()
-  for household in sample.households {
-    var own = List.filled_by(after.size, index => index)
-    own.retain(index => after[index].household == household.id)
-    own.sort_with((a, b) => merit(after[a]) > merit(after[b]))
-    is_urgent = own.any(index => is_warm(sample, after[index]))
+  for household in plan.day.households {
+    var own = List.filled_by(plan.after.size, index => index)
+    own.retain(index => plan.after[index].household == household.id)
+    own.sort_with((a, b) => merit(plan.after[a]) > merit(plan.after[b]))
+    is_urgent = own.any(index => is_warm(plan.day, plan.after[index]))
     has_news = is_urgent or own.any(index => {
-      parcel = after[index]
-      is_unchanged = parcel.location is not none and parcel == sample.parcels[index]
+      parcel = plan.after[index]
+      is_unchanged = parcel.location is not none and parcel == plan.day.parcels[index]
       not is_unchanged
-        or is_too_high(sample, parcel)
-        or is_in_broken(sample, parcel)
+        or is_too_high(plan.day, parcel)
+        or is_in_broken(plan.day, parcel)
         or is_overdue(parcel)
     })
 
@@ -167,7 +166,7 @@ test "a household with news is told where all its parcels are, and no others" (s
     for notice in received {
       urgency = if is_urgent { "COLLECT NOW, chilled goods aren't cold. " } else { "" }
       count = if own.size == 1 { "1 parcel" } else { "{own.size} parcels" }
-      lines = own.map(index => notice_line(sample, sample.parcels[index], after[index]))
+      lines = own.map(index => notice_line(plan.day, plan.day.parcels[index], plan.after[index]))
       expect notice.trim_end()
         == "To {household.id}: {urgency}You have {count}.\n" + lines.join("\n")
     }

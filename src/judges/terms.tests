@@ -68,11 +68,6 @@ pub fn merit(parcel: Parcel) -> (Bool, Bool, Int, Int) {
   (parcel.is_chilled, reach_of(parcel) < 999, parcel.value.units, -parcel.arrived.day_number())
 }
 
-// The day's parcels, with the locations that the plan gives them.
-pub fn carried_out(sample: Day) -> List<Parcel> {
-  make_plan(sample).outcomes.map(outcome => Parcel { ..outcome.parcel, location: outcome.location })
-}
-
 pub fn compartment_of(sample: Day, parcel: Parcel) -> Compartment? {
   try sample.compartments.first_where(compartment => parcel.location == compartment.id)
 }
@@ -88,4 +83,40 @@ pub fn is_warm(sample: Day, parcel: Parcel) -> Bool {
 
 pub fn is_too_high(sample: Day, parcel: Parcel) -> Bool {
   compartment_of(sample, parcel) is some(compartment) and compartment.door_height > reach_of(parcel)
+}
+
+// A day, and its parcels as the plan leaves them.
+pub data Planned { day: Day, after: List<Parcel> }
+
+pub fn planned(sample: Day) -> Planned {
+  outcomes = make_plan(sample).outcomes
+  Planned {
+    day: sample,
+    after: outcomes.map(each => Parcel { ..each.parcel, location: each.location }),
+  }
+}
+
+// The parcel's record from before the plan.
+pub fn Planned.before(self, parcel: Parcel) -> Parcel {
+  @day.parcels.first_where(each => each.id == parcel.id) else panic("it's one of the day's")
+}
+
+pub fn Planned.is_arrival(self, parcel: Parcel) -> Bool {
+  @day.parcels.any(each => each.id == parcel.id and each.location is none)
+}
+
+pub fn Planned.move_cost(self, parcel: Parcel) -> Int {
+  if parcel.location is not none and @day.parcels.has(parcel) { 1 } else { 0 }
+}
+
+pub fn Planned.moves_left(self) -> Int {
+  @day.max_moves - @after.count(parcel => not @is_arrival(parcel) and not @day.parcels.has(parcel))
+}
+
+pub fn Planned.is_in_need(self, parcel: Parcel) -> Bool {
+  not is_overdue(parcel)
+    and (parcel.location is none
+      or is_warm(@day, parcel)
+      or is_too_high(@day, parcel)
+      or is_in_broken(@day, parcel))
 }

@@ -6,7 +6,7 @@ import ../report
 import ../samples { days_ago }
 import ./days { each_day, full_days, random_day, unsettled_days }
 import ./terms {
-  can_hold, compartment_of, held_in, is_in_broken, is_overdue, is_suitable, is_warm, merit, planned,
+  can_hold, compartment_of, held_in, is_in_broken, is_overdue, is_suitable, is_warm, planned,
   reach_of, stances_fit, turnings,
 }
 
@@ -34,21 +34,8 @@ test "parcels go only where they should, and the moves are within the limit" (se
   }
 
   expect plan.moves_left() >= 0
-  expect plan.moves_left() == 0
-    or plan.after.all(parcel => not is_overdue(parcel) or parcel.location == "back room")
-}
-
-test "no arrival is denied a place, or a locker, that's free or went to a lesser one" (seed: u32) {
-  plan = planned(each_day(seed))
-  for parcel in plan.after.filter(each => plan.is_arrival(each)) {
-    is_on_shelf = compartment_of(plan.day, parcel)?.kind == :shelf
-    for compartment in plan.day.compartments.filter(each => is_suitable(each, parcel)) {
-      if parcel.location is none or (is_on_shelf and compartment.kind is :locker) {
-        entitled = held_in(compartment, plan.after)
-          .filter(other => not plan.is_arrival(other) or merit(other) >= merit(parcel))
-        expect not can_hold(compartment, entitled + [parcel])
-      }
-    }
+  for parcel in plan.after.filter(each => is_overdue(each) and each.location != "back room") {
+    expect plan.moves_left() == 0 and not plan.is_arrival(parcel)
   }
 }
 
@@ -144,25 +131,6 @@ test "an empty compartment that's out of order might as well not be listed" (see
 
     if listed == sample.compartments { continue }
     expect make_plan(sample) == make_plan(Day { ..sample, compartments: listed })
-  }
-}
-
-test "no parcel that has to leave loses a place, or a locker, to a lesser arrival" (seed: u32) {
-  for plan in full_days(seed).map(planned) {
-    for index, parcel in plan.after {
-      if not is_in_broken(plan.day, plan.day.parcels[index]) or is_overdue(parcel) { continue }
-      is_left = is_in_broken(plan.day, parcel)
-      if is_left and plan.moves_left() == 0 { continue }
-
-      is_on_shelf = compartment_of(plan.day, parcel)?.kind == :shelf
-      for compartment in plan.day.compartments.filter(each => is_suitable(each, parcel)) {
-        if is_left or (is_on_shelf and compartment.kind is :locker) {
-          entitled = held_in(compartment, plan.after)
-            .filter(other => not plan.is_arrival(other) or merit(other) >= merit(parcel))
-          expect not can_hold(compartment, entitled + [parcel])
-        }
-      }
-    }
   }
 }
 

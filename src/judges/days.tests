@@ -169,9 +169,13 @@ pub fn unsettled_days(seed: u32) -> List<Day> {
   days
 }
 
-// A test that calls this runs four times: for each kind of day, with and without breakdowns.
-pub fn each_day(seed: u32) -> Day {
+// A random day and a full one, and then each of those with breakdowns.
+pub fn mixed_days(seed: u32) -> List<Day> {
   var rng = random.new(seed)
-  sample = each(random_day(seed), full_day(edit rng))
-  each(sample, with_breakdowns(edit rng, sample))
+  var days: List<Day> = [random_day(seed), full_day(edit rng)]
+  for index in 0..2 { days.push(with_breakdowns(edit rng, days[index])) }
+  days
 }
+
+// A test that calls this runs four times, once for each of the `mixed_days`.
+pub fn each_day(seed: u32) -> Day { each(mixed_days(seed)) }

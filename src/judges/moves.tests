@@ -1,7 +1,7 @@
 // Judges how the moves are spent, on generated days that start with a full room. A plan that breaks
 // one of these rules is rare, so each seed gives many days.
 import ../day { Compartment, Parcel }
-import ./days { chained_days, full_days, unsettled_days }
+import ./days { chained_days, full_days, mixed_days, unsettled_days }
 import ./terms {
   Planned, can_hold, compartment_of, held_in, is_in_broken, is_overdue, is_suitable, is_too_high,
   merit, planned,
@@ -230,7 +230,7 @@ fn Planned.had_to_be_placed(self, parcel: Parcel) -> Bool {
 }
 
 test "no parcel is denied a place, or a locker, for a lesser one that could wait" (seed: u32) {
-  for plan in (full_days(seed) + unsettled_days(seed)).map(planned) {
+  for plan in (mixed_days(seed) + full_days(seed) + unsettled_days(seed)).map(planned) {
     for parcel in plan.after.filter(each => plan.had_to_be_placed(each)) {
       if plan.move_cost(parcel) > plan.moves_left() { continue }
       is_on_shelf = compartment_of(plan.day, parcel)?.kind == :shelf

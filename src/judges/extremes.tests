@@ -5,7 +5,7 @@ import ../day { Day, Dimensions }
 import ../inventory
 import ../plan { make_plan }
 import ../report
-import ../samples { day_of, compartment, parcel }
+import ../samples { compartment, day_of, parcel }
 import ./days { full_days, random_day }
 
 fn locations(sample: Day) -> List<Text> {

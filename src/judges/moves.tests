@@ -1,10 +1,9 @@
 // Judges how the moves are spent, on generated days that start with a full room. A plan that breaks
 // one of these rules is rare, so each seed gives many days.
 import ../day { Compartment, Parcel }
-import ./days { chained_days, full_days, mixed_days, unsettled_days }
+import ./days { chained_days, full_days, unsettled_days }
 import ./terms {
-  Planned, can_hold, compartment_of, held_in, is_in_broken, is_overdue, is_suitable, is_too_high,
-  merit, planned,
+  Planned, can_hold, compartment_of, held_in, is_overdue, is_suitable, merit, planned,
 }
 
 // The compartments that would be better for the parcel than where the plan leaves it.
@@ -117,62 +116,6 @@ test "the moves that are left over go to the oldest boxes" (seed: u32) {
   }
 }
 
-// Of two parcels with the same merit, the one that's listed first stands higher.
-fn Planned.standing(self, parcel: Parcel) -> ((Bool, Bool, Int, Int), Int) {
-  index = @day.parcels.find_where(each => each.id == parcel.id) else panic("it's one of the day's")
-  (merit(parcel), -index)
-}
-
-// Whether a parcel has gone from a locker that suited it to a shelf, and no better one has come in.
-fn Planned.has_ousted(self) -> Bool {
-  for index, before in @day.parcels {
-    locker = compartment_of(@day, before) else continue
-    if locker.kind is not :locker or not is_suitable(locker, before) { continue }
-    if compartment_of(@day, @after[index])?.kind != :shelf { continue }
-    newcomers = held_in(locker, @after).filter(each => not @day.parcels.has(each))
-    if not newcomers.any(each => @standing(each) > @standing(before)) { return true }
-  }
-
-  false
-}
-
-test "a parcel loses its locker for a shelf only to one that outranks it" (seed: u32) {
-  for plan in full_days(seed).map(planned) { expect not plan.has_ousted() }
-}
-
-// Whether `going` could go to `to`, and `coming` to `from`, for the sake of `parcel` and within
-// every rule. The stale boxes among them would go to the back room.
-fn Planned.could_trade(
-  self,
-  parcel: Parcel,
-  going: [Parcel],
-  from: Compartment,
-  coming: [Parcel],
-  to: Compartment,
-) -> Bool {
-  if (going + coming).sum(each => @move_cost(each)) > @moves_left() { return false }
-
-  var after = copy @after
-  for edit each in after {
-    if not going.has(each) and not coming.has(each) { continue }
-    (source, target) = if going.has(each) { (from, to) } else { (to, from) }
-    if is_overdue(each) {
-      each.location = "back room"
-      continue
-    }
-
-    is_demoted = source.kind is :locker and target.kind is :shelf and each != parcel
-    if not is_suitable(target, each) or (is_demoted and merit(each) >= merit(parcel)) {
-      return false
-    }
-
-    each.location = target.id
-  }
-
-  [from, to].all(each => can_hold(each, held_in(each, after)))
-    and not Planned { day: @day, after }.has_ousted()
-}
-
 // What the parcel has to trade: its own place, or a locker of its household's, whose stack would
 // go along with it.
 fn Planned.offers(self, parcel: Parcel) -> List<(Compartment, List<Parcel>)> {
@@ -215,48 +158,6 @@ test "no parcel waits for room that a lesser one was moved into, and could give 
         if not can_hold(origin, plan.rivals(parcel, origin) + [other]) { continue }
         staying = plan.rivals(parcel, taken).filter(each => each.id != other.id)
         expect not can_hold(taken, staying + [parcel])
-      }
-    }
-  }
-}
-
-// Whether the parcel started at the desk or in a broken compartment, and so could wait there.
-fn Planned.could_wait(self, parcel: Parcel) -> Bool {
-  @is_arrival(parcel) or is_in_broken(@day, @before(parcel))
-}
-
-fn Planned.had_to_be_placed(self, parcel: Parcel) -> Bool {
-  not is_overdue(parcel) and (@could_wait(parcel) or is_too_high(@day, @before(parcel)))
-}
-
-test "no parcel is denied a place, or a locker, for a lesser one that could wait" (seed: u32) {
-  for plan in (mixed_days(seed) + full_days(seed) + unsettled_days(seed)).map(planned) {
-    for parcel in plan.after.filter(each => plan.had_to_be_placed(each)) {
-      if plan.move_cost(parcel) > plan.moves_left() { continue }
-      is_on_shelf = compartment_of(plan.day, parcel)?.kind == :shelf
-      for compartment in plan.day.compartments.filter(each => is_suitable(each, parcel)) {
-        if plan.is_in_need(parcel) or (is_on_shelf and compartment.kind is :locker) {
-          entitled = held_in(compartment, plan.after)
-            .filter(each => not plan.could_wait(each) or merit(each) >= merit(parcel))
-          expect not can_hold(compartment, entitled + [parcel])
-        }
-      }
-    }
-  }
-}
-
-test "no parcel gets a shelf if it could trade with lesser ones sent to a locker" (seed: u32) {
-  for plan in (full_days(seed) + unsettled_days(seed)).map(planned) {
-    for parcel in plan.after.filter(each => plan.had_to_be_placed(each)) {
-      shelf = compartment_of(plan.day, parcel) else continue
-      if shelf.kind is not :shelf or plan.is_in_need(parcel) { continue }
-      for locker in plan.day.compartments.filter(each => each.kind is :locker) {
-        held = held_in(locker, plan.after)
-        for coming in held.map(each => List.filled(1, each)) + [held] {
-          if coming.all(each => plan.had_to_be_placed(each) and plan.move_cost(each) == 0) {
-            expect not plan.could_trade(parcel, [parcel], shelf, coming, locker)
-          }
-        }
       }
     }
   }

@@ -3,7 +3,7 @@
 import ../day { Day, Dimensions, Parcel }
 import ../plan { make_plan }
 import ../report
-import ../samples { today, size }
+import ../samples { size, today }
 import ./days { each_day }
 import ./terms {
   can_hold, is_in_broken, is_overdue, is_too_high, is_warm, merit, planned, reach_of, stances_fit,

@@ -120,3 +120,55 @@ pub fn Planned.is_in_need(self, parcel: Parcel) -> Bool {
       or is_too_high(@day, parcel)
       or is_in_broken(@day, parcel))
 }
+
+// Of two parcels with the same merit, the one that's listed first stands higher.
+fn Planned.standing(self, parcel: Parcel) -> ((Bool, Bool, Int, Int), Int) {
+  index = @day.parcels.find_where(each => each.id == parcel.id) else panic("it's one of the day's")
+  (merit(parcel), -index)
+}
+
+// Whether a parcel has gone from a locker that suited it to a shelf, and no better one has come in.
+pub fn Planned.has_ousted(self) -> Bool {
+  for index, before in @day.parcels {
+    locker = compartment_of(@day, before) else continue
+    if locker.kind is not :locker or not is_suitable(locker, before) { continue }
+    if compartment_of(@day, @after[index])?.kind != :shelf { continue }
+    newcomers = held_in(locker, @after).filter(each => not @day.parcels.has(each))
+    if not newcomers.any(each => @standing(each) > @standing(before)) { return true }
+  }
+
+  false
+}
+
+// Whether `going` could go to `to`, and `coming` to `from`, for the sake of `parcel` and within
+// every rule. The stale boxes among them would go to the back room.
+pub fn Planned.could_trade(
+  self,
+  parcel: Parcel,
+  going: [Parcel],
+  from: Compartment,
+  coming: [Parcel],
+  to: Compartment,
+) -> Bool {
+  if (going + coming).sum(each => @move_cost(each)) > @moves_left() { return false }
+
+  var after = copy @after
+  for edit each in after {
+    if not going.has(each) and not coming.has(each) { continue }
+    (source, target) = if going.has(each) { (from, to) } else { (to, from) }
+    if is_overdue(each) {
+      each.location = "back room"
+      continue
+    }
+
+    is_demoted = source.kind is :locker and target.kind is :shelf and each != parcel
+    if not is_suitable(target, each) or (is_demoted and merit(each) >= merit(parcel)) {
+      return false
+    }
+
+    each.location = target.id
+  }
+
+  [from, to].all(each => can_hold(each, held_in(each, after)))
+    and not Planned { day: @day, after }.has_ousted()
+}

@@ -12,8 +12,8 @@
 7. No parcel is left at the desk while a compartment that's in order could take it.
 8. I get a plan for any day whose records are sound.
 9. A parcel is flagged as warm or out of reach when it is, and only then.
-10. Every parcel that wasn't collected is saved exactly once, where the printed plan puts it. A saved
-    day is always accepted when it's read back, whichever version of the program saved it.
+10. Every parcel that wasn't collected is saved exactly once, where the printed plan puts it. A
+    saved day is always accepted when it's read back, even one that an earlier version saved.
 11. A household is always told of a parcel that arrives, changes place, is warm, is out of reach or
     is left in a compartment that's out of order.
 12. A day is saved only once its whole plan has been printed. Whatever goes wrong, the file is left

@@ -1,17 +1,21 @@
 # Package Room Overflow
 
-A library, with a small command, that decides which of a day's parcels get an apartment building's
-lockers, fridge and shelves. It ranks the parcels, stacks those for one household, keeps low doors
-for the residents who need them, and sends long-uncollected boxes to the back room, all within a
-limit on moves. It prints a placement list and pickup notices, and carries the room from one run to
-the next.
+By noon, an apartment building's concierge often has more parcels than places to put them. This
+library, with its small command, decides which of them get the lockers, the fridge and the shelves.
+It prints a placement list for her and pickup notices for the residents, and it carries the room
+from one run to the next.
 
-## The command
+Chilled goods get first choice, and then the parcels of residents who need a low door. After that,
+parcels rank by value, then by age, and then in the order listed. A household's parcels are stacked
+where they fit, and long-uncollected boxes go to the back room, all within a limit on moves.
+
+## Planning a day
+Build the command, and give it a day, as a file or on standard input.
+
     stet build
     tmp/main examples/thursday.json
-    tmp/main --max-moves 0 < examples/thursday.json
 
-The first of those plans begins like this, and goes on to the parcels that stay and the notices.
+The plan begins like this, and goes on to the parcels that stay and the notices.
 
     Plan for 2027-01-07: 2 to move (limit 3), 5 to put away, 2 unplaced
 
@@ -85,10 +89,19 @@ Thursday, and won't be reminded until Sunday.
 
 A move is carrying a stored parcel to another place. The limit on moves is for the whole date, so a
 second run on Thursday would have had one move left, and said `(limit 3, 2 made earlier)`.
-`--max-moves` sets the limit for one run, and isn't saved.
+`--max-moves N` sets the limit for one run, and isn't saved.
 
 The day is saved only once the whole plan has been printed, and FILE is always left as it was or
 wholly new. Saving fails if anything else has changed FILE during the run.
+
+## Who gets a notice
+A household gets a notice, listing all of its parcels, if one of them is among the changes'
+`arrivals`, changes place, is warm, is out of reach or is left in a compartment that's out of order.
+It's also reminded of one that's unplaced or long-uncollected, unless that parcel's `told` is fewer
+than `remind_after_days` days ago. Saving sets `told` for every parcel that a notice lists.
+
+Nothing else causes a notice, so enter a courier's delivery in the changes, and not in the day. A
+notice opens with COLLECT NOW only when chilled goods aren't cold.
 
 ## A compartment that's out of order
 Mark it in the day. Saving keeps the mark, so take it off after the repair.
@@ -121,21 +134,34 @@ centimeters, and a size is `"WIDTHxDEPTHxHEIGHT"`. Fields in brackets may be lef
 | a parcel | `id`, `household`, `size`, `arrived`, [`value`], [`chilled`], [`upright`: don't tip it], [`location`], [`told`: when a notice last listed it] |
 | the changes | `date`, [`collected`: parcels' ids], [`arrivals`: parcels, whose `arrived` is that date if it's left out] |
 
-A stored parcel's `location` is a compartment's id or `"back room"`. One at the desk has none, and an
-arrival has one only if a courier left it there. Saving keeps `moves_made` and `told` up to date.
-List each level of a fridge or a rack as a compartment.
+A stored parcel's `location` is a compartment's id or `"back room"`. One at the desk has none, and
+an arrival has one only if a courier left it there. Saving keeps `moves_made` and `told` up to date.
+List each level of a fridge or a rack as a compartment. A box is long-uncollected once it has waited
+`back_room_after_days`, unless it's chilled.
 
-## The library
-Everything in src/ but main.stet is the library, and it does no input or output. Build a `Day`
-(src/day.stet) or read one, and pass it to `make_plan` (src/plan.stet), which gives an `Outcome` for
-each parcel. src/report.stet has the command's text. A compartment's mark is `is_out_of_order`. An
-outcome's `was_in_out_of_order` says that the parcel was found in such a one, and `is_stranded()`
-that it's still there.
+A day is refused as unsound if it has a repeated, reserved or unknown name, an `arrived`, `told` or
+`on` after its date, or recorded contents that mix households in a locker or can't fit. Changes are
+refused if their date is earlier than the day's, a collected id is repeated or unknown, or the day
+is unsound before or after them.
+
+## Using the library
+Everything in src/ but main.stet is the library, and it does no input or output. `stet add` doesn't
+take it, so copy those modules into a folder of your own project. Here PACKAGE_ROOM stands for this
+project's folder.
+
+    mkdir src/package_room
+    cp PACKAGE_ROOM/src/*.stet src/package_room/
+    rm src/package_room/main.stet
+
+Build a `Day` (day.stet) or read one, and pass it to `make_plan` (plan.stet), which gives an
+`Outcome` for each parcel. report.stet has the command's text. A compartment's mark is
+`is_out_of_order`. An outcome's `was_in_out_of_order` says that the parcel was found in such a one,
+and `is_stranded()` that it's still there.
 
 ```stet
-import ./day { Day }
-import ./notices { pickup_notices }
-import ./plan { make_plan }
+import ./package_room/day { Day }
+import ./package_room/notices { pickup_notices }
+import ./package_room/plan { make_plan }
 
 fn households_to_call(source: [u8]) -> List<Text> {
   plan = make_plan(Day.from_json(source))
@@ -143,13 +169,13 @@ fn households_to_call(source: [u8]) -> List<Text> {
 }
 ```
 
-To carry a day on, call `run_day` (src/carrying.stet). Its steps can also be taken one at a time:
+To carry a day on, call `run_day` (carrying.stet). Its steps can also be taken one at a time:
 `apply_changes(day, changes)`, `make_plan(changed, changes.arrival_ids())` and
 `day_after(changed, plan)`.
 
 ```stet
-import ./carrying { run_day }
-import ./changes { Changes }
+import ./package_room/carrying { run_day }
+import ./package_room/changes { Changes }
 
 fn carried_on(room: [u8], changes: [u8]) -> Text {
   run = run_day(Day.from_json(room), Changes.from_json(changes))
@@ -162,93 +188,48 @@ compartments takes under 0.1 s, one of 1,000 and 250 about 3 s, and one of 2,000
 That can be a minute with a fifth of the room out of order and 1,000 moves. The same number of
 parcels for just a few households takes about three times as long.
 
-## What's proved, and what's tested
-The proofs are about the plan and the notices as the library returns them, where a flag is a field
-of a parcel's outcome. The words that are printed for them are only tested.
+## What's proved, and what's only tested
+A concierge can rely on these for every plan, because they're proved.
 
-`make_plan` is proved to come to an end, and to refuse a day just when it's unsound, which
-src/soundness.stet defines: a repeated, reserved or unknown name, an `arrived`, `told` or `on` after
-the day's date, or recorded contents that mix households in a locker or can't fit.
+- **No parcel is lost.** Each has exactly one location or is listed as unplaced, and one that was
+  stored is never left unplaced.
+- **The plan can be carried out.** A locker holds one household's parcels, and everything fits when
+  it's turned as the plan says. The moves are within what's left of the date's limit.
+- **Chilled goods are cold or flagged.** They're only ever sent to a fridge that works. If they
+  aren't in one, their household is told to collect them now, and there are no false alarms.
+- **Nothing is sent to a door that's too high for its household, or out of order.** A parcel that
+  has to stay behind one is flagged.
+- **No parcel waits beside room that suits it.** It isn't left at the desk then, and while a move is
+  left, it isn't left warm, out of reach or in a compartment that's out of order.
+- **A parcel loses its locker for a shelf only to one that outranks it,** if that locker suited it.
+  The ranks are in the order that's given at the top of this page.
+- **Only long-uncollected boxes go to the back room,** and they all go unless the moves run out.
+- **Households get the notices that are described above,** and no others.
+- **The day to be saved matches the plan.** It's sound, has each parcel that wasn't collected just
+  once, and keeps the date's count of moves. Nothing is written until printing reports success.
+- **Planning ends, and only unsound days and changes are refused.**
 
-These are proved of every plan that it returns, and stated in src/promises.stet:
-- A locker holds one household's parcels.
-- Each parcel fits its compartment as it's turned. A locker's stack is no taller than the locker,
-  and the row on a shelf or in a fridge is no wider than that is. No other way of turning a parcel
-  would take up less of the stack or the row.
-- Chilled goods are in a fridge that works, or flagged for immediate pickup, and nothing else is
-  flagged for that. They're never sent anywhere but a fridge that works.
-- No parcel is sent to a compartment that's out of order. Those that were recorded in one are
-  flagged, and no others.
-- Every parcel has exactly one location or is unplaced, and a stored one is never left unplaced.
-- No parcel is sent to a door above its household's reach. Those that are left behind one are
-  flagged, and no others.
-- The moves are within what's left of the date's limit.
-- A box is flagged as long-uncollected just when it has waited `back_room_after_days` or more, and
-  isn't chilled. Only those are sent to the back room, and all go unless the moves have run out.
-- No parcel is left at the desk if the finished plan has room for it in a compartment that suits it:
-  one that works, is of the right kind and is within reach. Nor is one then left warm, out of reach
-  or in a compartment that's out of order, unless the moves have run out.
-- A stored parcel goes from a locker that suited it to a shelf only if one that outranks it is put
-  in that locker.
-- The ranks go by chilling, need of a low door, value, age and the order listed. **It isn't proved
-  that scarce room and moves go by rank.** Rarely, lesser chilled goods from the back room get the
-  fridge while better ones wait at the desk, flagged.
+These proofs are about the plan, the notices and the day as the library returns them. They're stated
+exactly in src/promises.stet, src/notices.stet and src/carrying.stet.
 
-These are proved of `pickup_notices`, and stated in src/notices.stet:
-- A parcel is in a notice if it's among the changes' `arrivals`, changes place, is warm, is out of
-  reach or is left in a compartment that's out of order. So is one that's unplaced or
-  long-uncollected, unless its `told` is fewer than `remind_after_days` days ago.
-- Nothing else causes a notice. So there's none for a courier's delivery that's written into the day
-  and not into the changes.
-- A notice has all of its household's parcels and no others, as the plan leaves them.
-- A notice's text opens with COLLECT NOW just when one of its parcels is flagged for that.
+**That scarce room and moves go by rank is only tested,** and it isn't always so. Rarely, lesser
+chilled goods from the back room get the fridge while better ones wait at the desk, flagged.
+NOTES.md gives the other limits. Which compartment is chosen, and how parcels are stacked, are only
+tested too.
 
-These are proved of `run_day` and its steps, and stated in src/carrying.stet and src/changes.stet:
-- A run is refused just when the day is unsound before or after the changes, their date is earlier,
-  or a collected id is repeated or unknown.
-- The day to be saved is sound. It has each parcel that wasn't collected and then each arrival, once
-  and in order, where the plan puts it. Nothing else changes but the date, `moves_made` and `told`.
-- No run takes the date's total of moves past the limit, or past `--max-moves` if that's given. The
-  new total is in the day to be saved, so a run that isn't saved doesn't count toward the next.
-- A household gets a notice of each parcel that's among the `arrivals`, changes place, is warm, is
-  out of reach or is left in a compartment that's out of order. The sentence that names that
-  compartment is only tested.
-- `day_after` sets `told` for just the parcels that the notices list.
+So is the work around the plan. That's reading the options and the JSON, handing the room and the
+arrivals to the planner, printing the whole plan in the right words, saving the day that comes back,
+and the exit codes. Tests check that a saved file can be read back, and that it's left old or wholly
+new by a crash, a power cut, a failing disk or two runs at once. Last, the proofs don't rule out a
+panic, so the tests try the largest numbers that a day can have, and a day of 1,000 parcels.
 
-`Day.to_json` is proved to write JSON that stands for that very day. The command is proved to write
-no file until its printing step has reported success. That this step prints the whole plan, or else
-fails, is only tested.
+## Finding your way in the code
+src/planner.stet opens with the steps of planning, and names the module for each. `stet prove`
+checks the proofs, and `stet test --scripts` runs the tests. Besides each module's own, they're in
+three places.
 
-The rest is only tested, by examples and by judges that check generated days' plans by brute force:
-- **That planning never panics.** Indexes and sums are checked at run time, and the proofs don't
-  cover a call that fails such a check. The tests include the largest numbers that a day can have.
-- **Who gets scarce room and moves.** Longer chains of moves have only examples. The judges check
-  these:
-  - A parcel that arrives, or has to leave a compartment that's out of order or out of reach, loses
-    no place or locker to a lesser one from the desk or from a compartment that's out of order,
-    unless there's no move for it. Nor does it get a shelf if it could trade that for the locker of
-    lesser ones from out of reach.
-  - Moves go to long-uncollected boxes that are in the way, and then to the oldest.
-  - A parcel steps aside or trades places for another if it can.
-  - No parcel is left warm or out of reach if it could move in a lesser one's stead.
-  - No parcel waits because a lesser one was moved out of a compartment. NOTES.md gives the
-    exceptions.
-- **Which compartment is chosen.** A judge checks that no parcel is sent to a low door while the
-  plan leaves room for it, or its stack, behind a higher one of the same kind. The other
-  preferences have only examples.
-- **Stacks.** A judge checks that a household isn't sent to two empty lockers while a third would
-  take it all, unless that has a scarcer low door or the household has a long-uncollected box.
-  Another checks that, with moves enough, the parcels of a compartment that's out of order are
-  placed just as if they had started at the desk.
-- **The printed text.** The tests read back each row's heading, place, WxDxH and notes, and each
-  notice's directions. The reason that's given for an unplaced parcel is checked there too.
-- That an empty compartment which is out of order gives the same plan as if it weren't listed.
-- **The saved file.** That the command's strict reader accepts it is tested on generated days. That
-  it's left old or wholly new is tested with simulated crashes, power cuts and a failing disk, and
-  with two runs at once. That a room saved before there was an `out_of_order` still opens has an
-  example, and the compiler checks the day's type against those in saved/.
-- **Handing things on.** That an arrival's fields are copied to its parcel, that `run_day` gives
-  `make_plan` the day's own compartments, households and settings, and that the command passes on
-  its options and saves the day that `run_day` returns.
-- That a repeated option is refused, so that no file of changes is skipped.
-- Reading the JSON, the command's exit codes, and a 1,000-parcel day.
+- src/examples/ has worked examples and whole runs, with a file for each subject, such as stacks,
+  trades or breakdowns.
+- src/judges/ generates days, and checks their plans by brute force, with none of the library's
+  logic.
+- test/ has scripts that run the built command, also on large days.

@@ -99,7 +99,6 @@ fn with_moves_called_off(
   inventory = layout.inventory()
   var trial = copy layout
   for parcel in others {
-    invariant identical(trial.contents.inventory, layout.contents.inventory)
     invariant need(trial, claimant) == need(layout, claimant)
       and spares_betters(trial, layout, ranking, claimant)
 

@@ -101,9 +101,9 @@ pub fn retire_older_instead(edit layout: Layout, ranking: Ranking) -> Bool {
     var trial = copy layout
     if not trial.put(parcel, inventory.origins[parcel]) { continue }
     proof disorder_after_put(trial, layout, parcel)
-    spec recalled = trial
+    spec called_off = trial
     if not trial.put(oldest, :back_room) { continue }
-    proof disorder_after_put(trial, recalled, oldest)
+    proof disorder_after_put(trial, called_off, oldest)
     layout = trial
     has_changed = true
   }

@@ -63,8 +63,8 @@ fn Planned.upholds_chain(self, index: Size, claimant: Parcel) -> Bool {
   locker = compartment_of(@day, @after[index]) else return false
   var after = copy @after
   after[index] = @day.parcels[index]
-  recalled = Planned { day: @day, after }
-  recalled.has_ousted() and not recalled.rivals(claimant, locker).is_empty()
+  called_off = Planned { day: @day, after }
+  called_off.has_ousted() and not called_off.rivals(claimant, locker).is_empty()
 }
 
 test "no stored parcel stays in an unfit place for a move that went to a lesser one" (seed: u32) {
